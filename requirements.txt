@@ -1,0 +1,1 @@
+# files: legacy/summarizer.py
