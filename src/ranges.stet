@@ -1,0 +1,55 @@
+// What a statement means: the published issues that its ranges cover.
+import ./issues { Issue, Numbers, Published, Volume }
+
+// One end of a range. With no numbers, it stands for its whole volume. The year is only for the
+// reader, and has no say in what's covered.
+pub data Endpoint { volume: Volume, numbers: Numbers? = none, year: Int? = none }
+
+// Both ends are included.
+pub data Range { from: Endpoint, to: Endpoint }
+
+fn Endpoint.follows(self, issue: Issue) -> Bool {
+  if @volume != issue.volume { return issue.volume.precedes(@volume) }
+  @numbers is some(numbers) and issue.numbers.last < numbers.first
+}
+
+fn Endpoint.precedes(self, issue: Issue) -> Bool {
+  if @volume != issue.volume { return @volume.precedes(issue.volume) }
+  @numbers is some(numbers) and numbers.last < issue.numbers.first
+}
+
+// A combined issue is one piece, so a range that has any of its numbers covers it.
+pub fn Range.covers(self, issue: Issue) -> Bool {
+  not @from.follows(issue) and not @to.precedes(issue)
+}
+
+// Returns where the issues that this range covers start and end in the published list.
+pub fn Range.locate(self, published: Published) -> (Size, Size) {
+  claim result.0 <= result.1 <= published.issues.size
+  claim every at, issue in published.issues { @covers(issue) == (result.0 <= at < result.1) }
+
+  start = published.issues.partition_point(issue => @from.follows(issue))
+  end = published.issues.partition_point(issue => not @to.precedes(issue))
+  (start, max(start, end))  // A range that runs backward covers nothing.
+}
+
+// Says for each published issue whether the statement lists it.
+pub fn expand(statement: [Range], published: Published) -> List<Bool> {
+  claim result.size == published.issues.size
+  claim every at, issue in published.issues {
+    result[at] == statement.any(range => range.covers(issue))
+  }
+
+  var listed = List.filled(published.issues.size, false)
+  for done, range in statement {
+    invariant listed.size == published.issues.size
+    invariant every at, issue in published.issues {
+      listed[at] == statement[..done].any(earlier => earlier.covers(issue))
+    }
+
+    (start, end) = range.locate(published)
+    listed[start..end].fill(true)
+  }
+
+  listed
+}
