@@ -1,0 +1,99 @@
+// Condenses the issues that a library holds into ranges.
+import ./issues { Issue, Published, Volume }
+import ./ranges { Endpoint, Range, expand }
+
+// A reader takes a volume to be complete if a range names it with no issue number, or passes over
+// it.
+spec fn shows_complete(range: Range, volume: Volume) -> Bool {
+  (range.from.volume == volume and range.from.numbers is none)
+    or (range.to.volume == volume and range.to.numbers is none)
+    or (range.from.volume.precedes(volume) and volume.precedes(range.to.volume))
+}
+
+spec fn joins(statement: [Range], one: Issue, other: Issue) -> Bool {
+  statement.any(range => range.covers(one) and range.covers(other))
+}
+
+// Returns the statement for a library. `held` says for each published issue whether it's there.
+pub fn condense(published: Published, held: [Bool]) -> List<Range> {
+  require held.size == published.issues.size
+
+  // The ranges cover every issue that's held, and no other.
+  claim every at, issue in published.issues { result.any(range => range.covers(issue)) == held[at] }
+
+  // **No false gap.** If no issue was published between two that are held, they share a range,
+  // however many numbers were skipped.
+  claim every at in 1..held.size {
+    if held[at - 1] and held[at] {
+      joins(result, published.issues[at - 1], published.issues[at])
+    }
+  }
+
+  // **No false whole.** A volume that's shown as complete lacks none of its published issues.
+  claim every range in result {
+    every at, issue in published.issues {
+      if shows_complete(range, issue.volume) { held[at] }
+    }
+  }
+
+  var statement = List<Range>(), start = 0
+  while start < held.size {
+    invariant start == 0 or start > held.size or not held[start - 1]
+    invariant every at in 1..min(start, held.size) {
+      if held[at - 1] and held[at] {
+        joins(statement, published.issues[at - 1], published.issues[at])
+      }
+    }
+
+    end = end_of_run(held, start)
+    if start < end { statement.push(range_between(published, start, end - 1)) }
+    start = end + 1
+  }
+
+  statement
+}
+
+// Returns the first position from `start` on that isn't held, or else the end of the list.
+fn end_of_run(held: [Bool], start: Size) -> Size {
+  require start <= held.size
+
+  claim start <= result <= held.size
+  claim every at in start..result { held[at] }
+  claim result == held.size or not held[result]
+
+  var end = start
+  while end < held.size and held[end] { end += 1 }
+  end
+}
+
+// Returns the range for the published issues at positions `first` through `last`.
+pub fn range_between(published: Published, first: Size, last: Size) -> Range {
+  require first <= last < published.issues.size
+
+  claim every at, issue in published.issues { result.covers(issue) == (first <= at <= last) }
+  claim every at, issue in published.issues {
+    if shows_complete(result, issue.volume) { first <= at <= last }
+  }
+
+  all = published.issues
+  (from, to) = (all[first], all[last])
+  opens_volume = first == 0 or all[first - 1].volume != from.volume
+  closes_volume = last == all.size - 1 or all[last + 1].volume != to.volume
+  spans_volumes = from.volume != to.volume
+  Range {
+    from: endpoint(from, is_whole_volume: opens_volume and (spans_volumes or closes_volume)),
+    to: endpoint(to, is_whole_volume: closes_volume and (spans_volumes or opens_volume)),
+  }
+}
+
+fn endpoint(issue: Issue, is_whole_volume: Bool) -> Endpoint {
+  numbers = if is_whole_volume { none } else { some(issue.numbers) }
+  Endpoint { volume: issue.volume, numbers, year: issue.year }
+}
+
+// **Exact.** Expanding a new statement gives exactly the issues that the library holds.
+pub proof fn expands_to_what_is_held(published: Published, held: [Bool]) {
+  require held.size == published.issues.size
+
+  claim expand(condense(published, held), published) == held
+}
