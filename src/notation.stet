@@ -1,0 +1,119 @@
+// How statements are written, as in `v.1(1990)-v.3(1992), v.4:no.2-7/8(1993), ser.2:v.1(2001)`.
+// The old summarizer writes the same notation, without the years.
+import scan { Scanner }
+import ./issues { Issue, Numbers, Volume, first_series }
+import ./ranges { Endpoint, Range }
+
+pub fn statement_text(statement: [Range]) -> Text { statement.map(range_text).join(", ") }
+
+pub fn range_text(range: Range) -> Text {
+  Range { from, to } = range
+  if from == to { return endpoint_text(from) }
+
+  shares_volume = from.volume == to.volume and from.year == to.year
+  if shares_volume and from.numbers is some(first) and to.numbers is some(last) {
+    numbers = "{numbers_text(first)}-{numbers_text(last)}"
+    return "{volume_text(from.volume)}:no.{numbers}{year_text(from.year)}"
+  }
+
+  "{endpoint_text(from)}-{endpoint_text(to)}"
+}
+
+pub fn endpoint_text(endpoint: Endpoint) -> Text {
+  numbers = if endpoint.numbers is some(given) { ":no.{numbers_text(given)}" } else { "" }
+  "{volume_text(endpoint.volume)}{numbers}{year_text(endpoint.year)}"
+}
+
+pub fn issue_text(issue: Issue) -> Text {
+  endpoint_text(Endpoint { volume: issue.volume, numbers: issue.numbers })
+}
+
+pub fn numbers_text(numbers: Numbers) -> Text {
+  if numbers.first == numbers.last { "{numbers.first}" } else { "{numbers.first}/{numbers.last}" }
+}
+
+fn volume_text(volume: Volume) -> Text {
+  series = if volume.series == first_series { "" } else { "ser.{volume.series}:" }
+  "{series}v.{volume.number}"
+}
+
+fn year_text(year: Int?) -> Text {
+  if year is some(known) { "({known})" } else { "" }
+}
+
+pub fn parse_statement(text: Str) -> List<Range> {
+  if text.is_blank() { return [] }
+
+  var scanner = scan.new(text)
+  var statement: List<Range> = [read_range(edit scanner)]
+  while scanner.eat_token(",") { statement.push(read_range(edit scanner)) }
+  scanner.expect_end()
+  statement
+}
+
+pub fn parse_numbers(text: Str) -> Numbers {
+  var scanner = scan.new(text)
+  numbers = read_numbers(edit scanner)
+  scanner.expect_end()
+  numbers
+}
+
+fn read_range(edit scanner: Scanner) -> Range {
+  from = read_endpoint(edit scanner)
+  if not scanner.eat_token("-") { return Range { from, to: from } }
+
+  // In `v.4:no.2-5(1993)`, the two ends share the volume and the year.
+  is_at_digit = scanner.skip_to_token() is some('0'..='9')
+  if is_at_digit and from.numbers is not none and from.year is none {
+    numbers = read_numbers(edit scanner)
+    year = read_year(edit scanner)
+    return Range { from: Endpoint { ..from, year }, to: Endpoint { ..from, numbers, year } }
+  }
+
+  Range { from, to: read_endpoint(edit scanner) }
+}
+
+fn read_endpoint(edit scanner: Scanner) -> Endpoint {
+  volume = read_volume(edit scanner)
+  numbers = if scanner.eat_token(":no.") { some(read_numbers(edit scanner)) } else { none }
+  Endpoint { volume, numbers, year: read_year(edit scanner) }
+}
+
+fn read_volume(edit scanner: Scanner) -> Volume {
+  var series = first_series
+  if scanner.eat_token("ser.") {
+    series = read_number(edit scanner)
+    scanner.expect_token(":")
+  }
+
+  scanner.expect_token("v.")
+  Volume { series, number: read_number(edit scanner) }
+}
+
+fn read_numbers(edit scanner: Scanner) -> Numbers {
+  first = read_number(edit scanner)
+  if not scanner.eat_token("/") { return Numbers.single(first) }
+
+  last = read_number(edit scanner)
+  if last <= first {
+    fail scanner.error("a combined issue's numbers have to go up")
+  }
+
+  Numbers { first, last }
+}
+
+fn read_year(edit scanner: Scanner) -> Int? {
+  if not scanner.eat_token("(") { return none }
+
+  year = read_number(edit scanner)
+  scanner.expect_token(")")
+  year
+}
+
+const digits = ascii_set("0123456789")
+
+fn read_number(edit scanner: Scanner) -> Int {
+  word = scanner.eat_word(digits)
+  if word.is_empty() { fail scanner.error("expected a number") }
+  word.parse_digits(10) else fail scanner.error("the number is too large")
+}

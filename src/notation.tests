@@ -1,0 +1,39 @@
+test "each form is written as it's read" {
+  text = each(
+    "",
+    "v.3",
+    "v.3:no.7/8",
+    "v.1(1990)-v.3:no.4(1992)",
+    "v.4:no.2-7/8(1993)",
+    "v.4:no.2(1993)-v.4:no.9(1994)",
+    "v.9(1998)-ser.2:v.1(2001), ser.2:v.3:no.1(2003)",
+  )
+  expect statement_text(parse_statement(text)) == text
+}
+
+test "the short form gives both ends the volume and the year" {
+  volume = Volume { series: 2, number: 4 }
+  from = Endpoint { volume, numbers: Numbers.single(2), year: 1993 }
+  to = Endpoint { volume, numbers: Numbers { first: 7, last: 8 }, year: 1993 }
+  expect parse_statement("ser.2:v.4:no.2-7/8(1993)") == [Range { from, to }]
+}
+
+test "what isn't a statement is refused" {
+  text =
+    each("3", "v.", "v.1-3", "v.1,", "v.1 v.2", "v.1:no.8/7", "v.1(1990", "v.99999999999999999999")
+  expect parse_statement(text) fails scan.ParseError { .. }
+}
+
+// The numbers are few, so that the two ends of a range often share a volume or a year.
+type Small = Int where 0 <= it <= 2
+data Sample { series: Small, volume: Small, numbers: (Small, Small)?, year: Small? }
+
+fn Sample.endpoint(self) -> Endpoint {
+  numbers = @numbers.map(((first, extra)) => Numbers { first, last: first + extra })
+  Endpoint { volume: Volume { series: @series, number: @volume }, numbers, year: @year }
+}
+
+test "any statement reads back the same" (samples: List<(Sample, Sample)>) {
+  statement = samples.map(((from, to)) => Range { from: from.endpoint(), to: to.endpoint() })
+  expect parse_statement(statement_text(statement)) == statement
+}
