@@ -14,6 +14,8 @@ pub data Numbers { first: Int, last: Int } where first <= last
 
 pub fn Numbers.single(number: Int) -> Numbers { Numbers { first: number, last: number } }
 
+pub fn Numbers.is_combined(self) -> Bool { @first < @last }
+
 pub data Issue { volume: Volume, numbers: Numbers, year: Int }
 
 pub fn Issue.precedes(self, other: Issue) -> Bool {

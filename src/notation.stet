@@ -29,7 +29,7 @@ pub fn issue_text(issue: Issue) -> Text {
 }
 
 pub fn numbers_text(numbers: Numbers) -> Text {
-  if numbers.first == numbers.last { "{numbers.first}" } else { "{numbers.first}/{numbers.last}" }
+  if numbers.is_combined() { "{numbers.first}/{numbers.last}" } else { "{numbers.first}" }
 }
 
 fn volume_text(volume: Volume) -> Text {

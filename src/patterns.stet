@@ -1,0 +1,154 @@
+// A journal's declared publishing pattern, and the issues that it stands for.
+import json { Json }
+import ./issues { Issue, Numbers, OutOfOrder, Published, Volume, first_series }
+import ./notation
+import ./ranges { Range }
+
+pub type Name = Text where not it.is_blank(), "can't be blank"
+pub type Count = Size where it >= 1
+
+// `combined` and `never_published` are the exceptions to the periods, written as in a statement.
+pub data Pattern is Json {
+  id: Name,
+  title: Name,
+  periods: List<Period>,
+  combined: List<Text> = [],
+  never_published: List<Text> = [],
+}
+
+// A run of volumes that were all planned alike. Any change of frequency or numbering starts a new
+// period. `combined` counts places within each volume from 1, whatever their numbers are.
+pub data Period {
+  series: Count = first_series,
+  first_volume: Size,
+  last_volume: Size,
+  first_year: Size,
+  volumes_per_year: Count = 1,
+  issues_per_volume: Count,
+  numbering: Numbering = :restarts,
+  first_number: Size = 1,
+  combined: List<Text> = [],
+} where first_volume <= last_volume, "last_volume is before first_volume"
+
+pub type Numbering = restarts | continuous
+
+pub type PatternError =
+  | unreadable(entry: Text, reason: Text)
+  | not_combined(entry: Text)
+  | not_planned(entry: Text)
+  | combined_twice(entry: Text)
+  | out_of_order(OutOfOrder)
+
+pub fn PatternError.message(self) -> Text {
+  match self {
+    :unreadable(entry, reason) => "can't read \"{entry}\": {reason}"
+    :not_combined(entry) => "\"{entry}\" isn't one combined issue"
+    :not_planned(entry) => "\"{entry}\" doesn't match whole issues of the periods"
+    :combined_twice(entry) => "\"{entry}\" overlaps another combined issue"
+    :out_of_order(OutOfOrder { issue, previous }) =>
+      "{notation.issue_text(issue)} can't follow {notation.issue_text(previous)}; "
+        + "list the periods in order, with a new series where the volumes start again"
+  }
+}
+
+pub fn Pattern.published(self) -> Published {
+  var planned = Published()
+  for period in @periods { period.add_issues(edit planned) }
+  without(with_combined(planned, @combined), @never_published)
+}
+
+fn Period.add_issues(self, edit planned: Published) {
+  places = @places()
+  var first_number: Int = @first_number
+  for number in @first_volume..=@last_volume {
+    volume = Volume { series: @series, number }
+    year = @first_year + (number - @first_volume) / @volumes_per_year
+    for place in places {
+      numbers = Numbers {
+        first: first_number + place.first - 1,
+        last: first_number + place.last - 1,
+      }
+
+      planned.add(Issue { volume, numbers, year }) catch e { fail PatternError.out_of_order(e) }
+    }
+
+    if @numbering is :continuous { first_number += @issues_per_volume }
+  }
+}
+
+// Returns the places that each issue of a volume takes, such as 1, 2/3 and 4.
+fn Period.places(self) -> List<Numbers> {
+  var places = List.filled_by(@issues_per_volume, at => Numbers.single(at + 1))
+  for entry in @combined {
+    combined = notation.parse_numbers(entry) catch e {
+      fail PatternError.unreadable(entry, e.message)
+    }
+
+    if not combined.is_combined() { fail PatternError.not_combined(entry) }
+    if combined.first < 1 or combined.last > places.size { fail PatternError.not_planned(entry) }
+
+    edit parts = places[combined.first - 1..combined.last]
+    if parts.any(part => part.is_combined()) { fail PatternError.combined_twice(entry) }
+    parts.fill(combined)
+  }
+
+  places.dedup()
+  places
+}
+
+// Merges the planned issues that each entry, such as "v.2:no.11/12", names.
+fn with_combined(planned: Published, entries: [Text]) -> Published {
+  var merged = copy planned.issues, is_merged = List.filled(planned.issues.size, false)
+  for entry in entries {
+    [range] = parse_entry(entry) else fail PatternError.not_combined(entry)
+    numbers = range.from.numbers else fail PatternError.not_combined(entry)
+    if range.from != range.to or not numbers.is_combined() { fail PatternError.not_combined(entry) }
+
+    (start, end) = locate_exactly(range, planned) else fail PatternError.not_planned(entry)
+    if is_merged[start..end].has(true) { fail PatternError.combined_twice(entry) }
+    is_merged[start..end].fill(true)
+    merged[start..end].fill(Issue { ..planned.issues[start], numbers })
+  }
+
+  merged.dedup()
+  still_in_order(merged)
+}
+
+// Drops the planned issues that each entry, such as "v.3:no.5" or "v.6-v.8", names.
+fn without(planned: Published, entries: [Text]) -> Published {
+  var kept: List<Issue?> = planned.issues.map(issue => some(issue))
+  for entry in entries {
+    for range in parse_entry(entry) {
+      (start, end) = locate_exactly(range, planned) else fail PatternError.not_planned(entry)
+      kept[start..end].fill(none)
+    }
+  }
+
+  still_in_order(kept.filter_map(issue => issue))
+}
+
+fn parse_entry(entry: Str) -> List<Range> {
+  notation.parse_statement(entry) catch e { fail PatternError.unreadable(entry, e.message) }
+}
+
+// Like `Range.locate`, but it's none if an end isn't planned or splits a combined issue. An
+// exception like that is a slip, and to guess at it could hide a real gap.
+fn locate_exactly(range: Range, planned: Published) -> (Size, Size)? {
+  (start, end) = range.locate(planned)
+  if start == end { return none }
+
+  (first, last) = (planned.issues[start], planned.issues[end - 1])
+  if first.volume != range.from.volume or last.volume != range.to.volume { return none }
+  if range.from.numbers is some(from) and from.first != first.numbers.first { return none }
+  if range.to.numbers is some(to) and to.last != last.numbers.last { return none }
+  (start, end)
+}
+
+fn still_in_order(remaining: [Issue]) -> Published {
+  var published = Published()
+  for issue in remaining {
+    published.add(issue) catch _ { panic("merging or dropping issues keeps them in order") }
+  }
+
+  published
+}

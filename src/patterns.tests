@@ -1,0 +1,81 @@
+fn quarterly(first_volume: Size, last_volume: Size) -> Period {
+  Period { first_volume, last_volume, first_year: 1990, issues_per_volume: 4 }
+}
+
+fn pattern(periods: [Period], combined: [Text] = [], never_published: [Text] = []) -> Pattern {
+  Pattern { id: "j", title: "J", periods, combined, never_published }
+}
+
+// Lists the published numbers, with a bar between volumes.
+fn numbers(declared: Pattern) -> Text {
+  published = declared.published()
+  published.issues
+    .chunks_by(issue => issue.volume)
+    .map(volume => volume.map(issue => notation.numbers_text(issue.numbers)).join(" "))
+    .join(" | ")
+}
+
+test "numbers restart in each volume, or carry on" {
+  expect numbers(pattern([quarterly(1, 2)])) == "1 2 3 4 | 1 2 3 4"
+
+  continuous = Period { ..quarterly(2, 3), numbering: :continuous, first_number: 5 }
+  expect numbers(pattern([quarterly(1, 1), continuous])) == "1 2 3 4 | 5 6 7 8 | 9 10 11 12"
+}
+
+test "the numbering can change partway through a volume" {
+  later = Period { ..quarterly(1, 1), first_number: 101 }
+  expect numbers(pattern([quarterly(1, 1), later])) == "1 2 3 4 101 102 103 104"
+}
+
+test "volumes start again only in a new series" {
+  expect numbers(pattern([quarterly(1, 2), quarterly(1, 1)])) fails :out_of_order(_)
+  expect numbers(pattern([quarterly(2, 2), Period { ..quarterly(1, 1), series: 2 }]))
+    == "1 2 3 4 | 1 2 3 4"
+}
+
+test "a year can have several volumes" {
+  period = Period { ..quarterly(7, 9), issues_per_volume: 1, volumes_per_year: 2 }
+  expect pattern([period]).published().issues.map(issue => issue.year) == [1990, 1990, 1991]
+}
+
+test "a period combines the same places in each volume" {
+  period = Period { ..quarterly(1, 2), numbering: :continuous, combined: ["2/3"] }
+  expect numbers(pattern([period])) == "1 2/3 4 | 5 6/7 8"
+}
+
+test "a period's combined issues have to fit" {
+  with_entries = [Period { ..quarterly(1, 1), combined: [each("0/1", "4/5")] }]
+  expect numbers(pattern(with_entries)) fails :not_planned(_)
+  expect numbers(pattern([Period { ..quarterly(1, 1), combined: ["2"] }])) fails :not_combined(_)
+  expect numbers(pattern([
+    Period { ..quarterly(1, 1), combined: ["1/2", "2/3"] },
+  ])) fails :combined_twice(_)
+}
+
+fn with_double_issues(combined: [Text] = [], never_published: [Text] = []) -> Text {
+  numbers(pattern([Period { ..quarterly(1, 2), combined: ["2/3"] }], combined, never_published))
+}
+
+test "one volume can combine more than the others" {
+  expect with_double_issues(combined: ["v.2:no.2/4"]) == "1 2/3 4 | 1 2/4"
+}
+
+test "what was never published is left out" {
+  expect with_double_issues(never_published: ["v.1:no.2/3"]) == "1 4 | 1 2/3 4"
+  expect with_double_issues(never_published: ["v.1:no.4-v.2:no.1"]) == "1 2/3 | 2/3 4"
+  expect with_double_issues(never_published: ["v.1", "v.1:no.1"]) == "1 2/3 4"
+}
+
+test "an exception that doesn't match the periods is refused" {
+  entry = each("v.3", "v.2-v.3", "v.2-v.1", "v.1:no.2", "v.1:no.3", "v.1:no.4-5", "ser.2:v.1")
+  expect with_double_issues(never_published: [entry]) fails :not_planned(_)
+}
+
+test "a combined issue is one run of whole issues" {
+  expect with_double_issues(combined: [
+    each("", "v.1", "v.1:no.1", "v.1:no.1/3-4"),
+  ]) fails :not_combined(_)
+  expect with_double_issues(combined: ["v.1:no.3/4"]) fails :not_planned(_)
+  expect with_double_issues(combined: ["v.1:no.1/3", "v.1:no.2/4"]) fails :combined_twice(_)
+  expect with_double_issues(combined: ["1/2"]) fails :unreadable(_, _)
+}
