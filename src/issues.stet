@@ -16,6 +16,10 @@ pub fn Numbers.single(number: Int) -> Numbers { Numbers { first: number, last: n
 
 pub fn Numbers.is_combined(self) -> Bool { @first < @last }
 
+pub fn Numbers.contains(self, other: Numbers) -> Bool {
+  @first <= other.first and other.last <= @last
+}
+
 pub data Issue { volume: Volume, numbers: Numbers, year: Int }
 
 pub fn Issue.precedes(self, other: Issue) -> Bool {

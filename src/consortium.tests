@@ -1,0 +1,72 @@
+const period = `{"first_volume": 1, "last_volume": 1, "first_year": 1990, "issues_per_volume": 6, "combined": ["2/3"]}`
+
+// Its issues are no.1, no.2/3, no.4 and no.5.
+const tides = "\{\"id\": \"tides\", \"title\": \"Tides\", \"periods\": [{period}], \"never_published\": [\"v.1:no.6\"]}"
+
+const header = "library,journal,series,volume,number\n"
+
+fn shelves(holdings_csv: Str) -> List<Shelf> {
+  var consortium = Consortium.from_patterns("[{tides}]")
+  consortium.add_holdings(holdings_csv)
+  consortium.journals.values().flat_map(journal => journal.shelves())
+}
+
+fn problems(holdings_csv: Str) -> List<Text> {
+  _ = shelves(holdings_csv) catch e { return e.problems }
+  []
+}
+
+test "rows can come in any order, and more than once" {
+  expect shelves("{header}West,tides,,1,5\n East , tides,1,1,1\nWest,tides,,1,4\nWest,tides,,1,5")
+    == [
+      Shelf { library: "East", held: [true, false, false, false] },
+      Shelf { library: "West", held: [false, false, true, true] },
+    ]
+}
+
+test "a combined issue is held under any of its numbers" {
+  number = each("2", "3", "2/3")
+  expect shelves("{header}East,tides,,1,{number}")[0].held == [false, true, false, false]
+}
+
+test "a row has to be one published issue" {
+  number = each("0", "6", "7", "4/5", "1/3", "5/6")
+  expect problems("{header}East,tides,,1,{number}")
+    == ["line 2: v.1:no.{number} isn't a published issue of tides"]
+}
+
+test "every bad row is reported" {
+  rows = """
+    East,tydes,,1,1
+    East,tides,2,1,1
+    East,tides,,1,May
+    East,tides,,-1,1
+    ,tides,,1,1
+    East,tides
+    """
+  expect problems(header + rows) == [
+    `line 2: journal "tydes" has no pattern`,
+    "line 3: ser.2:v.1:no.1 isn't a published issue of tides",
+    `line 4: "May" isn't an issue number such as 3 or 7/8`,
+    "line 5: volume must be at least 0, and not too large",
+    "line 6: library can't be blank",
+    "line 7: {csv.ErrorKind.wrong_cell_count.message()}",
+  ]
+}
+
+test "a misspelled series column isn't taken for the first series" {
+  expect problems("library,journal,Series,volume,number\n") == [`the header has no column "series"`]
+}
+
+test "an empty file isn't taken for empty shelves" { expect shelves("") fails BadInput { .. } }
+
+test "a journal has one pattern" {
+  expect Consortium.from_patterns("[{tides}, {tides}]") fails BadInput {
+    problems: ["journal tides: it's declared twice"],
+  }
+}
+
+test "a misspelled field in a pattern is refused" {
+  misspelled = tides.replace("never_published", "unpublished")
+  expect Consortium.from_patterns("[{misspelled}]") fails BadInput { .. }
+}
