@@ -21,6 +21,9 @@ pub fn condense(published: Published, held: [Bool]) -> List<Range> {
   // The ranges cover every issue that's held, and no other.
   claim every at, issue in published.issues { result.any(range => range.covers(issue)) == held[at] }
 
+  // No range stands only for issues that never appeared.
+  claim every range in result { published.issues.any(issue => range.covers(issue)) }
+
   // **No false gap.** If no issue was published between two that are held, they share a range,
   // however many numbers were skipped.
   claim every at in 1..held.size {
@@ -96,4 +99,20 @@ pub proof fn expands_to_what_is_held(published: Published, held: [Bool]) {
   require held.size == published.issues.size
 
   claim expand(condense(published, held), published) == held
+}
+
+// Returns the ranges that a library lacks, between the first issue that it holds and the last.
+pub fn gaps(published: Published, held: [Bool]) -> List<Range> {
+  require held.size == published.issues.size
+
+  claim every at, issue in published.issues {
+    result.any(range => range.covers(issue))
+      == (not held[at] and held[..at].has(true) and held[at..].has(true))
+  }
+
+  claim every range in result { published.issues.any(issue => range.covers(issue)) }
+
+  first = held.find(true) else return []
+  last = held.find_last_where(is_held => is_held) else panic("an issue is held")
+  condense(published, List.filled_by(held.size, at => first < at < last and not held[at]))
 }
