@@ -1,13 +1,16 @@
 // holdings statements JOURNALS HOLDINGS
+// holdings audit JOURNALS HOLDINGS
 import cli
 import io
 import system
 import ./catalog
 import ./consortium { BadInput, Consortium }
+import ./report { Report }
 
 // Condenses the journal issues that libraries hold into catalog statements.
 type Command =
   | statements(Inputs)  // print each library's new statement and gaps, as CSV
+  | audit(Inputs)       // report where the old statements sent borrowers to the wrong library
 
 data Inputs {
   journals: cli.File,  // the publishing patterns, in JSON
@@ -17,10 +20,11 @@ data Inputs {
 Command is cli.Cli
 Inputs is cli.Cli { journals as "JOURNALS", holdings as "HOLDINGS" }
 
-table Exit   | code: u8 {
-  done       | 0
-  bad_input  | 2
-  unfinished | 3
+table Exit    | code: u8 {
+  done        | 0
+  misdirected | 1
+  bad_input   | 2
+  unfinished  | 3
 }
 
 data Failure { exit: Exit, messages: List<Text> }
@@ -58,6 +62,15 @@ fn run(command: Command) -> Exit {
     :statements(inputs) => {
       print(catalog.statements_csv(inputs.load()))
       :done
+    }
+    :audit(inputs) => {
+      loaded = inputs.load()
+      audited = Report.of(loaded) catch e {
+        fail Failure { exit: :unfinished, messages: ["{e.journal} at {e.library}: {e.reason}"] }
+      }
+
+      print(audited.text())
+      if audited.has_findings() { :misdirected } else { :done }
     }
   }
 }

@@ -1,9 +1,11 @@
 // These tests run the real main on a simulated machine.
 import server/scenarios { CommandResult, run_command, start_command, write_file }
+import ./old_summarizer { OldSummarizer }
 
 const sample_journals: Str = embed "../sample/journals.json"
 const sample_holdings: Str = embed "../sample/holdings.csv"
 const sample_statements: Str = embed "../sample/statements.csv"
+const sample_audit: Str = embed "../sample/audit.txt"
 
 const header = "library,journal,series,volume,number\n"
 
@@ -19,6 +21,51 @@ fn with_tool(scene: fn()) {
 test "the sample's statements" with scenarios {
   with_tool(() => {
     expect run_command("statements journals held") == CommandResult { stdout: sample_statements }
+  })
+}
+
+test "the sample's audit" with scenarios {
+  with_tool(() => {
+    expect run_command("audit journals held")
+      == CommandResult { exit_code: 1, stdout: sample_audit }
+  })
+}
+
+test "an audit that finds nothing exits with 0" with scenarios {
+  with_tool(() => {
+    write_file("held", "{header}Marine,harbor,,8,1\n")
+    stdout = "Old statements that misdirect borrowers: 0 of 1\n"
+      + "Issues listed but not on the shelf: 0\n"
+      + "Issues on the shelf but not listed: 0\n"
+    expect run_command("audit journals held") == CommandResult { stdout }
+  })
+}
+
+test "an issue that the old statement left out is reported" with scenarios {
+  OldSummarizer.summarize.answer_next("v.8:no.1")
+  with_tool(() => {
+    write_file("held", "{header}Marine,harbor,,8,1\nMarine,harbor,,8,2\n")
+    ran = run_command("audit journals held")
+    expect ran.exit_code == 1
+    expect ran.stdout.contains("  not listed: v.8:no.2(2004); send borrowers here\n")
+    expect ran.stdout.ends_with("Issues on the shelf but not listed: 1\n")
+  })
+}
+
+test "an audit that can't finish prints no report" with scenarios {
+  OldSummarizer.summarize.answer_next("all of it")
+  with_tool(() => {
+    ran = run_command("audit journals held")
+    expect ran.exit_code == 3 and ran.stdout == ""
+    expect ran.stderr.starts_with("holdings: estuary at Central: the old statement can't be read")
+  })
+}
+
+test "a library's name can't add a line to the report" with scenarios {
+  with_tool(() => {
+    write_file("held", sample_holdings.replace("Marine", "\"Ma\nrine\""))
+    expect run_command("audit journals held").stdout
+      == sample_audit.replace("Marine", "Ma\u{fffd}rine")
   })
 }
 

@@ -5,3 +5,8 @@ sample=$(dirname "$0")/../sample
 
 "$PROGRAM" statements "$sample/journals.json" "$sample/holdings.csv" > statements.csv
 diff "$sample/statements.csv" statements.csv
+
+code=0
+"$PROGRAM" audit "$sample/journals.json" "$sample/holdings.csv" > audit.txt || code=$?
+diff "$sample/audit.txt" audit.txt
+test "$code" = 1
