@@ -101,3 +101,30 @@ test "a reader that goes away ends the tool with 141" with scenarios {
     expect process.wait_for_exit(1m) == 141
   })
 }
+
+test "damaged input is read or refused, with no panic" (
+  position: u16,
+  character: Ascii,
+  is_in_patterns: Bool,
+) {
+  patterns = if is_in_patterns {
+    damaged(sample_journals, position, character)
+  } else {
+    sample_journals
+  }
+
+  rows = if is_in_patterns {
+    sample_holdings
+  } else {
+    damaged(sample_holdings, position, character)
+  }
+
+  var loaded = Consortium.from_patterns(patterns) catch _ { return }
+  loaded.add_holdings(rows) catch _ { return }
+  _ = catalog.statements_csv(loaded)
+}
+
+fn damaged(text: Str, position: u16, character: Ascii) -> Text {
+  at = Int(position) % text.size
+  "{text[..at]}{Char(character)}{text[at + 1..]}"
+}
