@@ -2,7 +2,7 @@
 import json { Json }
 import ./issues { Issue, Numbers, OutOfOrder, Published, Volume, first_series }
 import ./notation
-import ./ranges { Range }
+import ./ranges { Range, expand }
 
 pub type Name = Text where not it.is_blank(), "can't be blank"
 pub type Count = Size where it >= 1
@@ -54,7 +54,8 @@ pub fn PatternError.message(self) -> Text {
 pub fn Pattern.published(self) -> Published {
   var planned = Published()
   for period in @periods { period.add_issues(edit planned) }
-  without(with_combined(planned, @combined), @never_published)
+  planned = with_combined(planned, @combined)
+  without(planned, @never_published.flat_map(entry => planned_ranges(entry, planned)))
 }
 
 fn Period.add_issues(self, edit planned: Published) {
@@ -114,17 +115,30 @@ fn with_combined(planned: Published, entries: [Text]) -> Published {
   still_in_order(merged)
 }
 
-// Drops the planned issues that each entry, such as "v.3:no.5" or "v.6-v.8", names.
-fn without(planned: Published, entries: [Text]) -> Published {
-  var kept: List<Issue?> = planned.issues.map(issue => some(issue))
-  for entry in entries {
-    for range in parse_entry(entry) {
-      (start, end) = locate_exactly(range, planned) else fail PatternError.not_planned(entry)
-      kept[start..end].fill(none)
-    }
+// Drops the planned issues in ranges such as v.3:no.5 or v.6-v.8.
+fn without(planned: Published, never_published: [Range]) -> Published {
+  // An issue that never appeared isn't published, so it can't be a gap. All the others are.
+  claim every issue: Issue {
+    result.issues.has(issue)
+      == (planned.issues.has(issue) and not never_published.any(range => range.covers(issue)))
   }
 
-  still_in_order(kept.filter_map(issue => issue))
+  is_dropped = expand(never_published, planned)
+  var kept = List<Issue>()
+  for at, issue in planned.issues {
+    if not is_dropped[at] { kept.push(issue) }
+  }
+
+  still_in_order(kept)
+}
+
+fn planned_ranges(entry: Str, planned: Published) -> List<Range> {
+  named = parse_entry(entry)
+  if named.any(range => locate_exactly(range, planned) is none) {
+    fail PatternError.not_planned(entry)
+  }
+
+  named
 }
 
 fn parse_entry(entry: Str) -> List<Range> {
@@ -145,6 +159,8 @@ fn locate_exactly(range: Range, planned: Published) -> (Size, Size)? {
 }
 
 fn still_in_order(remaining: [Issue]) -> Published {
+  claim result.issues == remaining
+
   var published = Published()
   for issue in remaining {
     published.add(issue) catch _ { panic("merging or dropping issues keeps them in order") }
