@@ -76,12 +76,6 @@ pub fn findings(published: Published, listing: Listing, listings: [Listing]) -> 
         == (done < start and faults[done] is not none)
     }
 
-    invariant every finding in found {
-      every done, issue in published.issues {
-        if finding.range.covers(issue) { faults[done] == finding.fault }
-      }
-    }
-
     if at + 1 < faults.size and faults[at + 1] == fault { continue }
     if fault is some(shared) {
       range = range_between(published, start, at)

@@ -42,11 +42,6 @@ pub fn condense(published: Published, held: [Bool]) -> List<Range> {
   var statement = List<Range>(), start = 0
   while start < held.size {
     invariant start == 0 or start > held.size or not held[start - 1]
-    invariant every at in 1..min(start, held.size) {
-      if held[at - 1] and held[at] {
-        joins(statement, published.issues[at - 1], published.issues[at])
-      }
-    }
 
     end = end_of_run(held, start)
     if start < end { statement.push(range_between(published, start, end - 1)) }

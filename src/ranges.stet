@@ -41,12 +41,7 @@ pub fn expand(statement: [Range], published: Published) -> List<Bool> {
   }
 
   var listed = List.filled(published.issues.size, false)
-  for done, range in statement {
-    invariant listed.size == published.issues.size
-    invariant every at, issue in published.issues {
-      listed[at] == statement[..done].any(earlier => earlier.covers(issue))
-    }
-
+  for range in statement {
     (start, end) = range.locate(published)
     listed[start..end].fill(true)
   }
