@@ -54,6 +54,6 @@ The old summarizer is legacy/summarizer.py, and it runs in a sandbox. **It's wri
 
 **Checked on every run:** the text of each new statement is read back and expanded, and the program stops if that isn't what the library holds.
 
-**Only tested:** reading the two files, working out the issues from periods and combined issues, writing and reading the notation, the years, the printed CSV and report with its totals, and the Python. test/consortium.py compares both commands with a separate model, on 300 made-up journals and 150 years of a daily.
+**Only tested:** reading the two files, working out the issues from periods and combined issues, writing and reading the notation, the years, the printed CSV and report with its totals, and the Python. test/consortium.py compares both commands with a separate model, on 300 made-up journals and 150 volumes of a daily.
 
 On ten million rows, `statements` took 3 seconds and `audit` took 15, in about 220 MB. Every issue that a pattern declares is kept in memory.

@@ -1,8 +1,8 @@
 #!/usr/bin/env python3
 """Runs the built program, $PROGRAM, on a made-up consortium, and checks all that it prints.
 
-Each journal's issues are chosen first and its pattern is written to match, and statements are
-expanded here by a plain search, so nothing is shared with the program but the old summarizer.
+Each journal's issues are laid out here along with its pattern, and statements are expanded here by a
+plain search, so nothing is shared with the program but the old summarizer.
 """
 import csv
 import io
@@ -13,7 +13,8 @@ import random
 import re
 import subprocess
 import sys
-from collections import namedtuple
+from collections import Counter, namedtuple
+from itertools import count, groupby
 from pathlib import Path
 
 sys.dont_write_bytecode = True
@@ -21,47 +22,125 @@ sys.path.insert(0, str(Path(__file__).parent.parent / "legacy"))
 from summarizer import summarize
 
 LIBRARIES = ["Arts", "Central", "Law", "Marine", "Music"]
+DEFAULTS = {"series": 1, "volumes_per_year": 1, "numbering": "restarts", "first_number": 1, "combined": []}
 ENDPOINT = re.compile(r"(?:(?:ser\.(\d+):)?v\.(\d+))?(?:(?::no\.)?(\d+)(?:/(\d+))?)?(?:\(\d+\))?")
 FINDING = re.compile(r"  not on the shelf: (\S+); (?:no library holds it|send borrowers to (.+))")
 
 rng = random.Random(1)
+drawn = Counter()
 
 
-class Issue(namedtuple("Issue", "series volume first last")):
+class Issue(namedtuple("Issue", "series volume first last year")):
     def number(self):
         return str(self.first) if self.first == self.last else f"{self.first}/{self.last}"
 
+    def volume_text(self):
+        return f"v.{self.volume}" if self.series == 1 else f"ser.{self.series}:v.{self.volume}"
+
     def label(self):
-        return f"ser.{self.series}:v.{self.volume}:no.{self.number()}"
+        return f"{self.volume_text()}:no.{self.number()}"
+
+
+def chance(probability, feature):
+    """Decides whether to use a feature of the input. main checks that each is used often."""
+    is_drawn = rng.random() < probability
+    drawn[feature] += is_drawn
+    return is_drawn
+
+
+def pieces(items, probability, feature):
+    """Cuts a list into single items and a few runs of two or three."""
+    at = 0
+    while at < len(items):
+        size = rng.choice([2, 3]) if at + 1 < len(items) and chance(probability, feature) else 1
+        yield items[at:at + size]
+        at += size
+
+
+def by_volume(issues):
+    return {key: list(volume) for key, volume in groupby(issues, lambda issue: issue[:2])}
+
+
+def make_period(previous, frequency, volume_count):
+    """Returns a period that can follow the issue `previous`, and the issues that it plans."""
+    series, volume, number, year = previous.series, previous.volume + 1, 1, previous.year + 1
+    continuous = chance(0.3, "continuous numbers")
+    if continuous:
+        number = previous.last + 1
+    if chance(0.3, "a new series"):
+        series, volume = series + 1, 1
+    elif chance(0.3, "a change partway through a volume"):
+        volume, number, year = volume - 1, previous.last + rng.choice([1, 9]), year - rng.choice([0, 1])
+    elif chance(0.2, "numbers from 0"):
+        number = 0
+
+    volumes_per_year = rng.choice([2, 3]) if chance(0.3, "several volumes a year") else 1
+    covers = list(pieces(range(1, frequency + 1), rng.choice([0, 0.2]), "a period's combined issue"))
+    combined = [f"{places[0]}/{places[-1]}" for places in covers if len(places) > 1]
+    period = {
+        "series": series, "first_volume": volume, "last_volume": volume + volume_count - 1,
+        "first_year": year, "volumes_per_year": volumes_per_year, "issues_per_volume": frequency,
+        "numbering": "continuous" if continuous else "restarts", "first_number": number,
+        "combined": rng.sample(combined, len(combined)),
+    }
+
+    planned, years = [], (later for later in count(year) for _ in range(volumes_per_year))
+    for volume, year in zip(range(volume, volume + volume_count), years):
+        for places in covers:
+            planned.append(Issue(series, volume, number, number + len(places) - 1, year))
+            number += len(places)
+        if not continuous:
+            number = period["first_number"]
+    return {key: value for key, value in period.items() if DEFAULTS.get(key) != value}, planned
+
+
+def combine_some(planned):
+    """Returns a journal's `combined`, and its issues once those are merged."""
+    entries, merged = [], []
+    for volume in by_volume(planned).values():
+        for parts in pieces(volume, 0.15, "an issue that was combined once"):
+            merged.append(parts[0]._replace(last=parts[-1].last))
+            if len(parts) > 1:
+                entries.append(merged[-1].label())
+    return rng.sample(entries, len(entries)), merged
+
+
+def drop_some(planned):
+    """Returns a journal's `never_published`, whose entries may overlap, and the issues left."""
+    entries, dropped, volumes = [], set(), list(by_volume(planned).values())
+    for at, volume in enumerate(volumes):
+        if chance(0.07, "a volume that never appeared"):
+            entries.append(volume[0].volume_text())
+            dropped.update(volume)
+        if at > 0 and chance(0.03, "a range of volumes that never appeared"):
+            entries.append(f"{volumes[at - 1][0].volume_text()}-{volume[0].volume_text()}")
+            dropped.update(volumes[at - 1] + volume)
+    for at, issue in enumerate(planned):
+        run = planned[at:at + rng.randint(2, 4)]
+        if chance(0.06, "an issue that never appeared"):
+            entries.append(issue.label())
+            dropped.add(issue)
+        if chance(0.02, "a range of issues that never appeared"):
+            end = run[-1].number() if run[-1][:2] == issue[:2] else run[-1].label()
+            entries.append(f"{issue.label()}-{end}")
+            dropped.update(run)
+    rng.shuffle(entries)
+    entries = [", ".join(ranges) for ranges in pieces(entries, 0.1, "several ranges in one entry")]
+    return entries, [issue for issue in planned if issue not in dropped]
 
 
 def make_journal(name, frequencies, volumes_per_period):
     """Returns a pattern and the issues that were published."""
-    pattern = {"id": name, "title": "T", "periods": [], "combined": [], "never_published": []}
-    published, series, volume, number = [], 1, 1, 1
+    periods, planned = [], []
     for _ in range(3):
-        if rng.random() < 0.3:
-            series, volume = series + 1, 1
-        frequency, continuous = rng.choice(frequencies), rng.random() < 0.3
-        pattern["periods"].append({
-            "series": series, "first_volume": volume, "last_volume": volume + volumes_per_period - 1,
-            "first_year": 1900, "issues_per_volume": frequency,
-            "numbering": "continuous" if continuous else "restarts",
-            "first_number": number if continuous else 1,
-        })
-        for _ in range(volumes_per_period):
-            number = number if continuous else 1
-            end, is_suspended = number + frequency, rng.random() < 0.1
-            while number < end:
-                issue = Issue(series, volume, number, min(number + rng.choice([0] * 8 + [1, 2]), end - 1))
-                if issue.last > issue.first:
-                    pattern["combined"].append(issue.label())
-                if is_suspended or rng.random() < 0.1:
-                    pattern["never_published"].append(issue.label())
-                else:
-                    published.append(issue)
-                number = issue.last + 1
-            volume += 1
+        previous = planned[-1] if planned else Issue(1, 0, 0, 0, 1899)
+        period, issues = make_period(previous, rng.choice(frequencies), volumes_per_period)
+        periods.append(period)
+        planned += issues
+    combined, planned = combine_some(planned)
+    never_published, published = drop_some(planned)
+    pattern = {"id": name, "title": f"The {name}", "periods": periods, "combined": combined,
+               "never_published": never_published}
     return pattern, published
 
 
@@ -100,10 +179,19 @@ def run(command, exit_code):
     return ran.stdout
 
 
+def rows_for(library, name, issue):
+    series = "" if issue.series == 1 and chance(0.5, "a row with no series") else issue.series
+    for _ in range(2 if chance(0.05, "a second copy") else 1):
+        number = issue.number()
+        if issue.first < issue.last and chance(0.5, "a row with one number of a combined issue"):
+            number = rng.randint(issue.first, issue.last)
+        yield f"{library},{name},{series},{issue.volume},{number}\n"
+
+
 def write_inputs(journals, shelves):
     Path("journals.json").write_text(json.dumps([pattern for pattern, _ in journals.values()]))
-    rows = [f"{library},{name},{issue.series},{issue.volume},{issue.number()}\n"
-            for (name, library), held in shelves.items() for issue in held]
+    rows = [row for (name, library), held in shelves.items() for issue in sorted(held)
+            for row in rows_for(library, name, issue)]
     rng.shuffle(rows)
     Path("holdings.csv").write_text("library,journal,series,volume,number\n" + "".join(rows))
 
@@ -142,6 +230,7 @@ def main():
             share = rng.choice([0, 0.1, 0.6, 0.95, 0.99, 1])
             shelves[name, library] = {issue for issue in published if rng.random() < share}
     write_inputs(journals, shelves)
+    assert min(drawn.values()) >= 50, drawn
 
     csv.field_size_limit(sys.maxsize)
     rows = list(csv.DictReader(io.StringIO(run("statements", 0))))
@@ -152,11 +241,10 @@ def main():
     wrong_counts = []
     for row in rows:
         name, library = row["journal"], row["library"]
-        published, held, volumes = journals[name][1], shelves[name, library], {}
-        for issue in published:
-            volumes.setdefault(issue[:2], []).append(issue)
+        published, held = journals[name][1], shelves[name, library]
+        volumes = by_volume(published)
         check_statement(row, published, volumes, held)
-        lines = findings.get(f"T ({name}) at {library}", [])
+        lines = findings.get(f"The {name} ({name}) at {library}", [])
         wrong_counts.append(check_findings(lines, name, volumes, held, shelves))
 
     assert totals == [
