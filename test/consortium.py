@@ -14,7 +14,7 @@ import re
 import subprocess
 import sys
 from collections import Counter, namedtuple
-from itertools import count, groupby
+from itertools import count, groupby, zip_longest
 from pathlib import Path
 
 sys.dont_write_bytecode = True
@@ -24,7 +24,6 @@ from summarizer import summarize
 LIBRARIES = ["Arts", "Central", "Law", "Marine", "Music"]
 DEFAULTS = {"series": 1, "volumes_per_year": 1, "numbering": "restarts", "first_number": 1, "combined": []}
 ENDPOINT = re.compile(r"(?:(?:ser\.(\d+):)?v\.(\d+))?(?:(?::no\.)?(\d+)(?:/(\d+))?)?(?:\(\d+\))?")
-FINDING = re.compile(r"  not on the shelf: (\S+); (?:no library holds it|send borrowers to (.+))")
 
 rng = random.Random(1)
 drawn = Counter()
@@ -172,8 +171,25 @@ def runs(published, chosen):
     return [run for run in found if run]
 
 
-def run(command, exit_code):
-    ran = subprocess.run([os.environ["PROGRAM"], command, "journals.json", "holdings.csv"],
+def range_text(issues, volumes):
+    """Writes a run of published issues, with the years."""
+    first, last = issues[0], issues[-1]
+    starts_whole, ends_whole = volumes[first[:2]][0] == first, volumes[last[:2]][-1] == last
+    if first[:2] == last[:2] and not (starts_whole and ends_whole):
+        if first != last and first.year == last.year:
+            return f"{first.label()}-{last.number()}({first.year})"
+        starts_whole = ends_whole = False
+    start = f"{first.volume_text() if starts_whole else first.label()}({first.year})"
+    end = f"{last.volume_text() if ends_whole else last.label()}({last.year})"
+    return start if start == end else f"{start}-{end}"
+
+
+def statement_text(published, volumes, chosen):
+    return ", ".join(range_text(issues, volumes) for issues in runs(published, chosen))
+
+
+def run(program, command, exit_code):
+    ran = subprocess.run([program, command, "journals.json", "holdings.csv"],
                          capture_output=True, text=True)
     assert (ran.returncode, ran.stderr) == (exit_code, ""), ran.stderr
     return ran.stdout
@@ -201,24 +217,60 @@ def check_statement(row, published, volumes, held):
     first, last = min(held), max(held)
     missing = {issue for issue in published if first < issue < last} - held
     assert expand(row["gaps"], volumes) == runs(published, missing), row
+    assert row["statement"] == statement_text(published, volumes, held), row
+    assert row["gaps"] == statement_text(published, volumes, missing), row
     for series, volume, by_number in re.findall(r"(?:ser\.(\d+):)?v\.(\d+)(:no)?", row["statement"]):
         assert held.issuperset(volumes[int(series or 1), int(volume)]) == (not by_number), row
 
 
-def check_findings(lines, name, volumes, held, shelves):
-    """Returns how many issues the old statement wrongly listed."""
-    old = summarize([(issue.series, issue.volume, issue.number()) for issue in held])
-    listed = set().union(*expand(old, volumes))  # An old statement's ranges may overlap.
-    expected = [
-        (issue, " or ".join(library for library in LIBRARIES if issue in shelves[name, library]))
-        for issue in sorted(listed - held)
+def check_statements(program, journals, shelves):
+    csv.field_size_limit(sys.maxsize)
+    rows = list(csv.DictReader(io.StringIO(run(program, "statements", 0))))
+    assert [(row["journal"], row["library"]) for row in rows] == [key for key in shelves if shelves[key]]
+    for row in rows:
+        _, published = journals[row["journal"]]
+        check_statement(row, published, by_volume(published), shelves[row["journal"], row["library"]])
+
+
+def advice(issue, listed, held, shelves_by_library):
+    """Returns the words before and after an issue's range in the report, or None if it's right."""
+    if (issue in listed) == (issue in held):
+        return None
+    if issue in held:
+        return "not listed", "send borrowers here"
+    holders = " or ".join(library for library, shelf in shelves_by_library.items() if issue in shelf)
+    return "not on the shelf", f"send borrowers to {holders}" if holders else "no library holds it"
+
+
+def check_audit(program, journals, shelves, summarizer):
+    """Compares every line of the report, and returns its totals."""
+    expected, totals = [], Counter()
+    for (name, library), held in shelves.items():
+        if not held:
+            continue
+        pattern, published = journals[name]
+        volumes, others = by_volume(published), {other: shelves[name, other] for other in LIBRARIES}
+        old = summarizer([(issue.series, issue.volume, issue.number()) for issue in sorted(held)])
+        listed = set().union(*expand(old, volumes))  # An old statement's ranges may overlap.
+        findings = [
+            f"  {words[0]}: {range_text(list(issues), volumes)}; {words[1]}"
+            for words, issues in groupby(published, lambda issue: advice(issue, listed, held, others))
+            if words
+        ]
+        if findings:
+            expected += [f"{pattern['title']} ({name}) at {library}", f"  old: {old}",
+                         f"  new: {statement_text(published, volumes, held)}", *findings, ""]
+        totals.update(statements=1, wrong=int(listed != held),
+                      not_on_shelf=len(listed - held), not_listed=len(held - listed))
+
+    expected += [
+        f"Old statements that misdirect borrowers: {totals['wrong']} of {totals['statements']}",
+        f"Issues listed but not on the shelf: {totals['not_on_shelf']}",
+        f"Issues on the shelf but not listed: {totals['not_listed']}",
     ]
-    reported = []
-    for line in lines:
-        text, holders = FINDING.fullmatch(line).groups("")
-        reported += [(issue, holders) for issue in expand(text, volumes)[0]]
-    assert reported == expected, (name, old)
-    return len(expected)
+    for line, wanted in zip_longest(run(program, "audit", 1).splitlines(), expected):
+        assert line == wanted, (line, wanted)
+    return totals
 
 
 def main():
@@ -232,26 +284,9 @@ def main():
     write_inputs(journals, shelves)
     assert min(drawn.values()) >= 50, drawn
 
-    csv.field_size_limit(sys.maxsize)
-    rows = list(csv.DictReader(io.StringIO(run("statements", 0))))
-    assert [(row["journal"], row["library"]) for row in rows] == [key for key in shelves if shelves[key]]
-    *sections, totals = [section.splitlines() for section in run("audit", 1).split("\n\n")]
-    findings = {section[0]: section[3:] for section in sections}
-
-    wrong_counts = []
-    for row in rows:
-        name, library = row["journal"], row["library"]
-        published, held = journals[name][1], shelves[name, library]
-        volumes = by_volume(published)
-        check_statement(row, published, volumes, held)
-        lines = findings.get(f"The {name} ({name}) at {library}", [])
-        wrong_counts.append(check_findings(lines, name, volumes, held, shelves))
-
-    assert totals == [
-        f"Old statements that misdirect borrowers: {sum(map(bool, wrong_counts))} of {len(rows)}",
-        f"Issues listed but not on the shelf: {sum(wrong_counts)}",
-        "Issues on the shelf but not listed: 0",
-    ], totals
+    program = os.environ["PROGRAM"]
+    check_statements(program, journals, shelves)
+    assert check_audit(program, journals, shelves, summarize)["not_on_shelf"] > 1000
 
 
 if __name__ == "__main__":
