@@ -11,6 +11,7 @@ import math
 import os
 import random
 import re
+import shutil
 import subprocess
 import sys
 from collections import Counter, namedtuple
@@ -19,6 +20,7 @@ from pathlib import Path
 
 sys.dont_write_bytecode = True
 sys.path.insert(0, str(Path(__file__).parent.parent / "legacy"))
+import careless_summarizer
 from summarizer import summarize
 
 LIBRARIES = ["Arts", "Central", "Law", "Marine", "Music"]
@@ -273,6 +275,18 @@ def check_audit(program, journals, shelves, summarizer):
     return totals
 
 
+def with_summarizer(program, module):
+    """Returns a copy of the built program that has another module for legacy/summarizer.py."""
+    copy = Path("copy", Path(program).name).absolute()
+    shutil.copytree(f"{program}.foreign", f"{copy}.foreign", symlinks=True)
+    shutil.copy(program, copy)
+    [summarizer] = Path(f"{copy}.foreign").glob("*/project/summarizer.py")
+    shutil.rmtree(summarizer.with_name("__pycache__"), ignore_errors=True)
+    summarizer.unlink()
+    shutil.copy(module.__file__, summarizer)
+    return copy
+
+
 def main():
     journals = {f"j{n}": make_journal(f"j{n}", [1, 2, 4, 6, 12, 24, 52], rng.randint(1, 8)) for n in range(300)}
     journals["daily"] = make_journal("daily", [365], 50)
@@ -287,6 +301,10 @@ def main():
     program = os.environ["PROGRAM"]
     check_statements(program, journals, shelves)
     assert check_audit(program, journals, shelves, summarize)["not_on_shelf"] > 1000
+
+    careless = with_summarizer(program, careless_summarizer)
+    totals = check_audit(careless, journals, shelves, careless_summarizer.summarize)
+    assert min(totals["not_on_shelf"], totals["not_listed"]) > 1000, totals
 
 
 if __name__ == "__main__":
