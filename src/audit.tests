@@ -15,7 +15,7 @@ fn audit_first(shelves: [(Str, Str)]) -> List<(Text, Size, Fault)> {
   journal = libraries.journals.get("j") else panic("it's declared")
   listings = listings_of(journal)
   findings(journal.published, listings[0], listings)
-    .map(finding => (notation.range_text(finding.range), finding.issue_count, finding.fault))
+    .map(finding => (notation.statement_text([finding.range]), finding.issue_count, finding.fault))
 }
 
 test "a gap that was glossed over is reported with its holders" {

@@ -4,9 +4,18 @@ import scan { Scanner }
 import ./issues { Issue, Numbers, Volume, first_series }
 import ./ranges { Endpoint, Range }
 
-pub fn statement_text(statement: [Range]) -> Text { statement.map(range_text).join(", ") }
+// What's proved of ranges only helps a reader if the text says the same. The notation isn't proved,
+// so the text is read back on every call.
+pub fn statement_text(statement: [Range]) -> Text {
+  claim parse_statement(result) == statement
 
-pub fn range_text(range: Range) -> Text {
+  text = statement.map(range_text).join(", ")
+  read_back = parse_statement(text) catch _ { panic("a written statement can be read") }
+  if read_back != statement { panic("a written statement reads back as the same ranges") }
+  text
+}
+
+fn range_text(range: Range) -> Text {
   Range { from, to } = range
   if from == to { return endpoint_text(from) }
 

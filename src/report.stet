@@ -56,7 +56,7 @@ fn Report.add(edit self, journal: Journal, listing: Listing, findings: [Finding]
 fn Report.add_line(edit self, line: Str) { @sections.add("{printf.replace_control_chars(line)}\n") }
 
 fn describe(finding: Finding) -> Text {
-  range = notation.range_text(finding.range)
+  range = notation.statement_text([finding.range])
   match finding.fault {
     :not_on_shelf([]) => "not on the shelf: {range}; no library holds it"
     :not_on_shelf(holders) => "not on the shelf: {range}; send borrowers to {holders.join(" or ")}"

@@ -15,16 +15,15 @@ pub fn Statement.parse(text: Str, published: Published) -> Statement {
   Statement { text, listed: expand(notation.parse_statement(text), published) }
 }
 
-// Returns the new statement for a library. Its ranges are proved exact but the notation isn't, so
-// the text is expanded again on every call.
+// Returns the new statement for a library.
 pub fn Statement.of_holdings(published: Published, held: [Bool]) -> Statement {
   require held.size == published.issues.size
 
   claim result.listed == held
   claim expand(notation.parse_statement(result.text), published) == held
 
-  text = notation.statement_text(condense(published, held))
-  statement = Statement.parse(text, published) catch _ { panic("a new statement can be read") }
-  if statement.listed != held { panic("a new statement expands to the issues that are held") }
-  statement
+  // So the text has no false gap and no false whole, since those ranges have none.
+  claim notation.parse_statement(result.text) == condense(published, held)
+
+  Statement { text: notation.statement_text(condense(published, held)), listed: held }
 }
