@@ -32,6 +32,43 @@ pub data Period {
 
 pub type Numbering = restarts | continuous
 
+// What a pattern declares, stated of one issue at a time. The claims below hold the code to this.
+
+// A cover has the places that an entry combines, or else one place that no entry has.
+spec fn is_cover(combined: [Text], first: Int, last: Int) -> Bool {
+  combined.any(
+    entry => places_in(entry) is some(places) and places.first == first and places.last == last
+  )
+    or (first == last
+      and not combined.any(
+        entry => places_in(entry) is some(places) and places.first <= first <= places.last
+      ))
+}
+
+spec fn places_in(entry: Str) -> Numbers? {
+  notation.parse_numbers(entry) catch _ { none }
+}
+
+spec fn Period.has_cover(self, first: Int, last: Int) -> Bool {
+  1 <= first <= last <= @issues_per_volume and is_cover(@combined, first, last)
+}
+
+// The number that comes just before the first one in a volume.
+spec fn Period.number_before(self, volume: Int) -> Int {
+  match @numbering {
+    :restarts => @first_number - 1
+    :continuous => @first_number - 1 + (volume - @first_volume) * @issues_per_volume
+  }
+}
+
+spec fn Period.plans(self, issue: Issue) -> Bool {
+  before = @number_before(issue.volume.number)
+  issue.volume.series == @series
+    and @first_volume <= issue.volume.number <= @last_volume
+    and issue.year == @first_year + (issue.volume.number - @first_volume) / @volumes_per_year
+    and @has_cover(issue.numbers.first - before, issue.numbers.last - before)
+}
+
 pub type PatternError =
   | unreadable(entry: Text, reason: Text)
   | not_combined(entry: Text)
@@ -59,12 +96,36 @@ pub fn Pattern.published(self) -> Published {
 }
 
 fn Period.add_issues(self, edit planned: Published) {
+  claim if succeeds {
+    every issue: Issue {
+      planned.issues.has(issue) == ((old planned).issues.has(issue) or @plans(issue))
+    }
+  }
+
   places = @places()
   var first_number: Int = @first_number
   for number in @first_volume..=@last_volume {
+    invariant first_number == @number_before(number) + 1
+    invariant every issue: Issue {
+      planned.issues.has(issue)
+        == ((old planned).issues.has(issue) or (@plans(issue) and issue.volume.number < number))
+    }
+
     volume = Volume { series: @series, number }
     year = @first_year + (number - @first_volume) / @volumes_per_year
-    for place in places {
+    spec earlier = planned.issues
+    for done, place in places {
+      invariant every issue: Issue {
+        planned.issues.has(issue)
+          == (earlier.has(issue)
+            or (issue.volume == volume
+              and issue.year == year
+              and places[..done].any(
+                cover => issue.numbers.first == first_number + cover.first - 1
+                  and issue.numbers.last == first_number + cover.last - 1
+              )))
+      }
+
       numbers = Numbers {
         first: first_number + place.first - 1,
         last: first_number + place.last - 1,
@@ -73,14 +134,43 @@ fn Period.add_issues(self, edit planned: Published) {
       planned.add(Issue { volume, numbers, year }) catch e { fail PatternError.out_of_order(e) }
     }
 
+    prove every issue: Issue {
+      if @plans(issue) and issue.volume.number == number {
+        places.has(Numbers {
+          first: issue.numbers.first - first_number + 1,
+          last: issue.numbers.last - first_number + 1,
+        })
+      }
+    }
+
+    prove every issue: Issue {
+      planned.issues.has(issue)
+        == (earlier.has(issue) or (@plans(issue) and issue.volume.number == number))
+    }
+
     if @numbering is :continuous { first_number += @issues_per_volume }
   }
 }
 
 // Returns the places that each issue of a volume takes, such as 1, 2/3 and 4.
 fn Period.places(self) -> List<Numbers> {
+  claim if succeeds {
+    every places: Numbers { result.has(places) == @has_cover(places.first, places.last) }
+  }
+
   var places = List.filled_by(@issues_per_volume, at => Numbers.single(at + 1))
-  for entry in @combined {
+  for done, entry in @combined {
+    invariant places.size == @issues_per_volume
+    invariant every at, cover in places {
+      cover.first <= at + 1 <= cover.last and is_cover(@combined[..done], cover.first, cover.last)
+    }
+
+    invariant every earlier in @combined[..done] {
+      places_in(earlier) is some(cover)
+        and 1 <= cover.first < cover.last <= places.size
+        and every at in cover.first - 1..cover.last { places[at] == cover }
+    }
+
     combined = notation.parse_numbers(entry) catch e {
       fail PatternError.unreadable(entry, e.message)
     }
@@ -93,6 +183,11 @@ fn Period.places(self) -> List<Numbers> {
     parts.fill(combined)
   }
 
+  prove every cover: Numbers {
+    if @has_cover(cover.first, cover.last) { places[cover.first - 1] == cover }
+  }
+
+  prove every cover: Numbers { places.has(cover) == @has_cover(cover.first, cover.last) }
   places.dedup()
   places
 }
