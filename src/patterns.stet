@@ -69,6 +69,36 @@ spec fn Period.plans(self, issue: Issue) -> Bool {
     and @has_cover(issue.numbers.first - before, issue.numbers.last - before)
 }
 
+spec fn Pattern.plans(self, issue: Issue) -> Bool { @periods.any(period => period.plans(issue)) }
+
+spec fn ranges_in(entry: Str) -> List<Range> {
+  notation.parse_statement(entry) catch _ { [] }
+}
+
+spec fn is_named_in(entries: [Text], issue: Issue) -> Bool {
+  entries.any(entry => ranges_in(entry).any(range => range.covers(issue)))
+}
+
+spec fn is_entry_for(entry: Str, issue: Issue) -> Bool {
+  ranges_in(entry) is [range]
+    and range.from.volume == issue.volume
+    and range.from.numbers == issue.numbers
+}
+
+// An issue that was combined just once takes its year from its first part.
+spec fn starts_with(issue: Issue, part: Issue) -> Bool {
+  part.volume == issue.volume
+    and part.numbers.first == issue.numbers.first
+    and part.year == issue.year
+}
+
+pub spec fn Pattern.declares(self, issue: Issue) -> Bool {
+  is_as_planned = @plans(issue) and not is_named_in(@combined, issue)
+  is_merged = @combined.any(entry => is_entry_for(entry, issue))
+    and any part: Issue { @plans(part) and starts_with(issue, part) }
+  (is_as_planned or is_merged) and not is_named_in(@never_published, issue)
+}
+
 pub type PatternError =
   | unreadable(entry: Text, reason: Text)
   | not_combined(entry: Text)
@@ -89,10 +119,28 @@ pub fn PatternError.message(self) -> Text {
 }
 
 pub fn Pattern.published(self) -> Published {
+  claim if succeeds {
+    every issue: Issue { result.issues.has(issue) == @declares(issue) }
+  }
+
   var planned = Published()
-  for period in @periods { period.add_issues(edit planned) }
-  planned = with_combined(planned, @combined)
-  without(planned, @never_published.flat_map(entry => planned_ranges(entry, planned)))
+  for done, period in @periods {
+    invariant every issue: Issue {
+      planned.issues.has(issue) == @periods[..done].any(earlier => earlier.plans(issue))
+    }
+
+    period.add_issues(edit planned)
+  }
+
+  prove every issue: Issue { planned.issues.has(issue) == @plans(issue) }
+  merged = with_combined(planned, @combined)
+  never_published = @never_published.flat_map(entry => planned_ranges(entry, merged))
+  prove never_published == @never_published.flat_map(entry => ranges_in(entry))
+  prove every issue: Issue {
+    never_published.any(range => range.covers(issue)) == is_named_in(@never_published, issue)
+  }
+
+  without(merged, never_published)
 }
 
 fn Period.add_issues(self, edit planned: Published) {
@@ -194,8 +242,39 @@ fn Period.places(self) -> List<Numbers> {
 
 // Merges the planned issues that each entry, such as "v.2:no.11/12", names.
 fn with_combined(planned: Published, entries: [Text]) -> Published {
+  claim if succeeds {
+    every issue: Issue {
+      result.issues.has(issue)
+        == ((planned.issues.has(issue) and not is_named_in(entries, issue))
+          or (entries.any(entry => is_entry_for(entry, issue))
+            and planned.issues.any(part => starts_with(issue, part))))
+    }
+  }
+
   var merged = copy planned.issues, is_merged = List.filled(planned.issues.size, false)
-  for entry in entries {
+  for done, entry in entries {
+    invariant merged.size == planned.issues.size and is_merged.size == planned.issues.size
+    invariant every at, part in planned.issues {
+      is_merged[at] == is_named_in(entries[..done], part)
+    }
+
+    invariant every at, part in planned.issues { is_merged[at] or merged[at] == part }
+    invariant every at, issue in merged {
+      if is_merged[at] {
+        entries[..done].any(earlier => is_entry_for(earlier, issue))
+          and planned.issues.any(part => starts_with(issue, part))
+      }
+    }
+
+    invariant every issue: Issue {
+      every at, part in planned.issues {
+        if starts_with(issue, part)
+            and entries[..done].any(earlier => is_entry_for(earlier, issue)) {
+          is_merged[at] and merged[at] == issue
+        }
+      }
+    }
+
     [range] = parse_entry(entry) else fail PatternError.not_combined(entry)
     numbers = range.from.numbers else fail PatternError.not_combined(entry)
     if range.from != range.to or not numbers.is_combined() { fail PatternError.not_combined(entry) }
@@ -228,6 +307,8 @@ fn without(planned: Published, never_published: [Range]) -> Published {
 }
 
 fn planned_ranges(entry: Str, planned: Published) -> List<Range> {
+  claim if succeeds { result == ranges_in(entry) }
+
   named = parse_entry(entry)
   if named.any(range => locate_exactly(range, planned) is none) {
     fail PatternError.not_planned(entry)
