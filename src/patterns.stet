@@ -1,4 +1,6 @@
 // A journal's declared publishing pattern, and the issues that it stands for.
+part declared
+
 import json { Json }
 import ./issues { Issue, Numbers, OutOfOrder, Published, Volume, first_series }
 import ./notation
@@ -32,73 +34,6 @@ pub data Period {
 
 pub type Numbering = restarts | continuous
 
-// What a pattern declares, stated of one issue at a time. The claims below hold the code to this.
-
-// A cover has the places that an entry combines, or else one place that no entry has.
-spec fn is_cover(combined: [Text], first: Int, last: Int) -> Bool {
-  combined.any(
-    entry => places_in(entry) is some(places) and places.first == first and places.last == last
-  )
-    or (first == last
-      and not combined.any(
-        entry => places_in(entry) is some(places) and places.first <= first <= places.last
-      ))
-}
-
-spec fn places_in(entry: Str) -> Numbers? {
-  notation.parse_numbers(entry) catch _ { none }
-}
-
-spec fn Period.has_cover(self, first: Int, last: Int) -> Bool {
-  1 <= first <= last <= @issues_per_volume and is_cover(@combined, first, last)
-}
-
-// The number that comes just before the first one in a volume.
-spec fn Period.number_before(self, volume: Int) -> Int {
-  match @numbering {
-    :restarts => @first_number - 1
-    :continuous => @first_number - 1 + (volume - @first_volume) * @issues_per_volume
-  }
-}
-
-spec fn Period.plans(self, issue: Issue) -> Bool {
-  before = @number_before(issue.volume.number)
-  issue.volume.series == @series
-    and @first_volume <= issue.volume.number <= @last_volume
-    and issue.year == @first_year + (issue.volume.number - @first_volume) / @volumes_per_year
-    and @has_cover(issue.numbers.first - before, issue.numbers.last - before)
-}
-
-spec fn Pattern.plans(self, issue: Issue) -> Bool { @periods.any(period => period.plans(issue)) }
-
-spec fn ranges_in(entry: Str) -> List<Range> {
-  notation.parse_statement(entry) catch _ { [] }
-}
-
-spec fn is_named_in(entries: [Text], issue: Issue) -> Bool {
-  entries.any(entry => ranges_in(entry).any(range => range.covers(issue)))
-}
-
-spec fn is_entry_for(entry: Str, issue: Issue) -> Bool {
-  ranges_in(entry) is [range]
-    and range.from.volume == issue.volume
-    and range.from.numbers == issue.numbers
-}
-
-// An issue that was combined just once takes its year from its first part.
-spec fn starts_with(issue: Issue, part: Issue) -> Bool {
-  part.volume == issue.volume
-    and part.numbers.first == issue.numbers.first
-    and part.year == issue.year
-}
-
-pub spec fn Pattern.declares(self, issue: Issue) -> Bool {
-  is_as_planned = @plans(issue) and not is_named_in(@combined, issue)
-  is_merged = @combined.any(entry => is_entry_for(entry, issue))
-    and any part: Issue { @plans(part) and starts_with(issue, part) }
-  (is_as_planned or is_merged) and not is_named_in(@never_published, issue)
-}
-
 pub type PatternError =
   | unreadable(entry: Text, reason: Text)
   | not_combined(entry: Text)
@@ -123,8 +58,25 @@ pub fn Pattern.published(self) -> Published {
     every issue: Issue { result.issues.has(issue) == @declares(issue) }
   }
 
+  // A lost number would make its volume look complete, and one that never appeared would be a
+  // false gap. So a period's number is on a cover unless `never_published` has that very number.
+  claim if succeeds {
+    every cited: Citation {
+      if @periods.any(period => period.has(cited)) {
+        result.issues.any(issue => cited.is_on(issue))
+          != is_named_in(@never_published, cited.alone())
+      }
+    }
+  }
+
   var planned = Published()
   for done, period in @periods {
+    invariant every cited: Citation {
+      if @periods[..done].any(earlier => earlier.has(cited)) {
+        planned.issues.any(issue => cited.is_on(issue))
+      }
+    }
+
     invariant every issue: Issue {
       planned.issues.has(issue) == @periods[..done].any(earlier => earlier.plans(issue))
     }
@@ -140,6 +92,19 @@ pub fn Pattern.published(self) -> Published {
     never_published.any(range => range.covers(issue)) == is_named_in(@never_published, issue)
   }
 
+  prove every cited: Citation {
+    if @periods.any(period => period.has(cited)) { merged.issues.any(issue => cited.is_on(issue)) }
+  }
+
+  prove every range in never_published { splits_nothing(range, merged) }
+  prove every issue in merged.issues {
+    every cited: Citation {
+      if cited.is_on(issue) {
+        is_named_in(@never_published, cited.alone()) == is_named_in(@never_published, issue)
+      }
+    }
+  }
+
   without(merged, never_published)
 }
 
@@ -150,10 +115,22 @@ fn Period.add_issues(self, edit planned: Published) {
     }
   }
 
+  claim if succeeds {
+    every cited: Citation {
+      if @has(cited) { planned.issues.any(issue => cited.is_on(issue)) }
+    }
+  }
+
   places = @places()
   var first_number: Int = @first_number
   for number in @first_volume..=@last_volume {
     invariant first_number == @number_before(number) + 1
+    invariant every cited: Citation {
+      if @has(cited) and cited.volume.number < number {
+        planned.issues.any(issue => cited.is_on(issue))
+      }
+    }
+
     invariant every issue: Issue {
       planned.issues.has(issue)
         == ((old planned).issues.has(issue) or (@plans(issue) and issue.volume.number < number))
@@ -206,6 +183,12 @@ fn Period.places(self) -> List<Numbers> {
     every places: Numbers { result.has(places) == @has_cover(places.first, places.last) }
   }
 
+  claim if succeeds {
+    every place in 1..=@issues_per_volume {
+      result.any(cover => cover.first <= place <= cover.last)
+    }
+  }
+
   var places = List.filled_by(@issues_per_volume, at => Numbers.single(at + 1))
   for done, entry in @combined {
     invariant places.size == @issues_per_volume
@@ -251,8 +234,22 @@ fn with_combined(planned: Published, entries: [Text]) -> Published {
     }
   }
 
+  claim if succeeds {
+    every part in planned.issues {
+      result.issues.any(
+        issue => issue.volume == part.volume and issue.numbers.contains(part.numbers)
+      )
+    }
+  }
+
   var merged = copy planned.issues, is_merged = List.filled(planned.issues.size, false)
   for done, entry in entries {
+    invariant every at, part in planned.issues {
+      at < merged.size
+        and merged[at].volume == part.volume
+        and merged[at].numbers.contains(part.numbers)
+    }
+
     invariant merged.size == planned.issues.size and is_merged.size == planned.issues.size
     invariant every at, part in planned.issues {
       is_merged[at] == is_named_in(entries[..done], part)
@@ -308,6 +305,9 @@ fn without(planned: Published, never_published: [Range]) -> Published {
 
 fn planned_ranges(entry: Str, planned: Published) -> List<Range> {
   claim if succeeds { result == ranges_in(entry) }
+  claim if succeeds {
+    every range in result { splits_nothing(range, planned) }
+  }
 
   named = parse_entry(entry)
   if named.any(range => locate_exactly(range, planned) is none) {
@@ -321,9 +321,19 @@ fn parse_entry(entry: Str) -> List<Range> {
   notation.parse_statement(entry) catch e { fail PatternError.unreadable(entry, e.message) }
 }
 
+spec fn splits_nothing(range: Range, planned: Published) -> Bool {
+  every issue in planned.issues {
+    every cited: Citation {
+      if cited.is_on(issue) { range.covers(cited.alone()) == range.covers(issue) }
+    }
+  }
+}
+
 // Like `Range.locate`, but it's none if an end isn't planned or splits a combined issue. An
 // exception like that is a slip, and to guess at it could hide a real gap.
 fn locate_exactly(range: Range, planned: Published) -> (Size, Size)? {
+  claim if result is not none { splits_nothing(range, planned) }
+
   (start, end) = range.locate(planned)
   if start == end { return none }
 

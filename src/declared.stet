@@ -1,0 +1,89 @@
+// What a pattern declares, stated of one issue at a time. The claims in patterns.stet hold the code
+// to this, so keep the two apart.
+part of patterns
+
+spec fn places_in(entry: Str) -> Numbers? {
+  notation.parse_numbers(entry) catch _ { none }
+}
+
+// A cover has the places that an entry combines, or else one place that no entry has.
+spec fn is_cover(combined: [Text], first: Int, last: Int) -> Bool {
+  is_entry = any entry in combined {
+    places_in(entry) is some(places) and places.first == first and places.last == last
+  }
+
+  is_in_entry = any entry in combined {
+    places_in(entry) is some(places) and places.first <= first <= places.last
+  }
+
+  is_entry or (first == last and not is_in_entry)
+}
+
+spec fn Period.has_cover(self, first: Int, last: Int) -> Bool {
+  1 <= first <= last <= @issues_per_volume and is_cover(@combined, first, last)
+}
+
+// The number that comes just before the first one in a volume.
+spec fn Period.number_before(self, volume: Int) -> Int {
+  match @numbering {
+    :restarts => @first_number - 1
+    :continuous => @first_number - 1 + (volume - @first_volume) * @issues_per_volume
+  }
+}
+
+spec fn Period.plans(self, issue: Issue) -> Bool {
+  before = @number_before(issue.volume.number)
+  issue.volume.series == @series
+    and @first_volume <= issue.volume.number <= @last_volume
+    and issue.year == @first_year + (issue.volume.number - @first_volume) / @volumes_per_year
+    and @has_cover(issue.numbers.first - before, issue.numbers.last - before)
+}
+
+spec fn Pattern.plans(self, issue: Issue) -> Bool { @periods.any(period => period.plans(issue)) }
+
+spec fn ranges_in(entry: Str) -> List<Range> {
+  notation.parse_statement(entry) catch _ { [] }
+}
+
+spec fn is_named_in(entries: [Text], issue: Issue) -> Bool {
+  entries.any(entry => ranges_in(entry).any(range => range.covers(issue)))
+}
+
+spec fn is_entry_for(entry: Str, issue: Issue) -> Bool {
+  ranges_in(entry) is [range]
+    and range.from.volume == issue.volume
+    and range.from.numbers == issue.numbers
+}
+
+// An issue that was combined just once takes its year from its first part.
+spec fn starts_with(issue: Issue, part: Issue) -> Bool {
+  part.volume == issue.volume
+    and part.numbers.first == issue.numbers.first
+    and part.year == issue.year
+}
+
+// A published issue is a planned one that no exception touches, or one that `combined` makes of
+// several. Either way, `never_published` doesn't name it.
+pub spec fn Pattern.declares(self, issue: Issue) -> Bool {
+  is_as_planned = @plans(issue) and not is_named_in(@combined, issue)
+  is_merged = @combined.any(entry => is_entry_for(entry, issue))
+    and any part: Issue { @plans(part) and starts_with(issue, part) }
+  (is_as_planned or is_merged) and not is_named_in(@never_published, issue)
+}
+
+// One number of one volume, as a borrower would ask for it, whichever cover it's on.
+data Citation { volume: Volume, number: Int }
+
+spec fn Citation.is_on(self, issue: Issue) -> Bool {
+  issue.volume == @volume and issue.numbers.first <= @number <= issue.numbers.last
+}
+
+spec fn Citation.alone(self) -> Issue {
+  Issue { volume: @volume, numbers: Numbers.single(@number), year: 0 }
+}
+
+spec fn Period.has(self, cited: Citation) -> Bool {
+  cited.volume.series == @series
+    and @first_volume <= cited.volume.number <= @last_volume
+    and 1 <= cited.number - @number_before(cited.volume.number) <= @issues_per_volume
+}
