@@ -23,6 +23,21 @@ pub fn Range.covers(self, issue: Issue) -> Bool {
   not @from.follows(issue) and not @to.precedes(issue)
 }
 
+// Nearly every claim is stated with `covers`, so a slip there would be on both sides of them. This
+// says what it means without its helpers: the order is that of (series, volume, number).
+pub proof fn covers_what_lies_between(range: Range, issue: Issue) {
+  spec (from, to, volume) = (range.from, range.to, issue.volume)
+  spec lowest = (from.volume.series, from.volume.number, from.numbers?.first else Int.min_value())
+  spec highest = (to.volume.series, to.volume.number, to.numbers?.last else Int.max_value())
+
+  claim range.covers(issue)
+    == (lowest <= (volume.series, volume.number, issue.numbers.last)
+      and (volume.series, volume.number, issue.numbers.first) <= highest)
+
+  // A volume that's named by itself stands for all of its own issues, and for no other's.
+  claim if from == to and from.numbers is none { range.covers(issue) == (volume == from.volume) }
+}
+
 // Returns where the issues that this range covers start and end in the published list.
 pub fn Range.locate(self, published: Published) -> (Size, Size) {
   claim result.0 <= result.1 <= published.issues.size
