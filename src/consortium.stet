@@ -1,7 +1,7 @@
 // Reads the two inputs: the journals' patterns, and the issues on each library's shelves.
 import csv
 import json
-import ./issues { Published, Volume, first_series }
+import ./issues { Issue, Published, Volume, first_series }
 import ./notation
 import ./patterns { Count, Name, Pattern }
 import ./ranges { Endpoint, Range }
@@ -15,8 +15,29 @@ pub type Journal {
   pub readonly published: Published,
   held_by_library: Map<Text, List<Bool>> = Map(),
 }
+  claim every _, held in @held_by_library { held.size == @published.issues.size and held.has(true) }
 
-pub type Consortium { pub readonly journals: Map<Text, Journal> }
+// Says whether the library has the published issue at this position.
+pub spec fn Journal.is_held(self, library: Str, at: Int) -> Bool {
+  @held_by_library.get(library) is some(held) and held.get(at) == true
+}
+
+// `rows` has the rows of the holdings that were accepted.
+pub type Consortium {
+  pub readonly journals: Map<Text, Journal>,
+  rows: ProofOnly<List<Row>> = proof_only([]),
+}
+  claim every id, journal in @journals { journal.id == id }
+
+  // **Exact shelves.** A library holds the issues that its own rows name, and no others.
+  claim every id, journal in @journals {
+    every library: Text {
+      every at, issue in journal.published.issues {
+        journal.is_held(library, at)
+          == @rows.any(row => row.journal == id and row.library == library and row.names(issue))
+      }
+    }
+  }
 
 // Every mistake that was found in a file, so that they can all be mended at once.
 pub data BadInput { problems: List<Text> }
@@ -42,6 +63,15 @@ pub fn Consortium.from_patterns(patterns_json: Str) -> Consortium {
 }
 
 data Row is csv.Csv { library: Name, journal: Text, series: Count?, volume: Size, number: Text }
+
+// A row names an issue of its volume if all of its numbers are on that issue's cover.
+spec fn Row.names(self, issue: Issue) -> Bool {
+  numbers = notation.parse_numbers(@number) catch _ { return false }
+  issue.volume.series == (@series else 1)
+    and issue.volume.number == @volume
+    and issue.numbers.first <= numbers.first
+    and numbers.last <= issue.numbers.last
+}
 
 data BadRow { reason: Text }
 
@@ -70,17 +100,39 @@ pub fn Consortium.add_holdings(edit self, holdings_csv: Str) {
 fn syntax_problem(error: csv.ParseError) -> Text { "line {error.line}: {error.kind.message()}" }
 
 fn Consortium.shelve(edit self, row: Row) {
+  // A row is refused only if it isn't a published issue of a declared journal.
+  claim succeeds
+    == ((old @journals).get(row.journal) is some(journal)
+      and journal.published.issues.any(issue => row.names(issue)))
+  claim @rows == if succeeds { old @rows + [row] } else { old @rows }
+
   edit journal = @journals.get(row.journal)
     else fail BadRow { reason: "journal \"{row.journal}\" has no pattern" }
-  at = row.position_in(journal.published)
-  issue_count = journal.published.issues.size
-  edit held =
-    journal.held_by_library.get_or_insert_by(row.library, () => List.filled(issue_count, false))
+  journal.add_copy(row.library, row.position_in(journal.published))
+  @rows = proof_only(@rows + [row])
+}
+
+fn Journal.add_copy(edit self, library: Str, at: Size) {
+  require at < @published.issues.size
+
+  claim @id == old @id and @title == old @title and @published == old @published
+  claim every other: Text {
+    every position in 0..@published.issues.size {
+      @is_held(other, position)
+        == ((old self).is_held(other, position) or (other == library and position == at))
+    }
+  }
+
+  issue_count = @published.issues.size
+  edit held = @held_by_library.get_or_insert_by(library, () => List.filled(issue_count, false))
   held[at] = true
 }
 
 // Finds the one published issue that has all of the row's numbers.
 fn Row.position_in(self, published: Published) -> Size {
+  claim if succeeds { result < published.issues.size }
+  claim every at, issue in published.issues { @names(issue) == (succeeds and result == at) }
+
   numbers = notation.parse_numbers(@number) catch _ {
     fail BadRow { reason: "\"{@number}\" isn't an issue number such as 3 or 7/8" }
   }
@@ -95,8 +147,25 @@ fn Row.position_in(self, published: Published) -> Size {
   fail BadRow { reason: "{notation.endpoint_text(named)} isn't a published issue of {@journal}" }
 }
 
+pub spec fn Journal.has_shelf(self, shelf: Shelf) -> Bool {
+  shelf.held.size == @published.issues.size
+    and shelf.held.has(true)
+    and every at, is_held in shelf.held { is_held == @is_held(shelf.library, at) }
+}
+
 // Returns a shelf for each library that has any of the journal's issues, in order of their names.
 pub fn Journal.shelves(self) -> List<Shelf> {
+  claim every shelf in result { @has_shelf(shelf) }
+  claim every library: Text {
+    every at in 0..@published.issues.size {
+      if @is_held(library, at) { result.any(shelf => shelf.library == library) }
+    }
+  }
+
+  claim every later in 0..result.size {
+    every earlier in 0..later { result[earlier].library < result[later].library }
+  }
+
   @held_by_library
     .map((library, held) => Shelf { library, held })
     .sorted_by(shelf => shelf.library[..])
