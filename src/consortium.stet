@@ -22,6 +22,11 @@ pub spec fn Journal.is_held(self, library: Str, at: Int) -> Bool {
   @held_by_library.get(library) is some(held) and held.get(at) == true
 }
 
+spec fn Journal.follows(self, pattern: Pattern) -> Bool {
+  @title == pattern.title
+    and every issue: Issue { @published.issues.has(issue) == pattern.declares(issue) }
+}
+
 // `rows` has the rows of the holdings that were accepted.
 pub type Consortium {
   pub readonly journals: Map<Text, Journal>,
@@ -39,16 +44,50 @@ pub type Consortium {
     }
   }
 
+  // Shelving changes no journal's published issues.
+  claim every method {
+    @journals.keys() == (old @journals).keys() and every id, was in old @journals {
+      @journals.get(id) is some(journal)
+        and journal.title == was.title
+        and journal.published == was.published
+    }
+  }
+
 // Every mistake that was found in a file, so that they can all be mended at once.
 pub data BadInput { problems: List<Text> }
 
 pub fn Consortium.from_patterns(patterns_json: Str) -> Consortium {
+  claim if succeeds { result.rows.is_empty() }
+
+  // Each pattern in the file gets a journal of its own, in the same order.
+  claim if succeeds {
+    any json.decode_strict<List<Pattern>> returned declared {
+      result.journals.keys() == declared.map(pattern => pattern.id) and every pattern in declared {
+        result.journals.get(pattern.id) is some(journal) and journal.follows(pattern)
+      }
+    }
+  }
+
   declared = json.decode_strict<List<Pattern>>(patterns_json) catch e {
     fail BadInput { problems: ["{e}"] }
   }
 
   var journals = Map<Text, Journal>(), problems = List<Text>()
-  for pattern in declared {
+  for done, pattern in declared {
+    invariant every id, journal in journals {
+      journal.id == id and journal.held_by_library.is_empty()
+    }
+
+    invariant if problems.is_empty() {
+      journals.keys() == declared[..done].map(earlier => earlier.id)
+    }
+
+    invariant if problems.is_empty() {
+      every earlier in declared[..done] {
+        journals.get(earlier.id) is some(journal) and journal.follows(earlier)
+      }
+    }
+
     if journals.has(pattern.id) { problems.push("journal {pattern.id}: it's declared twice") }
     published = pattern.published() catch e {
       problems.push("journal {pattern.id}: {e.message()}")
@@ -76,16 +115,41 @@ spec fn Row.names(self, issue: Issue) -> Bool {
 data BadRow { reason: Text }
 
 pub fn Consortium.add_holdings(edit self, holdings_csv: Str) {
+  claim if succeeds { Consortium.shelve_all returned _ }
+
   var rows = csv.named_reader(holdings_csv, ',') catch e {
     fail BadInput { problems: [syntax_problem(e)] }
   }
 
-  var problems = csv.column_names<Row>()
+  problems = csv.column_names<Row>()
     .filter(column => not rows.names.any(name => name.trim() == column))
     .map(column => "the header has no column \"{column}\"")
   if not problems.is_empty() { fail BadInput { problems } }
 
+  @shelve_all(edit rows)
+}
+
+fn Consortium.shelve_all(edit self, edit rows: csv.Reader) {
+  // No row is passed over: the file is read to its end, and each row is shelved as it was read.
+  claim if succeeds { last csv.Reader.next returned false }
+  claim if succeeds {
+    csv.Reader.next.calls.size == csv.Reader.decode<Row>.calls.size + 1
+  }
+
+  claim if succeeds { csv.Reader.decode<Row> never failed }
+  claim if succeeds {
+    every csv.Reader.decode<Row> returned row { @rows.has(row) }
+  }
+
+  claim every row in @rows { (old @rows).has(row) or csv.Reader.decode<Row> returned row }
+
+  var problems = List<Text>()
   while rows.next() catch e { fail BadInput { problems: problems + [syntax_problem(e)] } } {
+    invariant csv.Reader.next.calls.size == csv.Reader.decode<Row>.calls.size
+    invariant not problems.is_empty() or csv.Reader.decode<Row> never failed
+    invariant not problems.is_empty()
+      or every csv.Reader.decode<Row> returned row { @rows.has(row) }
+
     @shelve(rows.decode<Row>(csv.RecordOptions { trim_cells: true })) catch e {
       problems.push(match e {
         csv.RecordError(cell) => "line {rows.line}: {cell.column} {cell.message}"
