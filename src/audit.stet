@@ -1,12 +1,12 @@
 // Compares what the old and the new statements list, to find where borrowers were misdirected.
 import glue
 import scan
-import ./condense { range_between }
+import ./condense { condense, range_between }
 import ./consortium { Journal, Shelf }
-import ./issues { Published }
+import ./issues { Issue, Published }
 import ./notation
 import ./old_summarizer { OldSummarizer, Piece }
-import ./ranges { Range }
+import ./ranges { Range, expand }
 import ./statement { Statement }
 
 // Both statements of one journal at one library.
@@ -21,7 +21,36 @@ pub data Finding { range: Range, issue_count: Size, fault: Fault }
 
 pub data NoOldStatement { journal: Text, library: Text, reason: Text }
 
+// The new statement is that of the library's own shelf, and each `listed` is what its text lists.
+pub spec fn Listing.is_from(self, journal: Journal) -> Bool {
+  journal.has_shelf(Shelf { library: @library, held: @new_statement.listed })
+    and notation.parse_statement(@new_statement.text) returns new_ranges
+    and new_ranges == condense(journal.published, @new_statement.listed)
+    and notation.parse_statement(@old_statement.text) returns old_ranges
+    and @old_statement.listed == expand(old_ranges, journal.published)
+}
+
 pub fn listings_of(journal: Journal) -> List<Listing> {
+  claim if succeeds {
+    every listing in result { listing.is_from(journal) }
+  }
+
+  claim if succeeds {
+    result.map(listing => listing.library) == journal.shelves().map(shelf => shelf.library)
+  }
+
+  // Each old statement was made from that same library's shelf.
+  claim if succeeds {
+    every listing in result {
+      any old_statement(of, shelf) returned statement {
+        of.id == journal.id
+          and shelf.library == listing.library
+          and shelf.held == listing.new_statement.listed
+          and statement == listing.old_statement
+      }
+    }
+  }
+
   journal.shelves().map(shelf => Listing {
     library: shelf.library,
     old_statement: old_statement(journal, shelf),
@@ -29,7 +58,30 @@ pub fn listings_of(journal: Journal) -> List<Listing> {
   })
 }
 
+spec fn is_piece_for(piece: Piece, issue: Issue) -> Bool {
+  piece.series == issue.volume.series
+    and piece.volume == issue.volume.number
+    and piece.number == notation.numbers_text(issue.numbers)
+}
+
 fn old_statement(journal: Journal, shelf: Shelf) -> Statement {
+  // The old summarizer is asked about the issues on the shelf, and its answer is used as it is.
+  claim before OldSummarizer.summarize(pieces) {
+    every piece in pieces {
+      any at, issue in journal.published.issues {
+        shelf.held.get(at) == true and is_piece_for(piece, issue)
+      }
+    }
+      and every at, issue in journal.published.issues {
+        shelf.held.get(at) != true or pieces.any(piece => is_piece_for(piece, issue))
+      }
+  }
+
+  claim if succeeds { OldSummarizer.summarize returned result.text }
+  claim if succeeds {
+    result.listed == expand(notation.parse_statement(result.text), journal.published)
+  }
+
   var pieces = List<Piece>()
   for at, issue in journal.published.issues {
     if not shelf.held[at] { continue }
