@@ -118,6 +118,15 @@ pub fn findings(published: Published, listing: Listing, listings: [Listing]) -> 
     }
   }
 
+  claim every finding in result {
+    finding.issue_count == published.issues.count(issue => finding.range.covers(issue))
+      and finding.issue_count > 0
+  }
+
+  // No issue is counted twice, or under the other fault.
+  claim result.sum(finding => finding.not_on_shelf_count()) == listing.not_on_shelf_count()
+  claim result.sum(finding => finding.not_listed_count()) == listing.not_listed_count()
+
   faults = List.filled_by(published.issues.size, at => fault_at(at, listing, listings))
   var found = List<Finding>(), start = 0
   for at, fault in faults {
@@ -128,9 +137,21 @@ pub fn findings(published: Published, listing: Listing, listings: [Listing]) -> 
         == (done < start and faults[done] is not none)
     }
 
+    invariant found.sum(finding => finding.not_on_shelf_count())
+      == count_only_in(listing.old_statement.listed, listing.new_statement.listed, start)
+    invariant found.sum(finding => finding.not_listed_count())
+      == count_only_in(listing.new_statement.listed, listing.old_statement.listed, start)
+    invariant every finding in found {
+      finding.issue_count == published.issues.count(issue => finding.range.covers(issue))
+        and finding.issue_count > 0
+    }
+
     if at + 1 < faults.size and faults[at + 1] == fault { continue }
+    proof counts_a_run(listing.old_statement.listed, listing.new_statement.listed, start, at + 1)
+    proof counts_a_run(listing.new_statement.listed, listing.old_statement.listed, start, at + 1)
     if fault is some(shared) {
       range = range_between(published, start, at)
+      proof counts_a_range(range, published.issues, start, at + 1)
       found.push(Finding { range, issue_count: at + 1 - start, fault: shared })
     }
 
@@ -138,6 +159,50 @@ pub fn findings(published: Published, listing: Listing, listings: [Listing]) -> 
   }
 
   found
+}
+
+pub spec fn Finding.not_on_shelf_count(self) -> Int {
+  if @fault is :not_on_shelf(_) { @issue_count } else { 0 }
+}
+
+pub spec fn Finding.not_listed_count(self) -> Int {
+  if @fault is :not_listed { @issue_count } else { 0 }
+}
+
+pub spec fn Listing.not_on_shelf_count(self) -> Int {
+  count_only_in(@old_statement.listed, @new_statement.listed, @new_statement.listed.size)
+}
+
+pub spec fn Listing.not_listed_count(self) -> Int {
+  count_only_in(@new_statement.listed, @old_statement.listed, @new_statement.listed.size)
+}
+
+// Counts the positions before `end` that one set of issues has and the other lacks.
+spec fn count_only_in(one: [Bool], other: [Bool], end: Int) -> Int {
+  range_list(0, end).count(at => one.get(at) == true and other.get(at) != true)
+}
+
+proof fn counts_a_run(one: [Bool], other: [Bool], start: Int, end: Int) {
+  require 0 <= start < end <= one.size and one.size == other.size
+  require every at in start..end {
+    (one[at] and not other[at]) == (one[start] and not other[start])
+  }
+
+  claim count_only_in(one, other, end)
+    == count_only_in(one, other, start)
+      + if one[start] and not other[start] { end - start } else { 0 }
+}
+
+proof fn counts_a_range(range: Range, issues: [Issue], start: Int, end: Int) {
+  require 0 <= start <= end <= issues.size
+  require every at, issue in issues { range.covers(issue) == (start <= at < end) }
+
+  claim issues.count(issue => range.covers(issue)) == end - start
+
+  prove issues[..start].count(issue => range.covers(issue)) == 0
+  prove issues[start..end].count(issue => range.covers(issue)) == end - start
+  prove issues[end..].count(issue => range.covers(issue)) == 0
+  prove issues == issues[..start] + issues[start..end] + issues[end..]
 }
 
 spec fn holds(listing: Listing, at: Int) -> Bool { listing.new_statement.listed.get(at) == true }
