@@ -30,13 +30,24 @@ pub spec fn Listing.is_from(self, journal: Journal) -> Bool {
     and @old_statement.listed == expand(old_ranges, journal.published)
 }
 
+pub spec fn has_every_holder(listings: [Listing], journal: Journal) -> Bool {
+  every library: Text {
+    every at in 0..journal.published.issues.size {
+      if journal.is_held(library, at) { listings.any(listing => listing.library == library) }
+    }
+  }
+}
+
 pub fn listings_of(journal: Journal) -> List<Listing> {
   claim if succeeds {
     every listing in result { listing.is_from(journal) }
   }
 
+  claim if succeeds { has_every_holder(result, journal) }
   claim if succeeds {
-    result.map(listing => listing.library) == journal.shelves().map(shelf => shelf.library)
+    every later in 0..result.size {
+      every earlier in 0..later { result[earlier].library < result[later].library }
+    }
   }
 
   // Each old statement was made from that same library's shelf.
@@ -168,6 +179,8 @@ pub spec fn Finding.not_on_shelf_count(self) -> Int {
 pub spec fn Finding.not_listed_count(self) -> Int {
   if @fault is :not_listed { @issue_count } else { 0 }
 }
+
+pub spec fn Listing.is_wrong(self) -> Bool { @old_statement.listed != @new_statement.listed }
 
 pub spec fn Listing.not_on_shelf_count(self) -> Int {
   count_only_in(@old_statement.listed, @new_statement.listed, @new_statement.listed.size)

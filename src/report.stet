@@ -1,30 +1,104 @@
 // The audit of a whole consortium, written for a librarian to read.
 import printf
-import ./audit { Finding, Listing }
+import ./audit { Fault, Finding, Listing }
 import ./consortium { Consortium, Journal }
 import ./notation
 
+data Audited { journal: Text, listing: Listing }
+
+// `audited` has the listings that were added.
 pub type Report {
   sections: Text = "",
   statement_count: Int = 0,
   wrong_statement_count: Int = 0,
   not_on_shelf_count: Int = 0,
   not_listed_count: Int = 0,
+  audited: ProofOnly<List<Audited>> = proof_only([]),
 }
+  claim @statement_count == @audited.size
+  claim @wrong_statement_count == @audited.count(entry => entry.listing.is_wrong())
+  claim @not_on_shelf_count == @audited.sum(entry => entry.listing.not_on_shelf_count())
+  claim @not_listed_count == @audited.sum(entry => entry.listing.not_listed_count())
 
 pub fn Report.of(consortium: Consortium) -> Report {
+  // Each library that holds any of a journal is audited for it, just once, and no other is.
+  claim if succeeds {
+    every entry in result.audited {
+      consortium.journals.get(entry.journal) is some(journal) and entry.listing.is_from(journal)
+    }
+  }
+
+  claim if succeeds {
+    every _, journal in consortium.journals { has_every_holder(result.audited, journal) }
+  }
+
+  claim if succeeds { has_no_repeats(result.audited) }
+
   var report = Report {}
   for _, journal in consortium.journals {
-    listings = audit.listings_of(journal)
-    for listing in listings {
-      report.add(journal, listing, audit.findings(journal.published, listing, listings))
+    invariant every entry in report.audited {
+      not _rest.has(entry.journal)
+        and consortium.journals.get(entry.journal) is some(done)
+        and entry.listing.is_from(done)
     }
+
+    invariant every id, done in consortium.journals {
+      _rest.has(id) or has_every_holder(report.audited, done)
+    }
+
+    invariant has_no_repeats(report.audited)
+
+    report.add_journal(journal)
   }
 
   report
 }
 
-pub fn Report.has_findings(self) -> Bool { @wrong_statement_count > 0 }
+spec fn has_every_holder(audited: [Audited], journal: Journal) -> Bool {
+  every library: Text {
+    every at in 0..journal.published.issues.size {
+      if journal.is_held(library, at) {
+        audited.any(entry => entry.journal == journal.id and entry.listing.library == library)
+      }
+    }
+  }
+}
+
+spec fn has_no_repeats(audited: [Audited]) -> Bool {
+  every later in 0..audited.size {
+    every earlier in 0..later {
+      audited[earlier].journal != audited[later].journal
+        or audited[earlier].listing.library != audited[later].listing.library
+    }
+  }
+}
+
+fn Report.add_journal(edit self, journal: Journal) {
+  claim if succeeds { (old @audited).is_prefix_of(@audited) }
+  claim if succeeds {
+    every entry in @audited[(old @audited).size..] {
+      entry.journal == journal.id and entry.listing.is_from(journal)
+    }
+  }
+
+  claim if succeeds { has_every_holder(@audited, journal) }
+  claim if succeeds { has_no_repeats(@audited[(old @audited).size..]) }
+
+  listings = audit.listings_of(journal)
+  for done, listing in listings {
+    invariant @audited
+      == old @audited
+        + listings[..done].map(added => Audited { journal: journal.id, listing: added })
+
+    @add(journal, listing, audit.findings(journal.published, listing, listings))
+  }
+}
+
+pub fn Report.has_findings(self) -> Bool {
+  claim result == @audited.any(entry => entry.listing.is_wrong())
+
+  @wrong_statement_count > 0
+}
 
 pub fn Report.text(self) -> Text {
   @sections
@@ -34,26 +108,52 @@ pub fn Report.text(self) -> Text {
 }
 
 fn Report.add(edit self, journal: Journal, listing: Listing, findings: [Finding]) {
+  proved require listing.is_from(journal)
+  proved require findings.is_empty() != listing.is_wrong()
+  proved require findings.sum(finding => finding.not_on_shelf_count())
+    == listing.not_on_shelf_count()
+  proved require findings.sum(finding => finding.not_listed_count()) == listing.not_listed_count()
+
+  // **No wasted trip.** Each library that the report sends a borrower to has the issue on its
+  // shelf.
+  proved require every finding in findings {
+    every at, issue in journal.published.issues {
+      if finding.range.covers(issue) { is_good_advice(finding.fault, journal, listing.library, at) }
+    }
+  }
+
+  claim @audited == old @audited + [Audited { journal: journal.id, listing }]
+
+  @audited = proof_only(@audited + [Audited { journal: journal.id, listing }])
   @statement_count += 1
   if findings.is_empty() { return }
 
   @wrong_statement_count += 1
-  @add_line("{journal.title} ({journal.id}) at {listing.library}")
-  @add_line("  old: {listing.old_statement.text}")
-  @add_line("  new: {listing.new_statement.text}")
+  add_line(edit @sections, "{journal.title} ({journal.id}) at {listing.library}")
+  add_line(edit @sections, "  old: {listing.old_statement.text}")
+  add_line(edit @sections, "  new: {listing.new_statement.text}")
   for finding in findings {
-    @add_line("  {describe(finding)}")
+    add_line(edit @sections, "  {describe(finding)}")
     match finding.fault {
       :not_on_shelf(_) => @not_on_shelf_count += finding.issue_count
       :not_listed => @not_listed_count += finding.issue_count
     }
   }
 
-  @add_line("")
+  add_line(edit @sections, "")
+}
+
+// Borrowers are sent to the libraries that hold the issue, and told that none does only if it's so.
+spec fn is_good_advice(fault: Fault, journal: Journal, here: Str, at: Int) -> Bool {
+  match fault {
+    :not_listed => journal.is_held(here, at)
+    :not_on_shelf(holders) => not journal.is_held(here, at)
+      and every library: Text { holders.has(library) == journal.is_held(library, at) }
+  }
 }
 
 // Titles and names come from the input, and mustn't add a line or drive the terminal.
-fn Report.add_line(edit self, line: Str) { @sections.add("{printf.replace_control_chars(line)}\n") }
+fn add_line(edit text: Text, line: Str) { text.add("{printf.replace_control_chars(line)}\n") }
 
 fn describe(finding: Finding) -> Text {
   range = notation.statement_text([finding.range])
