@@ -1,20 +1,64 @@
 // The new statements, as a CSV file to load into the catalog.
 import csv
-import ./condense { gaps }
-import ./consortium { Consortium }
+import ./condense { condense, gaps }
+import ./consortium { Consortium, Journal, Shelf }
 import ./notation
 import ./statement { Statement }
 
+const header: List<Text> = ["journal", "library", "statement", "gaps"]
+
 pub fn statements_csv(consortium: Consortium) -> Text {
+  // Each row after the header is the one for a real shelf.
+  claim before csv.Writer.write_row(_, cells) { cells == header or row_for returned cells }
+  claim before row_for(journal, shelf) {
+    consortium.journals.get(journal.id) is some(declared)
+      and identical(journal, declared)
+      and journal.has_shelf(shelf)
+  }
+
+  // Each library that holds any of a journal has a row for it.
+  claim every id, journal in consortium.journals {
+    every library: Text {
+      every at in 0..journal.published.issues.size {
+        not journal.is_held(library, at) or has_row(id, library)
+      }
+    }
+  }
+
   var writer = csv.Writer.for_programs(',', line_ending: :lf)
-  writer.write_row(["journal", "library", "statement", "gaps"])
+  writer.write_row(header)
   for _, journal in consortium.journals {
-    for shelf in journal.shelves() {
-      statement = Statement.of_holdings(journal.published, shelf.held)
-      missing = notation.statement_text(gaps(journal.published, shelf.held))
-      writer.write_row([journal.id, shelf.library, statement.text, missing])
+    invariant every id, done in consortium.journals {
+      every library: Text {
+        every at in 0..done.published.issues.size {
+          _rest.has(id) or not done.is_held(library, at) or has_row(id, library)
+        }
+      }
+    }
+
+    shelves = journal.shelves()
+    for done, shelf in shelves {
+      invariant every earlier in shelves[..done] { has_row(journal.id, earlier.library) }
+
+      writer.write_row(row_for(journal, shelf))
     }
   }
 
   writer.take_text()
+}
+
+spec fn has_row(journal: Str, library: Str) -> Bool {
+  any csv.Writer.write_row(_, cells) returned _ {
+    cells.size == 4 and cells[0] == journal and cells[1] == library
+  }
+}
+
+fn row_for(journal: Journal, shelf: Shelf) -> List<Text> {
+  claim result.size == 4 and result[0] == journal.id and result[1] == shelf.library
+  claim notation.parse_statement(result[2]) == condense(journal.published, shelf.held)
+  claim notation.parse_statement(result[3]) == gaps(journal.published, shelf.held)
+
+  statement = Statement.of_holdings(journal.published, shelf.held)
+  missing = notation.statement_text(gaps(journal.published, shelf.held))
+  [journal.id, shelf.library, statement.text, missing]
 }
