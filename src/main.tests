@@ -69,6 +69,19 @@ test "a library's name can't add a line to the report" with scenarios {
   })
 }
 
+test "the largest numbers that a pattern can give are written and read back" with scenarios {
+  most = 1 << 56
+  period = `"series": N, "first_volume": N, "last_volume": N, "first_year": N, "first_number": N`
+  journals = `[{"id": "j", "title": "J", "periods": [{` + period + `, "issues_per_volume": 3}]}]`
+  issues = [0, 1, 2].map(later => "ser.{most}:v.{most}:no.{most + later}({most})")
+  with_tool(() => {
+    write_file("journals", journals.replace("N", "{most}"))
+    write_file("held", "{header}A,j,N,N,N\nA,j,N,N,{most + 2}\n".replace("N", "{most}"))
+    stdout = "journal,library,statement,gaps\nj,A,\"{issues[0]}, {issues[2]}\",{issues[1]}\n"
+    expect run_command("statements journals held") == CommandResult { stdout }
+  })
+}
+
 test "a row that contradicts the pattern stops the run" with scenarios {
   with_tool(() => {
     write_file("held", "{header}Marine,estuary,,2,4\nMarine,estuary,,2,6\nMarine,harbor,,9,1\n")
