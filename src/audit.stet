@@ -39,6 +39,7 @@ pub spec fn has_every_holder(listings: [Listing], journal: Journal) -> Bool {
 }
 
 pub fn listings_of(journal: Journal) -> List<Listing> {
+  claim fails == (old_statement failed _)
   claim if succeeds {
     every listing in result { listing.is_from(journal) }
   }

@@ -114,6 +114,12 @@ fn Report.add(edit self, journal: Journal, listing: Listing, findings: [Finding]
     == listing.not_on_shelf_count()
   proved require findings.sum(finding => finding.not_listed_count()) == listing.not_listed_count()
 
+  // The findings cover every issue that the old statement got wrong, and no other.
+  proved require every at, issue in journal.published.issues {
+    findings.any(finding => finding.range.covers(issue))
+      == (listing.old_statement.listed.get(at) != journal.is_held(listing.library, at))
+  }
+
   // **No wasted trip.** Each library that the report sends a borrower to has the issue on its
   // shelf.
   proved require every finding in findings {
