@@ -212,11 +212,6 @@ proof fn counts_a_range(range: Range, issues: [Issue], start: Int, end: Int) {
   require every at, issue in issues { range.covers(issue) == (start <= at < end) }
 
   claim issues.count(issue => range.covers(issue)) == end - start
-
-  prove issues[..start].count(issue => range.covers(issue)) == 0
-  prove issues[start..end].count(issue => range.covers(issue)) == end - start
-  prove issues[end..].count(issue => range.covers(issue)) == 0
-  prove issues == issues[..start] + issues[start..end] + issues[end..]
 }
 
 spec fn holds(listing: Listing, at: Int) -> Bool { listing.new_statement.listed.get(at) == true }

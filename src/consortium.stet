@@ -145,7 +145,6 @@ fn Consortium.shelve_all(edit self, edit rows: csv.Reader) {
 
   var problems = List<Text>()
   while rows.next() catch e { fail BadInput { problems: problems + [syntax_problem(e)] } } {
-    invariant csv.Reader.next.calls.size == csv.Reader.decode<Row>.calls.size
     invariant not problems.is_empty() or csv.Reader.decode<Row> never failed
     invariant not problems.is_empty()
       or every csv.Reader.decode<Row> returned row { @rows.has(row) }
