@@ -16,6 +16,7 @@
 - A row that isn't a published issue of a declared journal stops the run with no output, since either the row or the pattern is wrong. Every such row is listed.
 - An exception that isn't in a journal's periods, or that splits a combined issue, is refused.
 - A combined issue is one piece. A row or an old statement that has one of its numbers has all of it.
+- An issue that's combined across two periods of a volume has the year of its first part.
 - A second copy of an issue changes nothing.
 - A range runs on across a change of numbering or series, and across what never appeared.
 - Issues before the first that a library holds, or after the last, aren't listed as gaps.

@@ -43,17 +43,35 @@ The old summarizer is legacy/summarizer.py, and it runs in a sandbox. **It's wri
 | `volumes_per_year` | 1 by default. |
 | `series` | 1 by default. Raise it where the volume numbers start again. |
 | `numbering` | `"restarts"` in each volume, which is the default, or `"continuous"`. |
-| `first_number` | The number of the period's first issue. It's 1 by default, even if the numbering is continuous. |
+| `first_number` | The number of the period's first issue. It's 1 by default, even if the numbering is continuous. If the numbering restarts, each of the period's volumes starts from it. |
 | `combined` | Optional. The places that are combined in every volume: `["7/8"]` for the seventh and eighth. |
 
 ## What's proved
+**Patterns**
+- Each pattern in an accepted file gets its own journal. Its published issues, and their years, are exactly those that its periods, `combined` and `never_published` declare. src/declared.stet says what that means.
+- No number is lost or kept by mistake: each number of a period is on a published issue, unless `never_published` has that number, and then it isn't.
+
+**Shelves**
+- A library's shelf is exactly the issues that its own rows name.
+- A row that can be read is refused exactly when it isn't a published issue of a declared journal. A file is only accepted if every row in it was shelved.
+
+**Statements**
 - A new statement's ranges expand to exactly the issues that the library holds.
-- Issues that are declared as never published are left out of a journal's published issues, and no others are. Two held issues with no published issue between them are in one range. The gaps cover exactly the published issues that are missing between the first one held and the last, and no gap is empty.
+- Two held issues with no published issue between them are in one range. The gaps cover exactly the published issues that are missing between the first one held and the last, and no gap is empty.
 - A volume that a range names without issue numbers, or passes over, has all of its published issues on the shelf.
-- The audit's findings cover exactly the published issues on which the two expanded statements disagree. A finding for an issue that isn't on the shelf names every library whose new statement lists it, and no other.
+- Each library that holds any of a journal gets a row, and each row has the statement and the gaps of that library's own shelf.
 
-**Checked on every run:** the text of each new statement is read back and expanded, and the program stops if that isn't what the library holds.
+**The audit**
+- Each library that holds any of a journal is audited for it once. The old summarizer is given exactly the issues on that library's shelf, and the new statement is that shelf's too.
+- The findings cover exactly the published issues on which the old statement and the shelf disagree. A finding for an issue that isn't on the shelf names every library that holds it, and no other.
+- The totals count each wrong statement once, and each of its wrong issues once, under the right fault.
 
-**Only tested:** reading the two files, working out the issues from periods and combined issues, writing and reading the notation, the years, the printed CSV and report with its totals, and the Python. test/consortium.py compares both commands with a separate model, on 300 made-up journals and 150 volumes of a daily.
+**Checked on every run:** each new statement, list of gaps and finding's range is read back once it's written, and the program stops unless that gives the very same ranges. That check, and not a proof of the notation, is what carries the rules above over to the printed text.
 
-On ten million rows, `statements` took 3 seconds and `audit` took 15, in about 220 MB. Every issue that a pattern declares is kept in memory.
+**Where the proofs stop.** They start from what the JSON and CSV libraries read, and end at the cells that are given to the CSV writer and at the findings and totals that the report is written from. They take an old statement, an exception in a pattern or a row's number to mean whatever src/notation.stet reads it as. They don't say that a run finishes, or that a good pattern is accepted.
+
+**Only tested:** reading the two files and the notation, which patterns are refused, the years that a range shows, the order of the output and that no CSV row is repeated, the report's lines and wording, how main joins the parts, the exit codes, and the Python.
+
+test/consortium.py compares all that both commands print with a separate model, on 300 made-up journals and 150 volumes of a daily, which use every field of a pattern. It audits them again with a summarizer that leaves issues out, which legacy/summarizer.py never does.
+
+On ten million rows, `statements` took 3 seconds in about 200 MB, and `audit` took up to 15 in up to 350 MB. Every issue that a pattern declares is kept in memory, and so is the output.
