@@ -70,7 +70,7 @@ The old summarizer is legacy/summarizer.py, and it runs in a sandbox. **It's wri
 
 **Where the proofs stop.** They start from what the JSON and CSV libraries read, and end at the cells that are given to the CSV writer and at the findings and totals that the report is written from. They take an old statement, an exception in a pattern or a row's number to mean whatever src/notation.stet reads it as. They don't say that a run finishes, or that a good pattern is accepted.
 
-**Only tested:** reading the two files and the notation, which patterns are refused, the years that a range shows, the order of the output and that no CSV row is repeated, the report's lines and wording, how main joins the parts, the exit codes, and the Python.
+**Only tested:** reading the two files and the notation, writing an issue's number for the old summarizer, which patterns are refused, the years that a range shows, the order of the output and that no CSV row is repeated, the report's lines and wording, how main joins the parts, the exit codes, and the Python.
 
 test/consortium.py compares all that both commands print with a separate model, on 300 made-up journals and 150 volumes of a daily, which use every field of a pattern. It audits them again with a summarizer that leaves issues out, which legacy/summarizer.py never does.
 
