@@ -2,6 +2,7 @@
 """Times the built program, $PROGRAM, on large consortia."""
 import json
 import os
+import resource
 import subprocess
 from pathlib import Path
 
@@ -37,5 +38,48 @@ def check_a_daily_at_many_libraries():
     assert f"Issues listed but not on the shelf: {800 * 14 * 9 * 365}\n" in report
 
 
+WEEKLY = {"journals": 1, "libraries": 50, "volumes": 10, "issues": 52}
+DAILY = {"journals": 1, "libraries": 50, "volumes": 41, "issues": 365}
+
+# The sizes to start from, and which issues a branch holds, given the last number of a volume.
+SHELVES = {
+    "whole": (WEEKLY, lambda volume, number, last: True),
+    "scattered": (WEEKLY, lambda volume, number, last: (volume + number) % 5 in (0, 2)),
+    "glossed over for years": (DAILY, lambda volume, number, last: volume % 5 == 1 and number in (1, last)),
+}
+
+
+def processor_seconds(holds, journals, libraries, volumes, issues):
+    """Times each command. The branches are alike, so the output grows no faster than the input."""
+    names = [f"j{n}" for n in range(journals)]
+    published = [(volume, number) for volume in range(1, volumes + 1) for number in range(1, issues + 1)]
+    held = [issue for issue in published if holds(*issue, issues)]
+    shelves = {"Central": published, "Annex": [(1, 1), (1, 3)]} | {f"Branch {n}": held for n in range(libraries)}
+    write_inputs([pattern(name, volumes, issues) for name in names],
+                 ((library, name, *issue) for name in names for library in shelves for issue in shelves[library]))
+
+    seconds = {}
+    for command in ["statements", "audit"]:
+        before = resource.getrusage(resource.RUSAGE_CHILDREN)
+        run(command)
+        after = resource.getrusage(resource.RUSAGE_CHILDREN)
+        seconds[command] = after.ru_utime - before.ru_utime + after.ru_stime - before.ru_stime
+    return seconds
+
+
+def check_time_grows_with_the_input():
+    """Sixteen times as much of any one thing should take about 16 times as long, and not 256.
+
+    Three times that is allowed, and a second more, so that a busy machine doesn't fail it.
+    """
+    for shape, (sizes, holds) in SHELVES.items():
+        small = processor_seconds(holds, **sizes)
+        for grown, size in sizes.items():
+            large = processor_seconds(holds, **sizes | {grown: 16 * size})
+            for command in small:
+                assert large[command] < 48 * small[command] + 1, (command, shape, grown, small, large)
+
+
 if __name__ == "__main__":
+    check_time_grows_with_the_input()
     check_a_daily_at_many_libraries()
