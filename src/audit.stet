@@ -3,6 +3,7 @@ import glue
 import scan
 import ./condense { condense, range_between }
 import ./consortium { Journal, Shelf }
+import ./holders { Holders }
 import ./issues { Issue, Published }
 import ./notation
 import ./old_summarizer { OldSummarizer, Piece }
@@ -111,9 +112,9 @@ fn old_statement(journal: Journal, shelf: Shelf) -> Statement {
   }
 }
 
-// Returns what one listing's old statement got wrong. `listings` has every library's listing for
-// the journal.
-pub fn findings(published: Published, listing: Listing, listings: [Listing]) -> List<Finding> {
+// Returns what one listing's old statement got wrong.
+pub fn findings(published: Published, listing: Listing, holders: Holders) -> List<Finding> {
+  require holders.group_at.size == published.issues.size
   require listing.old_statement.listed.size == published.issues.size
   require listing.new_statement.listed.size == published.issues.size
 
@@ -126,7 +127,7 @@ pub fn findings(published: Published, listing: Listing, listings: [Listing]) -> 
   // What a finding says is true of every issue in its range.
   claim every finding in result {
     every at, issue in published.issues {
-      if finding.range.covers(issue) { is_true_of(finding.fault, at, listing, listings) }
+      if finding.range.covers(issue) { is_true_of(finding.fault, at, listing, holders) }
     }
   }
 
@@ -139,14 +140,17 @@ pub fn findings(published: Published, listing: Listing, listings: [Listing]) -> 
   claim result.sum(finding => finding.not_on_shelf_count()) == listing.not_on_shelf_count()
   claim result.sum(finding => finding.not_listed_count()) == listing.not_listed_count()
 
-  faults = List.filled_by(published.issues.size, at => fault_at(at, listing, listings))
+  mismatches = List.filled_by(published.issues.size, at => mismatch_at(at, listing, holders))
   var found = List<Finding>(), start = 0
-  for at, fault in faults {
+  for at, mismatch in mismatches {
     invariant 0 <= start <= at
-    invariant every pending in start..at { at < faults.size and faults[pending] == faults[at] }
+    invariant every pending in start..at {
+      at < mismatches.size and mismatches[pending] == mismatches[at]
+    }
+
     invariant every done, issue in published.issues {
       found.any(finding => finding.range.covers(issue))
-        == (done < start and faults[done] is not none)
+        == (done < start and mismatches[done] is not none)
     }
 
     invariant found.sum(finding => finding.not_on_shelf_count())
@@ -158,13 +162,13 @@ pub fn findings(published: Published, listing: Listing, listings: [Listing]) -> 
         and finding.issue_count > 0
     }
 
-    if at + 1 < faults.size and faults[at + 1] == fault { continue }
+    if at + 1 < mismatches.size and mismatches[at + 1] == mismatch { continue }
     proof counts_a_run(listing.old_statement.listed, listing.new_statement.listed, start, at + 1)
     proof counts_a_run(listing.new_statement.listed, listing.old_statement.listed, start, at + 1)
-    if fault is some(shared) {
+    if mismatch is some(shared) {
       range = range_between(published, start, at)
       proof counts_a_range(range, published.issues, start, at + 1)
-      found.push(Finding { range, issue_count: at + 1 - start, fault: shared })
+      found.push(Finding { range, issue_count: at + 1 - start, fault: shared.fault(holders) })
     }
 
     start = at + 1
@@ -214,29 +218,30 @@ proof fn counts_a_range(range: Range, issues: [Issue], start: Int, end: Int) {
   claim issues.count(issue => range.covers(issue)) == end - start
 }
 
-spec fn holds(listing: Listing, at: Int) -> Bool { listing.new_statement.listed.get(at) == true }
-
-// Borrowers are sent on to every library that holds the issue, and to no other.
-spec fn is_true_of(fault: Fault, at: Int, listing: Listing, listings: [Listing]) -> Bool {
+// Borrowers are sent on to the holders of that very issue.
+spec fn is_true_of(fault: Fault, at: Int, listing: Listing, holders: Holders) -> Bool {
+  is_held = listing.new_statement.listed.get(at) == true
   match fault {
-    :not_listed => holds(listing, at)
-    :not_on_shelf(holders) => not holds(listing, at)
-      and holders.all(name => listings.any(other => other.library == name and holds(other, at)))
-      and listings.all(other => not holds(other, at) or holders.has(other.library))
+    :not_listed => is_held
+    :not_on_shelf(libraries) =>
+      not is_held and holders.group_at.get(at) is some(group) and libraries == holders.groups[group]
   }
 }
 
-fn fault_at(at: Size, listing: Listing, listings: [Listing]) -> Fault? {
-  claim (result is none) == (listing.old_statement.listed[at] == listing.new_statement.listed[at])
-  claim if result is some(fault) { is_true_of(fault, at, listing, listings) }
+// A Fault that has its holders' group in place of their names, and so is quick to make and compare.
+type Mismatch = not_on_shelf(group: Size) | not_listed
 
+fn mismatch_at(at: Size, listing: Listing, holders: Holders) -> Mismatch? {
   match (listing.old_statement.listed[at], listing.new_statement.listed[at]) {
-    (true, false) => :not_on_shelf(listings.filter_map(other => if other.new_statement.listed[at] {
-      some(other.library)
-    } else {
-      none
-    }))
+    (true, false) => :not_on_shelf(holders.group_at[at])
     (false, true) => :not_listed
     (true, true) | (false, false) => none
+  }
+}
+
+fn Mismatch.fault(self, holders: Holders) -> Fault {
+  match self {
+    :not_on_shelf(group) => :not_on_shelf(holders.groups[group])
+    :not_listed => :not_listed
   }
 }

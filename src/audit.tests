@@ -13,8 +13,7 @@ fn audit_first(shelves: [(Str, Str)]) -> List<(Text, Size, Fault)> {
   var libraries = Consortium.from_patterns(monthly)
   libraries.add_holdings(rows)
   journal = libraries.journals.get("j") else panic("it's declared")
-  listings = listings_of(journal)
-  findings(journal.published, listings[0], listings)
+  findings(journal.published, listings_of(journal)[0], Holders.of(journal))
     .map(finding => (notation.statement_text([finding.range]), finding.issue_count, finding.fault))
 }
 

@@ -2,6 +2,7 @@
 import printf
 import ./audit { Fault, Finding, Listing }
 import ./consortium { Consortium, Journal }
+import ./holders { Holders }
 import ./notation
 
 data Audited { journal: Text, listing: Listing }
@@ -85,12 +86,13 @@ fn Report.add_journal(edit self, journal: Journal) {
   claim if succeeds { has_no_repeats(@audited[(old @audited).size..]) }
 
   listings = audit.listings_of(journal)
+  holders = Holders.of(journal)
   for done, listing in listings {
     invariant @audited
       == old @audited
         + listings[..done].map(added => Audited { journal: journal.id, listing: added })
 
-    @add(journal, listing, audit.findings(journal.published, listing, listings))
+    @add(journal, listing, audit.findings(journal.published, listing, holders))
   }
 }
 
