@@ -275,15 +275,16 @@ def check_audit(program, journals, shelves, summarizer):
     return totals
 
 
-def with_summarizer(program, module):
-    """Returns a copy of the built program that has another module for legacy/summarizer.py."""
+def with_summarizer(program, source):
+    """Returns a copy of the built program that has this source for legacy/summarizer.py."""
     copy = Path("copy", Path(program).name).absolute()
-    shutil.copytree(f"{program}.foreign", f"{copy}.foreign", symlinks=True)
-    shutil.copy(program, copy)
+    if not copy.exists():
+        shutil.copytree(f"{program}.foreign", f"{copy}.foreign", symlinks=True)
+        shutil.copy(program, copy)
     [summarizer] = Path(f"{copy}.foreign").glob("*/project/summarizer.py")
     shutil.rmtree(summarizer.with_name("__pycache__"), ignore_errors=True)
     summarizer.unlink()
-    shutil.copy(module.__file__, summarizer)
+    summarizer.write_text(source)
     return copy
 
 
@@ -302,7 +303,7 @@ def main():
     check_statements(program, journals, shelves)
     assert check_audit(program, journals, shelves, summarize)["not_on_shelf"] > 1000
 
-    careless = with_summarizer(program, careless_summarizer)
+    careless = with_summarizer(program, Path(careless_summarizer.__file__).read_text())
     totals = check_audit(careless, journals, shelves, careless_summarizer.summarize)
     assert min(totals["not_on_shelf"], totals["not_listed"]) > 1000, totals
 
