@@ -10,6 +10,20 @@ from consortium import with_summarizer
 
 SAMPLE = Path(__file__).parent.parent / "sample"
 
+# The ways in which Python can end with no answer: by an exception of either kind, or with its process.
+ENDINGS = ["raise ValueError('no')", "import catalog_database", "sys.exit('no')", "sys.exit(0)",
+           "raise KeyboardInterrupt", "os._exit(0)", "os.kill(os.getpid(), 9)"]
+NOT_TEXT = ["None", "['v.8']", "b'v.8'", "chr(0xdc80)"]
+
+# It answers for both of Estuary's libraries, and then comes to Harbor's volume 8.
+FAILS_LATE = """
+import os, sys
+def summarize(pieces):
+    if pieces[0][1] != 8:
+        return "v.1"
+    {}
+"""
+
 
 def run(program, command):
     return subprocess.run([program, command, SAMPLE / "journals.json", SAMPLE / "holdings.csv"],
@@ -30,4 +44,7 @@ def check(source, listing):
 
 if __name__ == "__main__":
     check("def summarize(pieces): return None", "estuary at Central")
-    check("import catalog_database", "estuary at Central")
+    for source in ["", "print 'Python 2'", *(f"import os, sys\n{ending}" for ending in ENDINGS)]:
+        check(source, "estuary at Central")
+    for ending in ENDINGS + [f"return {value}" for value in NOT_TEXT]:
+        check(FAILS_LATE.format(ending), "harbor at Marine")
