@@ -20,7 +20,7 @@ expands the old and the new statements back into issues, and reports each differ
       not on the shelf: ser.2:v.1:no.2(1995); send borrowers to Central
       not on the shelf: ser.2:v.1:no.3(1995); no library holds it
 
-It exits with 1 if the audit found a wrong statement, with 2 for a mistake in the input, and with 3 if the old summarizer failed or output was lost.
+It exits with 1 if the audit found a wrong statement, with 2 for a mistake in the input, and with 3 if the old summarizer failed or output was lost. If Python's process is killed it exits with 101, and if memory runs out, with 102.
 
 The old summarizer is legacy/summarizer.py, and it runs in a sandbox. **It's written from the spec's description.** To audit a real catalog, put the consortium's code there, and fit the call in src/old_summarizer.py to it.
 

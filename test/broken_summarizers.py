@@ -10,10 +10,12 @@ from consortium import with_summarizer
 
 SAMPLE = Path(__file__).parent.parent / "sample"
 
-# The ways in which Python can end with no answer: by an exception of either kind, or with its process.
-ENDINGS = ["raise ValueError('no')", "import catalog_database", "sys.exit('no')", "sys.exit(0)",
-           "raise KeyboardInterrupt", "os._exit(0)", "os.kill(os.getpid(), 9)"]
+EXCEPTIONS = ["raise ValueError('no')", "import catalog_database", "sys.exit('no')", "sys.exit(0)",
+              "raise KeyboardInterrupt"]
+DEATHS = ["os._exit(0)", "os.kill(os.getpid(), 9)"]
 NOT_TEXT = ["None", "['v.8']", "b'v.8'", "chr(0xdc80)"]
+
+FAILS_ON_IMPORT = "import os, sys\n{}"
 
 # It answers for both of Estuary's libraries, and then comes to Harbor's volume 8.
 FAILS_LATE = """
@@ -30,21 +32,36 @@ def run(program, command):
                           capture_output=True, text=True, timeout=60)
 
 
-def check(source, listing):
-    """The audit has to stop at that listing and say so, and the new statements don't depend on it."""
+def failed_audit(source):
+    """Returns the audit's exit code and errors. It prints no report, and `statements` still works."""
     program = with_summarizer(os.environ["PROGRAM"], source)
-    audit = run(program, "audit")
-    assert (audit.returncode, audit.stdout) == (3, ""), (source, audit)
-    assert audit.stderr.splitlines()[-1].startswith(f"holdings: {listing}: the old summarizer "), (source, audit)
-
     statements = run(program, "statements")
     assert (statements.returncode, statements.stderr) == (0, ""), (source, statements)
     assert statements.stdout == (SAMPLE / "statements.csv").read_text(), (source, statements)
 
+    audit = run(program, "audit")
+    assert audit.stdout == "", (source, audit)
+    return audit.returncode, audit.stderr
+
+
+def check_stops_at(listing, source):
+    code, errors = failed_audit(source)
+    assert code == 3 and errors.startswith(f"holdings: {listing}: the old summarizer failed: "), (source, code, errors)
+
+
+def check_dies(source):
+    code, errors = failed_audit(source)
+    assert code == 101 and errors.startswith("The process for src/old_summarizer "), (source, code, errors)
+
 
 if __name__ == "__main__":
-    check("def summarize(pieces): return None", "estuary at Central")
-    for source in ["", "print 'Python 2'", *(f"import os, sys\n{ending}" for ending in ENDINGS)]:
-        check(source, "estuary at Central")
-    for ending in ENDINGS + [f"return {value}" for value in NOT_TEXT]:
-        check(FAILS_LATE.format(ending), "harbor at Marine")
+    for source in ["def summarize(pieces): return None", "", "print 'Python 2'"]:
+        check_stops_at("estuary at Central", source)
+    for ending in EXCEPTIONS:
+        check_stops_at("estuary at Central", FAILS_ON_IMPORT.format(ending))
+        check_stops_at("harbor at Marine", FAILS_LATE.format(ending))
+    for value in NOT_TEXT:
+        check_stops_at("harbor at Marine", FAILS_LATE.format(f"return {value}"))
+    for ending in DEATHS:
+        check_dies(FAILS_ON_IMPORT.format(ending))
+        check_dies(FAILS_LATE.format(ending))
