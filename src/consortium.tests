@@ -54,6 +54,13 @@ test "every bad row is reported" {
   ]
 }
 
+test "a stray quote doesn't hide the bad rows after it" {
+  expect problems("{header}East,tides,,1,1\"\nEast,tides,,1,6\n") == [
+    "line 2: {csv.ErrorKind.bare_quote.message()}",
+    "line 3: v.1:no.6 isn't a published issue of tides",
+  ]
+}
+
 test "a misspelled series column isn't taken for the first series" {
   expect problems("library,journal,Series,volume,number\n") == [`the header has no column "series"`]
 }
