@@ -61,6 +61,41 @@ test "a stray quote doesn't hide the bad rows after it" {
   ]
 }
 
+table Sample       | text: Str                    | is_bad: Bool {
+  good             | "East,tides,,1,1"            | false
+  quoted           | `"East, ""E""",tides,,1,"4"` | false
+  on_two_lines     | "\"Far\nEast\",tides,,1,1"   | false
+  blank            | ""                           | false
+  unpublished      | "East,tides,,1,6"            | true
+  undeclared       | "East,tydes,,1,1"            | true
+  bad_cell         | "East,tides,,one,1"          | true
+  short            | "East,tides"                 | true
+  long             | "East,tides,,1,1,1"          | true
+  stray_quote      | `East",tides,,1,1`           | true
+  text_after_quote | `"East"ern,tides,,1,1`       | true
+  stray_return     | "Ea\rst,tides,,1,1"          | true
+}
+
+test "exactly the bad rows are listed, whatever comes before them" (
+  samples: List<Sample>,
+  has_returns: Bool,
+  has_open_quote: Bool,
+) {
+  var file = copy header, expected = List<Text>()
+  for sample in samples {
+    if sample.is_bad { expected.push("line {file.count("\n") + 1}") }
+    file.add("{sample.text}\n")
+  }
+
+  if has_open_quote {
+    expected.push("line {file.count("\n") + 1}")
+    file.add(`East,tides,,1,"1`)
+  }
+
+  if has_returns { file = file.replace("\n", "\r\n") }
+  expect problems(file).map(problem => Text(problem.cut(':').0)) == expected
+}
+
 test "a misspelled series column isn't taken for the first series" {
   expect problems("library,journal,Series,volume,number\n") == [`the header has no column "series"`]
 }
