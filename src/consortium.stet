@@ -115,52 +115,71 @@ spec fn Row.names(self, issue: Issue) -> Bool {
 data BadRow { reason: Text }
 
 pub fn Consortium.add_holdings(edit self, holdings_csv: Str) {
-  claim if succeeds { Consortium.shelve_all returned _ }
+  // No row is passed over: each line goes to the reader, and each row is shelved as it was read.
+  spec lines = holdings_csv.split('\n').remaining()
+  claim if succeeds { csv.LineReader.add_line.calls.size == lines.size }
+  claim before csv.LineReader.add_line(_, given) {
+    lines.get(csv.LineReader.add_line.calls.size) is some(line)
+      and given == (line.strip_suffix("\r") else line)
+  }
 
-  var rows = csv.named_reader(holdings_csv, ',') catch e {
-    fail BadInput { problems: [syntax_problem(e)] }
+  claim if succeeds { csv.LineReader.add_line never returned :invalid(_) }
+  claim if succeeds { last csv.LineReader.end returned :need_input }
+  claim if succeeds {
+    csv.LineReader.add_line.calls.count(call => call.result is :row)
+      == csv.LineReader.decode<Row>.calls.size
+  }
+
+  claim if succeeds { csv.LineReader.decode<Row> never failed }
+  claim if succeeds {
+    every csv.LineReader.decode<Row> returned row { @rows.has(row) }
+  }
+
+  claim every row in @rows {
+    (old @rows).has(row) or csv.LineReader.decode<Row> returned row
+  }
+
+  check_header(holdings_csv)
+
+  // Unlike a csv.Reader, this one carries on after a malformed line.
+  var rows = csv.named_line_reader_with(csv.Options { max_row_bytes: Size.max_items() })
+  var problems = List<Text>()
+  for line in holdings_csv.split('\n') {
+    invariant csv.LineReader.add_line.calls.size <= lines.size
+    invariant _rest.remaining() == lines[csv.LineReader.add_line.calls.size..]
+    invariant not problems.is_empty() or csv.LineReader.add_line never returned :invalid(_)
+    invariant not problems.is_empty() or csv.LineReader.decode<Row> never failed
+    invariant not problems.is_empty()
+      or every csv.LineReader.decode<Row> returned row { @rows.has(row) }
+
+    match rows.add_line(line.trim_suffix("\r")) {
+      :need_input => {}
+      :invalid(kind) => problems.push(syntax_problem(rows.error_line(), kind))
+      :row => @shelve(rows.decode<Row>(csv.RecordOptions { trim_cells: true })) catch e {
+        problems.push(match e {
+          csv.RecordError(cell) => "line {rows.line}: {cell.column} {cell.message}"
+          BadRow(row) => "line {rows.line}: {row.reason}"
+        })
+      }
+    }
+  }
+
+  if rows.end() is :invalid(kind) { problems.push(syntax_problem(rows.error_line(), kind)) }
+  if not problems.is_empty() { fail BadInput { problems } }
+}
+
+fn check_header(holdings_csv: Str) {
+  rows = csv.named_reader(holdings_csv, ',') catch e {
+    fail BadInput { problems: [syntax_problem(e.line, e.kind)] }
   }
 
   problems = csv.column_names<Row>()
     .filter(column => not rows.names.any(name => name.trim() == column))
     .map(column => "the header has no column \"{column}\"")
   if not problems.is_empty() { fail BadInput { problems } }
-
-  @shelve_all(edit rows)
 }
 
-fn Consortium.shelve_all(edit self, edit rows: csv.Reader) {
-  // No row is passed over: the file is read to its end, and each row is shelved as it was read.
-  claim if succeeds { last csv.Reader.next returned false }
-  claim if succeeds {
-    csv.Reader.next.calls.size == csv.Reader.decode<Row>.calls.size + 1
-  }
-
-  claim if succeeds { csv.Reader.decode<Row> never failed }
-  claim if succeeds {
-    every csv.Reader.decode<Row> returned row { @rows.has(row) }
-  }
-
-  claim every row in @rows { (old @rows).has(row) or csv.Reader.decode<Row> returned row }
-
-  var problems = List<Text>()
-  while rows.next() catch e { fail BadInput { problems: problems + [syntax_problem(e)] } } {
-    invariant not problems.is_empty() or csv.Reader.decode<Row> never failed
-    invariant not problems.is_empty()
-      or every csv.Reader.decode<Row> returned row { @rows.has(row) }
-
-    @shelve(rows.decode<Row>(csv.RecordOptions { trim_cells: true })) catch e {
-      problems.push(match e {
-        csv.RecordError(cell) => "line {rows.line}: {cell.column} {cell.message}"
-        BadRow(row) => "line {rows.line}: {row.reason}"
-      })
-    }
-  }
-
-  if not problems.is_empty() { fail BadInput { problems } }
-}
-
-fn syntax_problem(error: csv.ParseError) -> Text { "line {error.line}: {error.kind.message()}" }
+fn syntax_problem(line: Int, kind: csv.ErrorKind) -> Text { "line {line}: {kind.message()}" }
 
 fn Consortium.shelve(edit self, row: Row) {
   // A row is refused only if it isn't a published issue of a declared journal.
