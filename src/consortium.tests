@@ -96,6 +96,11 @@ test "exactly the bad rows are listed, whatever comes before them" (
   expect problems(file).map(problem => Text(problem.cut(':').0)) == expected
 }
 
+test "two columns of notes are ignored" {
+  expect shelves("library,journal,series,volume,number,note,note\nEast,tides,,1,1,worn,torn\n")
+    == [Shelf { library: "East", held: [true, false, false, false] }]
+}
+
 test "a misspelled series column isn't taken for the first series" {
   expect problems("library,journal,Series,volume,number\n") == [`the header has no column "series"`]
 }
