@@ -101,6 +101,39 @@ test "two columns of notes are ignored" {
     == [Shelf { library: "East", held: [true, false, false, false] }]
 }
 
+table Extra   | heading: Str {
+  note        | "note"
+  spaced      | " note "
+  unnamed     | ""
+  capitalized | "Number"
+  longer      | "volume title"
+  with_comma  | "library,journal"
+  series      | "series"
+  number      | " number"
+}
+
+test "other columns change nothing, but one that's read can't be repeated" (
+  extras: List<(Extra, u8, Text)>,
+) {
+  var headings: List<Text> = ["library", "journal", "series", "volume", "number"]
+  var cells: List<Text> = ["East", "tides", "", "1", "4"]
+  for (extra, position, cell) in extras {
+    at = Int(position) % (cells.size + 1)
+    headings.insert(at, extra.heading)
+    cells.insert(at, cell)
+  }
+
+  var writer = csv.Writer.for_programs(',')
+  writer.write_row(headings)
+  writer.write_row(cells)
+  file = writer.take_text()
+  if extras.any(((extra, _, _)) => extra is :series | :number) {
+    expect shelves(file) fails BadInput { .. }
+  } else {
+    expect shelves(file) == [Shelf { library: "East", held: [false, false, true, false] }]
+  }
+}
+
 test "a misspelled series column isn't taken for the first series" {
   expect problems("library,journal,Series,volume,number\n") == [`the header has no column "series"`]
 }
