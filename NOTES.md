@@ -24,4 +24,4 @@
 - Expanding goes by the numbering alone, and ignores years.
 - The audit doesn't report an old statement for listing an issue that never appeared, or for a break where nothing is missing, since neither sends a borrower to the wrong library.
 - Journals come in the order of their file, and libraries in order of their names. A library with none of a journal's issues has no statement for it.
-- Names and ids are compared exactly, apart from spaces around a CSV cell. Other CSV columns are ignored, but an unknown field in a pattern is refused.
+- Names and ids are compared exactly, apart from spaces around a CSV cell. Other CSV columns are ignored, even if they share a name. One of the five that's repeated is refused, and so is an unknown field in a pattern.

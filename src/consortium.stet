@@ -142,7 +142,11 @@ pub fn Consortium.add_holdings(edit self, holdings_csv: Str) {
   check_header(holdings_csv)
 
   // Unlike a csv.Reader, this one carries on after a malformed line.
-  var rows = csv.named_line_reader_with(csv.Options { max_row_bytes: Size.max_items() })
+  var rows = csv.named_line_reader_with(csv.Options {
+    header_rules: csv.HeaderRules { duplicate_names: :first },
+    max_row_bytes: Size.max_items(),
+  })
+
   var problems = List<Text>()
   for line in holdings_csv.split('\n') {
     invariant csv.LineReader.add_line.calls.size <= lines.size
@@ -168,14 +172,20 @@ pub fn Consortium.add_holdings(edit self, holdings_csv: Str) {
   if not problems.is_empty() { fail BadInput { problems } }
 }
 
+// Each column that's read has to be there just once. The others may have any names.
 fn check_header(holdings_csv: Str) {
-  rows = csv.named_reader(holdings_csv, ',') catch e {
-    fail BadInput { problems: [syntax_problem(e.line, e.kind)] }
+  var rows = csv.reader(holdings_csv, ',')
+  _ = rows.next() catch e { fail BadInput { problems: [syntax_problem(e.line, e.kind)] } }
+
+  var problems = List<Text>()
+  for column in csv.column_names<Row>() {
+    match rows.row.count(name => name.trim() == column) {
+      0 => problems.push("the header has no column \"{column}\"")
+      1 => {}
+      else => problems.push("the header has more than one column \"{column}\"")
+    }
   }
 
-  problems = csv.column_names<Row>()
-    .filter(column => not rows.names.any(name => name.trim() == column))
-    .map(column => "the header has no column \"{column}\"")
   if not problems.is_empty() { fail BadInput { problems } }
 }
 
