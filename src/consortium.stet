@@ -119,8 +119,7 @@ pub fn Consortium.add_holdings(edit self, holdings_csv: Str) {
   spec lines = holdings_csv.split('\n').remaining()
   claim if succeeds { csv.LineReader.add_line.calls.size == lines.size }
   claim before csv.LineReader.add_line(_, given) {
-    lines.get(csv.LineReader.add_line.calls.size) is some(line)
-      and given == (line.strip_suffix("\r") else line)
+    lines.get(csv.LineReader.add_line.calls.size) is some(line) and given == line + "\n".bytes
   }
 
   claim if succeeds { csv.LineReader.add_line never returned :invalid(_) }
@@ -156,7 +155,7 @@ pub fn Consortium.add_holdings(edit self, holdings_csv: Str) {
     invariant not problems.is_empty()
       or every csv.LineReader.decode<Row> returned row { @rows.has(row) }
 
-    match rows.add_line(line.trim_suffix("\r")) {
+    match rows.add_line("{line}\n") {
       :need_input => {}
       :invalid(kind) => problems.push(syntax_problem(rows.error_line(), kind))
       :row => @shelve(rows.decode<Row>(csv.RecordOptions { trim_cells: true })) catch e {

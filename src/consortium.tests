@@ -96,6 +96,11 @@ test "exactly the bad rows are listed, whatever comes before them" (
   expect problems(file).map(problem => Text(problem.cut(':').0)) == expected
 }
 
+test "a quoted name is kept exactly" {
+  name = each("Far\nEast", "Far\r\nEast", "East, Far")
+  expect shelves("{header}\"{name}\",tides,,1,1\r\n")[0].library == name
+}
+
 test "two columns of notes are ignored" {
   expect shelves("library,journal,series,volume,number,note,note\nEast,tides,,1,1,worn,torn\n")
     == [Shelf { library: "East", held: [true, false, false, false] }]
