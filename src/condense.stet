@@ -14,6 +14,18 @@ spec fn joins(statement: [Range], one: Issue, other: Issue) -> Bool {
   statement.any(range => range.covers(one) and range.covers(other))
 }
 
+// An end is written with a published issue's own volume, year and, if it has any, numbers.
+spec fn is_at(end: Endpoint, issue: Issue) -> Bool {
+  end.volume == issue.volume
+    and end.year == issue.year
+    and (end.numbers is none or end.numbers == issue.numbers)
+}
+
+spec fn has_real_ends(range: Range, published: Published) -> Bool {
+  published.issues.any(issue => range.covers(issue) and is_at(range.from, issue))
+    and published.issues.any(issue => range.covers(issue) and is_at(range.to, issue))
+}
+
 // Returns the statement for a library. `held` says for each published issue whether it's there.
 pub fn condense(published: Published, held: [Bool]) -> List<Range> {
   require held.size == published.issues.size
@@ -21,8 +33,8 @@ pub fn condense(published: Published, held: [Bool]) -> List<Range> {
   // The ranges cover every issue that's held, and no other.
   claim every at, issue in published.issues { result.any(range => range.covers(issue)) == held[at] }
 
-  // No range stands only for issues that never appeared.
-  claim every range in result { published.issues.any(issue => range.covers(issue)) }
+  // No range starts or ends with what never appeared.
+  claim every range in result { has_real_ends(range, published) }
 
   // **No false gap.** If no issue was published between two that are held, they share a range,
   // however many numbers were skipped.
@@ -73,6 +85,8 @@ pub fn range_between(published: Published, first: Size, last: Size) -> Range {
     if shows_complete(result, issue.volume) { first <= at <= last }
   }
 
+  claim is_at(result.from, published.issues[first]) and is_at(result.to, published.issues[last])
+
   all = published.issues
   (from, to) = (all[first], all[last])
   opens_volume = first == 0 or all[first - 1].volume != from.volume
@@ -105,7 +119,7 @@ pub fn gaps(published: Published, held: [Bool]) -> List<Range> {
       == (not held[at] and held[..at].has(true) and held[at..].has(true))
   }
 
-  claim every range in result { published.issues.any(issue => range.covers(issue)) }
+  claim every range in result { has_real_ends(range, published) }
 
   first = held.find(true) else return []
   last = held.find_last_where(is_held => is_held) else panic("an issue is held")
