@@ -58,6 +58,7 @@ The old summarizer is legacy/summarizer.py, and it runs in a sandbox. **It's wri
 **Statements**
 - A new statement's ranges expand to exactly the issues that the library holds.
 - Two held issues with no published issue between them are in one range. The gaps cover exactly the published issues that are missing between the first one held and the last, and no gap is empty.
+- Each range of a statement or of its gaps starts and ends with a published issue, and shows that issue's year.
 - A volume that a range names without issue numbers, or passes over, has all of its published issues on the shelf.
 - Each library that holds any of a journal gets a row, and each row has the statement and the gaps of that library's own shelf.
 
@@ -68,10 +69,10 @@ The old summarizer is legacy/summarizer.py, and it runs in a sandbox. **It's wri
 
 **Checked on every run:** each new statement, list of gaps and finding's range is read back once it's written, and the program stops unless that gives the very same ranges. That check, and not a proof of the notation, is what carries the rules above over to the printed text.
 
-**Where the proofs stop.** They start from what the JSON and CSV libraries read, and end at the cells that are given to the CSV writer and at the findings and totals that the report is written from. They take an old statement, an exception in a pattern or a row's number to mean whatever src/notation.stet reads it as. They don't say that a run finishes, or that a good pattern is accepted.
+**Where the proofs stop.** They start from what the JSON and CSV libraries read, and end at the cells that are given to the CSV writer and at the findings and totals that the report is written from. They take an old statement, an exception in a pattern or a row's number to mean whatever src/notation.stet reads it as. They don't say that a run finishes, or that a good file is accepted.
 
-**Only tested:** reading the two files and the notation, writing an issue's number for the old summarizer, which patterns are refused, the years that a range shows, the order of the output and that no CSV row is repeated, the report's lines and wording, how main joins the parts, the exit codes, and the Python.
+**Only tested:** reading the two files and the notation, writing an issue's number for the old summarizer, which patterns and headers are refused, that every bad row is listed, the years that a finding shows, the order of the output and that no range or CSV row is repeated, the report's lines and wording, how main joins the parts, the exit codes, and the Python.
 
-test/consortium.py compares all that both commands print with a separate model, on 300 made-up journals and 150 volumes of a daily, which use every field of a pattern. It audits them again with a summarizer that leaves issues out, which legacy/summarizer.py never does.
+test/consortium.py compares all that both commands print with a separate model, on 300 made-up journals and 150 volumes of a daily, which use every field of a pattern. It audits them again with a summarizer that leaves issues out, which legacy/summarizer.py never does. test/broken_summarizers.py tries summarizers that fail, and test/speed.py checks how the time grows with the input.
 
-On ten million rows, `statements` took 3 seconds in about 200 MB, and `audit` took up to 15 in up to 350 MB. Every issue that a pattern declares is kept in memory, and so is the output.
+On ten million rows, `statements` took 9 seconds and `audit` took 40, most of it in Python, each in about 230 MB. Every issue that a pattern declares is kept in memory, and so is the output. Each finding names all the holders, so with a thousand libraries one journal's report can pass 1 GB.
