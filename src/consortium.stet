@@ -148,7 +148,6 @@ pub fn Consortium.add_holdings(edit self, holdings_csv: Str) {
 
   var problems = List<Text>()
   for line in holdings_csv.split('\n') {
-    invariant csv.LineReader.add_line.calls.size <= lines.size
     invariant _rest.remaining() == lines[csv.LineReader.add_line.calls.size..]
     invariant not problems.is_empty() or csv.LineReader.add_line never returned :invalid(_)
     invariant not problems.is_empty() or csv.LineReader.decode<Row> never failed
