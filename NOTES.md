@@ -1,9 +1,6 @@
 # Notes
 
 ## Open questions
-- **Where is the consortium's own summarizer?** It didn't come with the spec, so legacy/summarizer.py is written from the spec's description. It takes a volume to be a year of twelve issues, and a "small gap" to be one or two issues. An audit only describes the real catalog once the real code is in its place.
-- **What formats does the catalog use?** The spec gives none. README.md has the ones chosen here, and the old summarizer has to write the same notation for statements, though it may leave out the years.
-- **Do any journals have supplements, or an issue that spans two volumes?** Here every issue has a number in one volume. Declare one that spans volumes in the first of them, and the rest of it as never published.
 - **Should a range of missing issues break at what never appeared?** It doesn't. If no.3-5 never appeared and a library lacks no.2 and no.6, its gap reads `v.2:no.2-6`, and so would the audit's line. That expands to just the two, but a reader who doesn't have the pattern could go looking for five. The alternative is `v.2:no.2, v.2:no.6`.
 - **Should skipped volumes have to be declared?** Volumes that fall between two periods count as never published, to allow for a jump in the numbering. So if a period is forgotten and no row names it, `v.1-v.5` is printed for a library that has only those two, and the audit sees nothing wrong. The alternative is to refuse a jump that the pattern doesn't declare.
 - **Is there a list of the libraries?** Any name is taken as a library, so a row for `central`, or with a no-break space after `Central`, makes a second library and leaves a false gap at the first. With a list, such rows could be refused.
@@ -29,6 +26,7 @@
 - A pattern's issues count as published whatever today's date is. For a volume in progress, list the issues still to come under `never_published`, or it's never shown as complete and the audit may report them.
 - Expanding goes by the numbering alone, and ignores years.
 - The audit doesn't report an old statement for listing an issue that never appeared, or for a break where nothing is missing, since neither sends a borrower to the wrong library.
+- The stand-in in legacy/ takes a volume to be a year of twelve issues, and glosses over a gap of one or two.
 - The audit stops with no report at the first shelf that the old summarizer fails on, and waits for it as long as it takes. `statements` works even if legacy/summarizer.py is broken.
 - Journals come in the order of their file, and libraries in order of their names. A library with none of a journal's issues has no statement for it.
 - Names and ids are compared exactly, apart from spaces around a CSV cell. Other CSV columns are ignored, even if they share a name. One of the five that's repeated is refused, and so is an unknown field in a pattern.

@@ -22,12 +22,12 @@ expands the old and the new statements back into issues, and reports each differ
 
 It exits with 1 if the audit found a wrong statement, with 2 for a mistake in the input, and with 3 if the old summarizer failed or output was lost. If Python's process is killed it exits with 101, and if memory runs out, with 102.
 
-The old summarizer is legacy/summarizer.py, and it runs in a sandbox. **It's written from the spec's description.** To audit a real catalog, put the consortium's code there, and fit the call in src/old_summarizer.py to it.
+The old summarizer is legacy/summarizer.py, and it runs in a sandbox. **It's written from the spec's description.** To audit a real catalog, put the consortium's code there, and fit the call in src/old_summarizer.py to it. It has to write the notation above, though it may leave out the years.
 
 ## The input
 **Holdings** are CSV, with a row for each issue on a shelf, and the columns `library`, `journal`, `series`, `volume` and `number`. An empty series is the first, and a combined issue's number is written as `7/8`.
 
-**Patterns** are a JSON list, as in [sample/journals.json](sample/journals.json).
+**Patterns** are a JSON list, as in [sample/journals.json](sample/journals.json). Every issue has a number in one volume, so there's no way to declare an unnumbered supplement. Declare an issue that spans two volumes in the first of them, and the rest of it as never published.
 
 | A journal has | |
 |-|-|
