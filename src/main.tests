@@ -100,6 +100,43 @@ test "a mistake in a pattern names its journal" with scenarios {
   })
 }
 
+const quarterly = `"first_volume": 1, "last_volume": 1, "first_year": 1990, "issues_per_volume": 4`
+
+// Each period is given as its fields.
+fn tides(periods: [Text], never_published: Str = "") -> Text {
+  objects = periods.map(fields => "\{{fields}}").join(", ")
+  `[{"id": "tides", "title": "Tides", "periods": [`
+    + objects
+    + `], "never_published": [`
+    + never_published
+    + "]}]"
+}
+
+fn expect_refusal(journals: Str, holdings: Str, problems: [Text]) {
+  stderr = problems.map(problem => "holdings: {problem}\n").join("")
+  with_tool(() => {
+    write_file("journals", journals)
+    write_file("held", holdings)
+    for command in ["statements", "audit"] {
+      expect run_command("{command} journals held") == CommandResult { exit_code: 2, stderr }
+    }
+  })
+}
+
+test "ditto marks are refused, and don't swallow the rows between them" with scenarios {
+  holdings = """
+    library,journal,series,volume,number,note
+    Central,tides,,1,1,bound
+    Central,tides,,1,2,"
+    Central,tides,,1,3,"
+    Central,tides,,1,4,
+    """
+  expect_refusal(tides([quarterly]), holdings, [
+    "held: line 3: a quote isn't closed on this line",
+    "held: line 4: a quote isn't closed on this line",
+  ])
+}
+
 test "a missing file is reported" with scenarios {
   with_tool(() => {
     expect run_command("statements journals x")
