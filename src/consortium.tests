@@ -64,7 +64,6 @@ test "a stray quote doesn't hide the bad rows after it" {
 table Sample       | text: Str                    | is_bad: Bool {
   good             | "East,tides,,1,1"            | false
   quoted           | `"East, ""E""",tides,,1,"4"` | false
-  on_two_lines     | "\"Far\nEast\",tides,,1,1"   | false
   blank            | ""                           | false
   unpublished      | "East,tides,,1,6"            | true
   undeclared       | "East,tydes,,1,1"            | true
@@ -74,6 +73,10 @@ table Sample       | text: Str                    | is_bad: Bool {
   stray_quote      | `East",tides,,1,1`           | true
   text_after_quote | `"East"ern,tides,,1,1`       | true
   stray_return     | "Ea\rst,tides,,1,1"          | true
+  quoted_return    | "\"Ea\rst\",tides,,1,1"      | true
+  ditto_first      | `",tides,,1,1`               | true
+  ditto_last       | `East,tides,,1,"`            | true
+  on_two_lines     | "\"Far\nEast\",tides,,1,1"   | true
 }
 
 test "exactly the bad rows are listed, whatever comes before them" (
@@ -83,8 +86,10 @@ test "exactly the bad rows are listed, whatever comes before them" (
 ) {
   var file = copy header, expected = List<Text>()
   for sample in samples {
-    if sample.is_bad { expected.push("line {file.count("\n") + 1}") }
-    file.add("{sample.text}\n")
+    for line in sample.text.split('\n') {
+      if sample.is_bad { expected.push("line {file.count("\n") + 1}") }
+      file.add("{line}\n")
+    }
   }
 
   if has_open_quote {
@@ -96,9 +101,31 @@ test "exactly the bad rows are listed, whatever comes before them" (
   expect problems(file).map(problem => Text(problem.cut(':').0)) == expected
 }
 
+test "every line of an accepted file puts its issue on a shelf, whatever the notes are" {
+  var file = "library,journal,series,volume,number,note"
+  for library in ["A", "B", "C"] {
+    file.add(each("", `"`, `"torn`, `12"`))
+    file.add("{each("\n", "\r\n", "\r")}{library},tides,,1,1,")
+  }
+
+  file.add(each("", `"`))
+  shelved = shelves(file) catch _ { return }
+  expect shelved.map(shelf => shelf.library) == ["A", "B", "C"]
+}
+
+test "a quote in the header has to close on its line too" {
+  (blank, later) = (each("", "\n", "\u{feff}\r\n"), each("", `"`, `"torn"`))
+  file = "{blank}library,journal,series,volume,number,\"note\nEast,tides,,1,1,{later}\n"
+  expect problems(file) == ["line {blank.count("\n") + 1}: a quote isn't closed on this line"]
+}
+
 test "a quoted name is kept exactly" {
-  name = each("Far\nEast", "Far\r\nEast", "East, Far")
-  expect shelves("{header}\"{name}\",tides,,1,1\r\n")[0].library == name
+  expect shelves("{header}\"East, Far\",tides,,1,1\r\n")[0].library == "East, Far"
+}
+
+test "a cell can't have a line break" {
+  name = each("Far\nEast", "Far\r\nEast", "Far\rEast")
+  expect shelves("{header}\"{name}\",tides,,1,1\r\n") fails BadInput { .. }
 }
 
 test "two columns of notes are ignored" {
@@ -132,7 +159,8 @@ test "other columns change nothing, but one that's read can't be repeated" (
   writer.write_row(headings)
   writer.write_row(cells)
   file = writer.take_text()
-  if extras.any(((extra, _, _)) => extra is :series | :number) {
+  has_line_break = cells.any(cell => cell.has('\n') or cell.has('\r'))
+  if has_line_break or extras.any(((extra, _, _)) => extra is :series | :number) {
     expect shelves(file) fails BadInput { .. }
   } else {
     expect shelves(file) == [Shelf { library: "East", held: [false, false, true, false] }]
