@@ -122,8 +122,14 @@ pub fn Consortium.add_holdings(edit self, holdings_csv: Str) {
     lines.get(csv.LineReader.add_line.calls.size) is some(line) and given == line + "\n".bytes
   }
 
+  // No row runs on to the next line: each is ended before another line is read.
+  claim before csv.LineReader.add_line(_, _) {
+    csv.LineReader.end.calls.size == csv.LineReader.add_line.calls.size
+  }
+
+  claim if succeeds { csv.LineReader.end.calls.size == lines.size }
   claim if succeeds { csv.LineReader.add_line never returned :invalid(_) }
-  claim if succeeds { last csv.LineReader.end returned :need_input }
+  claim if succeeds { csv.LineReader.end never returned :invalid(_) }
   claim if succeeds {
     csv.LineReader.add_line.calls.count(call => call.result is :row)
       == csv.LineReader.decode<Row>.calls.size
@@ -150,13 +156,14 @@ pub fn Consortium.add_holdings(edit self, holdings_csv: Str) {
   for line in holdings_csv.split('\n') {
     invariant _rest.remaining() == lines[csv.LineReader.add_line.calls.size..]
     invariant not problems.is_empty() or csv.LineReader.add_line never returned :invalid(_)
+    invariant not problems.is_empty() or csv.LineReader.end never returned :invalid(_)
     invariant not problems.is_empty() or csv.LineReader.decode<Row> never failed
     invariant not problems.is_empty()
       or every csv.LineReader.decode<Row> returned row { @rows.has(row) }
 
-    match rows.add_line("{line}\n") {
+    match read_line(edit rows, line) {
       :need_input => {}
-      :invalid(kind) => problems.push(syntax_problem(rows.error_line(), kind))
+      :invalid(kind) => problems.push(syntax_problem(rows.line, kind))
       :row => @shelve(rows.decode<Row>(csv.RecordOptions { trim_cells: true })) catch e {
         problems.push(match e {
           csv.RecordError(cell) => "line {rows.line}: {cell.column} {cell.message}"
@@ -166,18 +173,24 @@ pub fn Consortium.add_holdings(edit self, holdings_csv: Str) {
     }
   }
 
-  if rows.end() is :invalid(kind) { problems.push(syntax_problem(rows.error_line(), kind)) }
   if not problems.is_empty() { fail BadInput { problems } }
+}
+
+// A row is one line. CSV lets a quoted cell have line breaks, but then two stray quotes would
+// swallow the rows between them.
+fn read_line(edit rows: csv.LineReader, line: Str) -> csv.LineResult {
+  outcome = rows.add_line("{line}\n")
+  if rows.end() is :invalid(kind) { return :invalid(kind) }
+  if line.trim_suffix("\r").has('\r') { return :invalid(:bare_cr) }
+  outcome
 }
 
 // Each column that's read has to be there just once. The others may have any names.
 fn check_header(holdings_csv: Str) {
-  var rows = csv.reader(holdings_csv, ',')
-  _ = rows.next() catch e { fail BadInput { problems: [syntax_problem(e.line, e.kind)] } }
-
+  header = header_of(holdings_csv)
   var problems = List<Text>()
   for column in csv.column_names<Row>() {
-    match rows.row.count(name => name.trim() == column) {
+    match header.count(name => name.trim() == column) {
       0 => problems.push("the header has no column \"{column}\"")
       1 => {}
       else => problems.push("the header has more than one column \"{column}\"")
@@ -187,7 +200,30 @@ fn check_header(holdings_csv: Str) {
   if not problems.is_empty() { fail BadInput { problems } }
 }
 
-fn syntax_problem(line: Int, kind: csv.ErrorKind) -> Text { "line {line}: {kind.message()}" }
+// Returns the cells of the first line that isn't blank.
+fn header_of(holdings_csv: Str) -> List<Text> {
+  var line_number = 0
+  for line in holdings_csv.split('\n') {
+    line_number += 1
+    rows = csv.rows("{line}\n", ',') catch e {
+      fail BadInput { problems: [syntax_problem(line_number, e.kind)] }
+    }
+
+    if rows is [header] { return header }
+  }
+
+  []
+}
+
+fn syntax_problem(line: Int, kind: csv.ErrorKind) -> Text {
+  reason = if kind is :unclosed_quote {
+    "a quote isn't closed on this line"
+  } else {
+    "{kind.message()}"
+  }
+
+  "line {line}: {reason}"
+}
 
 fn Consortium.shelve(edit self, row: Row) {
   // A row is refused only if it isn't a published issue of a declared journal.

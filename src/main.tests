@@ -61,11 +61,12 @@ test "an audit that can't finish prints no report" with scenarios {
   })
 }
 
-test "a library's name can't add a line to the report" with scenarios {
+test "a title or a library's name can't add a line to the report" with scenarios {
   with_tool(() => {
-    write_file("held", sample_holdings.replace("Marine", "\"Ma\nrine\""))
+    write_file("journals", sample_journals.replace("Harbor ", `Harbor\n`))
+    write_file("held", sample_holdings.replace("Marine", "Ma\u{b}rine"))
     expect run_command("audit journals held").stdout
-      == sample_audit.replace("Marine", "Ma\u{fffd}rine")
+      == sample_audit.replace("Harbor ", "Harbor\u{fffd}").replace("Marine", "Ma\u{fffd}rine")
   })
 }
 
