@@ -138,6 +138,15 @@ test "ditto marks are refused, and don't swallow the rows between them" with sce
   ])
 }
 
+test "a forgotten period is refused, and its volumes aren't claimed" with scenarios {
+  fifth = `"first_volume": 5, "last_volume": 5, "first_year": 1994, "issues_per_volume": 4`
+  rows = [1, 5].flat_map(volume => [1, 2, 3, 4].map(number => "Central,tides,,{volume},{number}\n"))
+  expect_refusal(tides([quarterly, fifth]), header + rows.join(""), [
+    "journals: journal tides: the periods skip v.2-v.4; "
+      + "add a period for what's skipped, and list it under never_published if it never appeared",
+  ])
+}
+
 test "a missing file is reported" with scenarios {
   with_tool(() => {
     expect run_command("statements journals x")
