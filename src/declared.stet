@@ -41,6 +41,21 @@ spec fn Period.plans(self, issue: Issue) -> Bool {
 
 spec fn Pattern.plans(self, issue: Issue) -> Bool { @periods.any(period => period.plans(issue)) }
 
+// Every volume between a series' first and last belongs to a period.
+spec fn Pattern.has_no_forgotten_volume(self) -> Bool {
+  every low in @periods {
+    every high in @periods {
+      every volume in low.first_volume..=high.last_volume {
+        low.series != high.series
+          or @periods.any(
+            period => period.series == low.series
+              and period.first_volume <= volume <= period.last_volume
+          )
+      }
+    }
+  }
+}
+
 spec fn ranges_in(entry: Str) -> List<Range> {
   notation.parse_statement(entry) catch _ { [] }
 }

@@ -69,6 +69,9 @@ pub fn Pattern.published(self) -> Published {
     }
   }
 
+  // A statement would pass over a volume that had no period, as though it had never appeared.
+  claim if succeeds { @has_no_forgotten_volume() }
+
   var planned = Published()
   for period in @periods { period.add_issues(edit planned) }
 
