@@ -2,7 +2,6 @@
 
 ## Open questions
 - **Should a range of missing issues break at what never appeared?** It doesn't. If no.3-5 never appeared and a library lacks no.2 and no.6, its gap reads `v.2:no.2-6`, and so would the audit's line. That expands to just the two, but a reader who doesn't have the pattern could go looking for five. The alternative is `v.2:no.2, v.2:no.6`.
-- **Should skipped volumes have to be declared?** Volumes that fall between two periods count as never published, to allow for a jump in the numbering. So if a period is forgotten and no row names it, `v.1-v.5` is printed for a library that has only those two, and the audit sees nothing wrong. The alternative is to refuse a jump that the pattern doesn't declare.
 - **Is there a list of the libraries?** Any name is taken as a library, so a row for `central`, or with a no-break space after `Central`, makes a second library and leaves a false gap at the first. With a list, such rows could be refused.
 - **How large may a pattern be?** There's no limit, and each declared issue takes about 50 bytes, so 30,000 monthlies of 60 years take 1 GB. A slip of many digits in `last_volume` or `issues_per_volume` uses up the memory, and the message doesn't name the journal. A limit would turn that into a plain refusal.
 
@@ -13,6 +12,7 @@
 4. The audit reports every published issue that an old statement got wrong, and no other.
 5. The audit never sends a borrower to a library that doesn't hold the issue.
 6. Every line of an accepted holdings file, apart from the header and blank lines, puts its issue on a shelf.
+7. In an accepted pattern, every volume between a series' first and last belongs to a period.
 
 ## Other rules
 - A row that isn't a published issue of a declared journal stops the run with no output, since either the row or the pattern is wrong. Every such row is listed, and so is every malformed one. If the header's columns can't be read, only that is reported.

@@ -32,7 +32,7 @@ The old summarizer is legacy/summarizer.py, and it runs in a sandbox. **It's wri
 | A journal has | |
 |-|-|
 | `id`, `title` | The holdings name a journal by its id. |
-| `periods` | Runs of volumes that were planned alike, in order. Start a new one at each change of frequency or numbering. |
+| `periods` | Runs of volumes that were planned alike, in order. Start a new one at each change of frequency or numbering. A series may start at any volume, but can't skip one. For a real jump, give those volumes a period and list them under `never_published`. |
 | `combined` | Optional. Issues that were combined just once, by first and last number: `["v.4:no.1/3"]`. |
 | `never_published` | Optional. What never appeared: `["v.2:no.3-5", "v.6-v.8"]`. |
 
@@ -50,6 +50,7 @@ The old summarizer is legacy/summarizer.py, and it runs in a sandbox. **It's wri
 **Patterns**
 - Each pattern in an accepted file gets its own journal. Its published issues, and their years, are exactly those that its periods, `combined` and `never_published` declare. src/declared.stet says what that means.
 - No number is lost or kept by mistake: each number of a period is on a published issue, unless `never_published` has that number, and then it isn't.
+- In an accepted pattern, every volume between a series' first and last belongs to a period.
 
 **Shelves**
 - A library's shelf is exactly the issues that its own rows name.

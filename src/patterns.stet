@@ -4,7 +4,7 @@ part declared
 import json { Json }
 import ./issues { Issue, Numbers, OutOfOrder, Published, Volume, first_series }
 import ./notation
-import ./ranges { Range, expand }
+import ./ranges { Endpoint, Range, expand }
 
 pub type Name = Text where not it.is_blank(), "can't be blank"
 pub type Count = Size where it >= 1
@@ -40,6 +40,7 @@ pub type PatternError =
   | not_planned(entry: Text)
   | combined_twice(entry: Text)
   | out_of_order(OutOfOrder)
+  | skipped(volumes: Range)
 
 pub fn PatternError.message(self) -> Text {
   match self {
@@ -50,6 +51,8 @@ pub fn PatternError.message(self) -> Text {
     :out_of_order(OutOfOrder { issue, previous }) =>
       "{notation.issue_text(issue)} can't follow {notation.issue_text(previous)}; "
         + "list the periods in order, with a new series where the volumes start again"
+    :skipped(volumes) => "the periods skip {notation.statement_text([volumes])}; "
+      + "add a period for what's skipped, and list it under never_published if it never appeared"
   }
 }
 
@@ -73,7 +76,15 @@ pub fn Pattern.published(self) -> Published {
   claim if succeeds { @has_no_forgotten_volume() }
 
   var planned = Published()
-  for period in @periods { period.add_issues(edit planned) }
+  for done, period in @periods {
+    invariant are_in_order(@periods[..done])
+    invariant done == 0 or planned.issues.any(issue => @periods[done - 1].ends_with(issue.volume))
+
+    period.add_issues(edit planned)
+  }
+
+  // This comes second, so that a period that's out of place isn't reported as forgotten.
+  @check_no_volume_is_skipped()
 
   prove every issue: Issue { planned.issues.has(issue) == @plans(issue) }
   merged = with_combined(planned, @combined)
@@ -97,6 +108,41 @@ pub fn Pattern.published(self) -> Published {
   without(merged, never_published)
 }
 
+spec fn Period.ends_with(self, volume: Volume) -> Bool {
+  volume.series == @series and volume.number == @last_volume
+}
+
+spec fn are_in_order(periods: [Period]) -> Bool {
+  every later in 0..periods.size {
+    every earlier in 0..later {
+      (periods[earlier].series, periods[earlier].last_volume)
+        <= (periods[later].series, periods[later].first_volume)
+    }
+  }
+}
+
+fn Pattern.check_no_volume_is_skipped(self) {
+  proved require are_in_order(@periods)
+
+  claim succeeds == @has_no_forgotten_volume()
+
+  for at in 1..@periods.size {
+    (previous, period) = (@periods[at - 1], @periods[at])
+    if period.series == previous.series and period.first_volume > previous.last_volume + 1 {
+      prove not @periods.any(
+        other => other.series == period.series
+          and other.first_volume <= previous.last_volume + 1 <= other.last_volume
+      )
+      fail PatternError.skipped(Range {
+        from: Endpoint { volume: period.volume(previous.last_volume + 1) },
+        to: Endpoint { volume: period.volume(period.first_volume - 1) },
+      })
+    }
+  }
+}
+
+fn Period.volume(self, number: Int) -> Volume { Volume { series: @series, number } }
+
 fn Period.add_issues(self, edit planned: Published) {
   claim if succeeds {
     every issue: Issue {
@@ -110,10 +156,17 @@ fn Period.add_issues(self, edit planned: Published) {
     }
   }
 
+  claim if succeeds {
+    planned.issues.any(issue => @ends_with(issue.volume))
+      and every issue in (old planned).issues { not @volume(@first_volume).precedes(issue.volume) }
+  }
+
   places = @places()
   var first_number: Int = @first_number
   for number in @first_volume..=@last_volume {
     invariant first_number == @number_before(number) + 1
+    invariant number == @first_volume
+      or every issue in (old planned).issues { not @volume(@first_volume).precedes(issue.volume) }
     invariant every cited: Citation {
       if @has(cited) and cited.volume.number < number {
         planned.issues.any(issue => cited.is_on(issue))
@@ -125,10 +178,12 @@ fn Period.add_issues(self, edit planned: Published) {
         == ((old planned).issues.has(issue) or (@plans(issue) and issue.volume.number < number))
     }
 
-    volume = Volume { series: @series, number }
+    volume = @volume(number)
     year = @first_year + (number - @first_volume) / @volumes_per_year
     spec earlier = planned.issues
+    prove not places.is_empty()
     for done, place in places {
+      invariant done == 0 or every issue in earlier { not volume.precedes(issue.volume) }
       invariant every issue: Issue {
         planned.issues.has(issue)
           == (earlier.has(issue)
@@ -148,6 +203,7 @@ fn Period.add_issues(self, edit planned: Published) {
       planned.add(Issue { volume, numbers, year }) catch e { fail PatternError.out_of_order(e) }
     }
 
+    prove every issue in earlier { not volume.precedes(issue.volume) }
     prove every issue: Issue {
       if @plans(issue) and issue.volume.number == number {
         places.has(Numbers {

@@ -33,6 +33,32 @@ test "volumes start again only in a new series" {
     == "1 2 3 4 | 1 2 3 4"
 }
 
+test "a period can't skip volumes of its series" {
+  expect numbers(pattern([quarterly(1, 1), quarterly(2, 3), quarterly(5, 5)])) fails :skipped(
+    volumes
+  ) and notation.statement_text([volumes]) == "v.4"
+
+  second_series = [quarterly(1, 2), quarterly(6, 6)].map(period => Period { ..period, series: 2 })
+  expect numbers(pattern(second_series)) fails :skipped(volumes)
+    and notation.statement_text([volumes]) == "ser.2:v.3-ser.2:v.5"
+}
+
+test "a period that's out of place isn't taken for a forgotten one" {
+  expect numbers(pattern([quarterly(1, 1), quarterly(3, 3), quarterly(2, 2)])) fails :out_of_order(
+    _
+  )
+}
+
+test "a jump can be declared, and a series may start at any volume" {
+  periods = [
+    quarterly(3, 3),
+    quarterly(4, 6),
+    quarterly(7, 7),
+    Period { ..quarterly(9, 9), series: 2 },
+  ]
+  expect numbers(pattern(periods, never_published: ["v.4-v.6"])) == "1 2 3 4 | 1 2 3 4 | 1 2 3 4"
+}
+
 test "a year can have several volumes" {
   period = Period { ..quarterly(7, 9), issues_per_volume: 1, volumes_per_year: 2 }
   expect pattern([period]).published().issues.map(issue => issue.year) == [1990, 1990, 1991]
