@@ -147,6 +147,14 @@ test "a forgotten period is refused, and its volumes aren't claimed" with scenar
   ])
 }
 
+test "a library's name in other capitals is refused, and leaves no false gap" with scenarios {
+  rows = "Central,tides,,1,1\nCentral,tides,,1,2\ncentral,tides,,1,3\nCentral,tides,,1,4\n"
+  expect_refusal(tides([quarterly]), header + rows, [
+    `held: line 4: library "central" is spelled "Central" on line 2; `
+      + "make the capitals and the white space the same",
+  ])
+}
+
 test "a missing file is reported" with scenarios {
   with_tool(() => {
     expect run_command("statements journals x")
