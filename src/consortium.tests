@@ -128,6 +128,59 @@ test "a cell can't have a line break" {
   expect shelves("{header}\"{name}\",tides,,1,1\r\n") fails BadInput { .. }
 }
 
+// Cells with the same `library` differ only in capitals or white space. Those with the same
+// `spelling` differ only in the spaces around them.
+table Cell       | text: Str           | library: Int | spelling: Int {
+  plain          | "Öst Annex"         | 1            | 1
+  padded         | " Öst Annex\t"      | 1            | 1
+  lower          | "Öst annex"         | 1            | 2
+  lower_accent   | "öst Annex"         | 1            | 3
+  two_spaces     | "Öst  Annex"        | 1            | 4
+  no_space       | "ÖstAnnex"          | 1            | 5
+  tab            | "Öst\tAnnex"        | 1            | 6
+  no_break       | "Öst\u{a0}Annex"    | 1            | 7
+  no_break_after | "Öst Annex\u{a0}"   | 1            | 8
+  narrow_upper   | "\u{202f}ÖST ANNEX" | 1            | 9
+  zero_width     | "\u{feff}Öst Annex" | 1            | 10
+  accent_apart   | "o\u{308}st annex"  | 1            | 11
+  no_accent      | "Ost Annex"         | 2            | 12
+  hyphen         | "Öst-Annex"         | 3            | 13
+  street         | "Straße"            | 4            | 14
+  upper_street   | "STRASSE"           | 4            | 15
+}
+
+test "each further spelling of a library is listed once, whatever the journals" (
+  rows: List<(Cell, Bool)>,
+) {
+  var file = copy header, expected = List<Text>()
+  for at, (cell, is_waves) in rows {
+    file.add("{cell.text},{if is_waves { "waves" } else { "tides" }},,1,1\n")
+    earlier = rows[..at].map(row => row.0)
+    if earlier.any(other => other.spelling == cell.spelling) { continue }
+    first = earlier.find_where(other => other.library == cell.library) else continue
+    expected.push(
+      "line {at + 2}: library \"{cell.text.trim()}\" is spelled \"{earlier[first].text.trim()}\" on line {first + 2}"
+    )
+  }
+
+  var consortium = Consortium.from_patterns("[{tides}, {tides.replace("tides", "waves")}]")
+  var listed = List<Text>()
+  consortium.add_holdings(file) catch e {
+    listed = e.problems.map(problem => Text(problem.cut(';').0))
+  }
+
+  expect listed == expected
+}
+
+test "a row's spelling is checked even if it names no issue" {
+  expect problems("{header}East,tides,,1,6\neast,tides,,1,1\n")
+      .map(problem => Text(problem.cut(';').0))
+    == [
+      "line 2: v.1:no.6 isn't a published issue of tides",
+      `line 3: library "east" is spelled "East" on line 2`,
+    ]
+}
+
 test "two columns of notes are ignored" {
   expect shelves("library,journal,series,volume,number,note,note\nEast,tides,,1,1,worn,torn\n")
     == [Shelf { library: "East", held: [true, false, false, false] }]
