@@ -2,7 +2,6 @@
 
 ## Open questions
 - **Should a range of missing issues break at what never appeared?** It doesn't. If no.3-5 never appeared and a library lacks no.2 and no.6, its gap reads `v.2:no.2-6`, and so would the audit's line. That expands to just the two, but a reader who doesn't have the pattern could go looking for five. The alternative is `v.2:no.2, v.2:no.6`.
-- **Is there a list of the libraries?** Any name is taken as a library, so a row for `central`, or with a no-break space after `Central`, makes a second library and leaves a false gap at the first. With a list, such rows could be refused.
 - **How large may a pattern be?** There's no limit, and each declared issue takes about 50 bytes, so 30,000 monthlies of 60 years take 1 GB. A slip of many digits in `last_volume` or `issues_per_volume` uses up the memory, and the message doesn't name the journal. A limit would turn that into a plain refusal.
 
 ## Rules that must always hold
@@ -30,4 +29,5 @@
 - The stand-in in legacy/ takes a volume to be a year of twelve issues, and glosses over a gap of one or two.
 - The audit stops with no report at the first shelf that the old summarizer fails on, and waits for it as long as it takes. `statements` works even if legacy/summarizer.py is broken.
 - Journals come in the order of their file, and libraries in order of their names. A library with none of a journal's issues has no statement for it.
-- Names and ids are compared exactly, apart from spaces around a CSV cell. Other CSV columns are ignored, even if they share a name. One of the five that's repeated is refused, and so is an unknown field in a pattern.
+- Each further spelling of a library is listed once, at its first row, along with the file's first spelling. White space that's left out, as in `CentralAnnex`, is such a spelling, and so is a zero-width space, or an accent that's typed apart from its letter. Capitals follow Unicode's general rules, which pair ß with SS, but not the Turkish ı with I.
+- Journals' ids are compared exactly, apart from spaces around a CSV cell. Other CSV columns are ignored, even if they share a name. One of the five that's repeated is refused, and so is an unknown field in a pattern.

@@ -27,6 +27,8 @@ The old summarizer is legacy/summarizer.py, and it runs in a sandbox. **It's wri
 ## The input
 **Holdings** are CSV, with a row for each issue on a shelf, and the columns `library`, `journal`, `series`, `volume` and `number`. An empty series is the first, and a combined issue's number is written as `7/8`. A row is one line, so no cell can have a line break, and a quote that doesn't close on its line, such as a ditto mark, is refused.
 
+There's no list of libraries. A file is refused if two of its library names differ only in capitals or white space, apart from the spaces around a cell. **Other misspellings aren't caught:** a row for `Centrl` makes a second library, and leaves a false gap at Central.
+
 **Patterns** are a JSON list, as in [sample/journals.json](sample/journals.json). Every issue has a number in one volume, so there's no way to declare an unnumbered supplement. Declare an issue that spans two volumes in the first of them, and the rest of it as never published.
 
 | A journal has | |
@@ -55,6 +57,7 @@ The old summarizer is legacy/summarizer.py, and it runs in a sandbox. **It's wri
 **Shelves**
 - A library's shelf is exactly the issues that its own rows name.
 - A row that can be read is refused exactly when it isn't a published issue of a declared journal. A file is only accepted if each line was read by itself, none was malformed, and every row in it was shelved.
+- No two library names in an accepted file become the same once their capitals and white space are set aside. Setting those aside is only tested.
 
 **Statements**
 - A new statement's ranges expand to exactly the issues that the library holds.
@@ -72,7 +75,7 @@ The old summarizer is legacy/summarizer.py, and it runs in a sandbox. **It's wri
 
 **Where the proofs stop.** They start from what the JSON and CSV libraries read, and end at the cells that are given to the CSV writer and at the findings and totals that the report is written from. They take an old statement, an exception in a pattern or a row's number to mean whatever src/notation.stet reads it as. They don't say that a run finishes, or that a good file is accepted.
 
-**Only tested:** reading the two files and the notation, that the CSV library finds a row on every line but the header and blank ones, writing an issue's number for the old summarizer, which patterns and headers are refused, that every bad row is listed, the years that a finding shows, the order of the output and that no range or CSV row is repeated, the report's lines and wording, how main joins the parts, the exit codes, and the Python.
+**Only tested:** reading the two files and the notation, that the CSV library finds a row on every line but the header and blank ones, writing an issue's number for the old summarizer, which patterns, headers and names are refused, that every bad row is listed, the years that a finding shows, the order of the output and that no range or CSV row is repeated, the report's lines and wording, how main joins the parts, the exit codes, and the Python.
 
 test/consortium.py compares all that both commands print with a separate model, on 300 made-up journals and 150 volumes of a daily, which use every field of a pattern. It audits them again with a summarizer that leaves issues out, which legacy/summarizer.py never does. test/broken_summarizers.py tries summarizers that fail, and test/speed.py checks how the time grows with the input.
 

@@ -5,6 +5,7 @@ import ./issues { Issue, Published, Volume, first_series }
 import ./notation
 import ./patterns { Count, Name, Pattern }
 import ./ranges { Endpoint, Range }
+import ./spellings { Respelled, Spellings }
 
 // `held` says for each published issue whether the library has it.
 pub data Shelf { library: Text, held: List<Bool> }
@@ -144,6 +145,15 @@ pub fn Consortium.add_holdings(edit self, holdings_csv: Str) {
     (old @rows).has(row) or csv.LineReader.decode<Row> returned row
   }
 
+  // No library is split in two by its capitals or white space.
+  claim if succeeds {
+    every csv.LineReader.decode<Row> returned one {
+      every csv.LineReader.decode<Row> returned other {
+        one.library == other.library or spellings.key(one.library) != spellings.key(other.library)
+      }
+    }
+  }
+
   check_header(holdings_csv)
 
   // Unlike a csv.Reader, this one carries on after a malformed line.
@@ -152,21 +162,29 @@ pub fn Consortium.add_holdings(edit self, holdings_csv: Str) {
     max_row_bytes: Size.max_items(),
   })
 
-  var problems = List<Text>()
+  var libraries = Spellings(), problems = List<Text>()
   for line in holdings_csv.split('\n') {
     invariant _rest.remaining() == lines[csv.LineReader.add_line.calls.size..]
     invariant not problems.is_empty() or csv.LineReader.add_line never returned :invalid(_)
     invariant not problems.is_empty() or csv.LineReader.end never returned :invalid(_)
     invariant not problems.is_empty() or csv.LineReader.decode<Row> never failed
-    invariant not problems.is_empty()
-      or every csv.LineReader.decode<Row> returned row { @rows.has(row) }
+    invariant not problems.is_empty() or every csv.LineReader.decode<Row> returned row {
+      @rows.has(row) and libraries.has(row.library)
+    }
+
+    invariant not problems.is_empty() or libraries.agree()
 
     match read_line(edit rows, line) {
       :need_input => {}
       :invalid(kind) => problems.push(syntax_problem(rows.line, kind))
-      :row => @shelve(rows.decode<Row>(csv.RecordOptions { trim_cells: true })) catch e {
+      :row => {
+        row = rows.decode<Row>(csv.RecordOptions { trim_cells: true })
+        libraries.add(row.library, rows.line)
+        @shelve(row)
+      } catch e {
         problems.push(match e {
           csv.RecordError(cell) => "line {rows.line}: {cell.column} {cell.message}"
+          Respelled(library) => "line {rows.line}: {library.message()}"
           BadRow(row) => "line {rows.line}: {row.reason}"
         })
       }
