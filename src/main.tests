@@ -155,6 +155,16 @@ test "a library's name in other capitals is refused, and leaves no false gap" wi
   ])
 }
 
+test "continuous numbers aren't taken to start again at 1" with scenarios {
+  second = `"first_volume": 2, "last_volume": 2, "first_year": 1991, "issues_per_volume": 6`
+  periods = [quarterly, second].map(fields => fields + `, "numbering": "continuous"`)
+  rows = "Central,tides,,1,4\nCentral,tides,,2,5\nCentral,tides,,2,6\n"
+  expect_refusal(tides(periods), header + rows, [
+    "journals: journal tides: the period from v.2 needs a first_number, "
+      + "since it's continuous and isn't the first of its series",
+  ])
+}
+
 test "a missing file is reported" with scenarios {
   with_tool(() => {
     expect run_command("statements journals x")
