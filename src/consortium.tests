@@ -232,6 +232,33 @@ test "a journal has one pattern" {
   }
 }
 
+test "only a series' first period can be continuous without a first_number" {
+  var periods = List<Text>(), series = 0, is_number_lacking = false
+  for volume in 1..=3 {
+    opens_series = volume == 1 or each(true, false)
+    (numbering, first_number) = (each("restarts", "continuous"), each("", `, "first_number": 1`))
+    if opens_series { series += 1 }
+    if numbering == "continuous" and first_number == "" and not opens_series {
+      is_number_lacking = true
+    }
+
+    fields =
+      `"series": S, "first_volume": V, "last_volume": V, "first_year": 1990, "issues_per_volume": 2`
+        .replace("S", "{series}")
+        .replace("V", "{volume}")
+    periods.push("\{{fields}, \"numbering\": \"{numbering}\"{first_number}}")
+  }
+
+  file = `[{"id": "j", "title": "J", "periods": [` + periods.join(", ") + "]}]"
+  if is_number_lacking {
+    expect Consortium.from_patterns(file) fails BadInput { problems: [problem] }
+      and problem.contains("needs a first_number")
+  } else {
+    journal = Consortium.from_patterns(file).journals.values()[0]
+    expect journal.published.issues.map(issue => issue.numbers.first) == [1, 2, 1, 2, 1, 2]
+  }
+}
+
 test "a misspelled field in a pattern is refused" {
   misspelled = tides.replace("never_published", "unpublished")
   expect Consortium.from_patterns("[{misspelled}]") fails BadInput { .. }
