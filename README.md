@@ -45,14 +45,14 @@ There's no list of libraries. A file is refused if two of its library names diff
 | `volumes_per_year` | 1 by default. |
 | `series` | 1 by default. Raise it where the volume numbers start again. |
 | `numbering` | `"restarts"` in each volume, which is the default, or `"continuous"`. |
-| `first_number` | The number of the period's first issue. It's 1 by default, even if the numbering is continuous. If the numbering restarts, each of the period's volumes starts from it. |
+| `first_number` | The number of the period's first issue. A continuous period has to give it, unless it's the first of its series. Otherwise it's 1 by default. If the numbering restarts, each of the period's volumes starts from it. |
 | `combined` | Optional. The places that are combined in every volume: `["7/8"]` for the seventh and eighth. |
 
 ## What's proved
 **Patterns**
 - Each pattern in an accepted file gets its own journal. Its published issues, and their years, are exactly those that its periods, `combined` and `never_published` declare. src/declared.stet says what that means.
 - No number is lost or kept by mistake: each number of a period is on a published issue, unless `never_published` has that number, and then it isn't.
-- In an accepted pattern, every volume between a series' first and last belongs to a period.
+- In an accepted pattern, every volume between a series' first and last belongs to a period, and a continuous period gives its `first_number` unless it's the first of its series.
 
 **Shelves**
 - A library's shelf is exactly the issues that its own rows name.

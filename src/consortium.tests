@@ -259,6 +259,11 @@ test "only a series' first period can be continuous without a first_number" {
   }
 }
 
+test "a null first_number isn't taken for one that's left out" {
+  with_null = tides.replace(`"first_year"`, `"first_number": null, "first_year"`)
+  expect Consortium.from_patterns("[{with_null}]") fails BadInput { .. }
+}
+
 test "a misspelled field in a pattern is refused" {
   misspelled = tides.replace("never_published", "unpublished")
   expect Consortium.from_patterns("[{misspelled}]") fails BadInput { .. }

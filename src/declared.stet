@@ -25,9 +25,10 @@ spec fn Period.has_cover(self, first: Int, last: Int) -> Bool {
 
 // The number that comes just before the first one in a volume.
 spec fn Period.number_before(self, volume: Int) -> Int {
+  first_number = @first_number else 1
   match @numbering {
-    :restarts => @first_number - 1
-    :continuous => @first_number - 1 + (volume - @first_volume) * @issues_per_volume
+    :restarts => first_number - 1
+    :continuous => first_number - 1 + (volume - @first_volume) * @issues_per_volume
   }
 }
 
@@ -52,6 +53,15 @@ spec fn Pattern.has_no_forgotten_volume(self) -> Bool {
               and period.first_volume <= volume <= period.last_volume
           )
       }
+    }
+  }
+}
+
+// Only the first period of a series can be continuous and leave its first number unsaid.
+spec fn Pattern.has_needed_first_numbers(self) -> Bool {
+  every at, period in @periods {
+    if period.numbering is :continuous and period.first_number is none {
+      every earlier in @periods[..at] { earlier.series != period.series }
     }
   }
 }

@@ -41,7 +41,7 @@ pub fn numbers_text(numbers: Numbers) -> Text {
   if numbers.is_combined() { "{numbers.first}/{numbers.last}" } else { "{numbers.first}" }
 }
 
-fn volume_text(volume: Volume) -> Text {
+pub fn volume_text(volume: Volume) -> Text {
   series = if volume.series == first_series { "" } else { "ser.{volume.series}:" }
   "{series}v.{volume.number}"
 }

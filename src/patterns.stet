@@ -28,9 +28,11 @@ pub data Period {
   volumes_per_year: Count = 1,
   issues_per_volume: Count,
   numbering: Numbering = :restarts,
-  first_number: Size = 1,
+  first_number: Size? = none,
   combined: List<Text> = [],
 } where first_volume <= last_volume, "last_volume is before first_volume"
+
+Period is Json { null_is_none = false }
 
 pub type Numbering = restarts | continuous
 
@@ -41,6 +43,7 @@ pub type PatternError =
   | combined_twice(entry: Text)
   | out_of_order(OutOfOrder)
   | skipped(volumes: Range)
+  | no_first_number(from: Volume)
 
 pub fn PatternError.message(self) -> Text {
   match self {
@@ -53,6 +56,8 @@ pub fn PatternError.message(self) -> Text {
         + "list the periods in order, with a new series where the volumes start again"
     :skipped(volumes) => "the periods skip {notation.statement_text([volumes])}; "
       + "add a period for what's skipped, and list it under never_published if it never appeared"
+    :no_first_number(from) => "the period from {notation.volume_text(from)} needs a first_number, "
+      + "since it's continuous and isn't the first of its series"
   }
 }
 
@@ -74,25 +79,11 @@ pub fn Pattern.published(self) -> Published {
 
   // A statement would pass over a volume that had no period, as though it had never appeared.
   claim if succeeds { @has_no_forgotten_volume() }
+  claim if succeeds { @has_needed_first_numbers() }
 
-  var planned = Published()
-  for done, period in @periods {
-    invariant are_in_order(@periods[..done])
-    invariant done == 0 or planned.issues.any(issue => @periods[done - 1].ends_with(issue.volume))
-
-    period.add_issues(edit planned)
-  }
-
-  // This comes second, so that a period that's out of place isn't reported as forgotten.
-  @check_no_volume_is_skipped()
-
-  prove every issue: Issue { planned.issues.has(issue) == @plans(issue) }
+  planned = @planned()
   merged = with_combined(planned, @combined)
-  never_published = @never_published.flat_map(entry => planned_ranges(entry, merged))
-  prove every issue: Issue {
-    never_published.any(range => range.covers(issue)) == is_named_in(@never_published, issue)
-  }
-
+  never_published = named_ranges(@never_published, merged)
   prove every cited: Citation {
     if @periods.any(period => period.has(cited)) { merged.issues.any(issue => cited.is_on(issue)) }
   }
@@ -106,6 +97,48 @@ pub fn Pattern.published(self) -> Published {
   }
 
   without(merged, never_published)
+}
+
+// Returns the issues of the periods, before any exception.
+fn Pattern.planned(self) -> Published {
+  claim if succeeds {
+    every issue: Issue { result.issues.has(issue) == @plans(issue) }
+  }
+
+  claim if succeeds {
+    every cited: Citation {
+      if @periods.any(period => period.has(cited)) {
+        result.issues.any(issue => cited.is_on(issue))
+      }
+    }
+  }
+
+  claim if succeeds { @has_no_forgotten_volume() and @has_needed_first_numbers() }
+
+  @check_first_numbers()
+
+  var planned = Published()
+  for done, period in @periods {
+    invariant are_in_order(@periods[..done])
+    invariant done == 0 or planned.issues.any(issue => @periods[done - 1].ends_with(issue.volume))
+
+    period.add_issues(edit planned)
+  }
+
+  // This comes last, so that a period that's out of place isn't reported as forgotten.
+  @check_no_volume_is_skipped()
+  planned
+}
+
+// A continuous period that started again from 1 by default would plan numbers that never existed.
+fn Pattern.check_first_numbers(self) {
+  for at in 1..@periods.size {
+    period = @periods[at]
+    carries_on = period.numbering is :continuous and period.series == @periods[at - 1].series
+    if carries_on and period.first_number is none {
+      fail PatternError.no_first_number(period.volume(period.first_volume))
+    }
+  }
 }
 
 spec fn Period.ends_with(self, volume: Volume) -> Bool {
@@ -162,7 +195,7 @@ fn Period.add_issues(self, edit planned: Published) {
   }
 
   places = @places()
-  var first_number: Int = @first_number
+  var first_number: Int = @first_number else 1
   for number in @first_volume..=@last_volume {
     invariant first_number == @number_before(number) + 1
     invariant number == @first_volume
@@ -346,6 +379,20 @@ fn without(planned: Published, never_published: [Range]) -> Published {
   }
 
   still_in_order(kept)
+}
+
+fn named_ranges(entries: [Text], planned: Published) -> List<Range> {
+  claim if succeeds {
+    every issue: Issue {
+      result.any(range => range.covers(issue)) == is_named_in(entries, issue)
+    }
+  }
+
+  claim if succeeds {
+    every range in result { splits_nothing(range, planned) }
+  }
+
+  entries.flat_map(entry => planned_ranges(entry, planned))
 }
 
 fn planned_ranges(entry: Str, planned: Published) -> List<Range> {

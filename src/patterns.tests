@@ -27,6 +27,11 @@ test "the numbering can change partway through a volume" {
   expect numbers(pattern([quarterly(1, 1), later])) == "1 2 3 4 101 102 103 104"
 }
 
+test "a continuous period that starts partway through a volume is asked for its first number" {
+  later = Period { ..quarterly(1, 1), numbering: :continuous }
+  expect numbers(pattern([quarterly(1, 1), later])) fails :no_first_number(_)
+}
+
 test "volumes start again only in a new series" {
   expect numbers(pattern([quarterly(1, 2), quarterly(1, 1)])) fails :out_of_order(_)
   expect numbers(pattern([quarterly(2, 2), Period { ..quarterly(1, 1), series: 2 }]))

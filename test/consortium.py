@@ -42,6 +42,9 @@ class Issue(namedtuple("Issue", "series volume first last year")):
         return f"{self.volume_text()}:no.{self.number()}"
 
 
+NO_ISSUE = Issue(1, 0, 0, 0, 1899)  # What a journal's first period follows.
+
+
 def chance(probability, feature):
     """Decides whether to use a feature of the input. main checks that each is used often."""
     is_drawn = rng.random() < probability
@@ -92,7 +95,8 @@ def make_period(previous, frequency, volume_count):
             number += len(places)
         if not continuous:
             number = period["first_number"]
-    return {key: value for key, value in period.items() if DEFAULTS.get(key) != value}, planned
+    needed = ["first_number"] if continuous and series == previous.series and previous != NO_ISSUE else []
+    return {key: value for key, value in period.items() if key in needed or DEFAULTS.get(key) != value}, planned
 
 
 def combine_some(planned):
@@ -134,7 +138,7 @@ def make_journal(name, frequencies, volumes_per_period):
     """Returns a pattern and the issues that were published."""
     periods, planned = [], []
     for _ in range(3):
-        previous = planned[-1] if planned else Issue(1, 0, 0, 0, 1899)
+        previous = planned[-1] if planned else NO_ISSUE
         period, issues = make_period(previous, rng.choice(frequencies), volumes_per_period)
         periods.append(period)
         planned += issues
