@@ -113,6 +113,10 @@ fn tides(periods: [Text], never_published: Str = "") -> Text {
     + "]}]"
 }
 
+fn rows_of(library: Str, volume: Int, numbers: Str) -> Text {
+  numbers.words().map(number => "{library},tides,,{volume},{number}\n").join("")
+}
+
 fn expect_refusal(journals: Str, holdings: Str, problems: [Text]) {
   stderr = problems.map(problem => "holdings: {problem}\n").join("")
   with_tool(() => {
@@ -140,8 +144,8 @@ test "ditto marks are refused, and don't swallow the rows between them" with sce
 
 test "a forgotten period is refused, and its volumes aren't claimed" with scenarios {
   fifth = `"first_volume": 5, "last_volume": 5, "first_year": 1994, "issues_per_volume": 4`
-  rows = [1, 5].flat_map(volume => [1, 2, 3, 4].map(number => "Central,tides,,{volume},{number}\n"))
-  expect_refusal(tides([quarterly, fifth]), header + rows.join(""), [
+  rows = rows_of("Central", 1, "1 2 3 4") + rows_of("Central", 5, "1 2 3 4")
+  expect_refusal(tides([quarterly, fifth]), header + rows, [
     "journals: journal tides: the periods skip v.2-v.4; "
       + "add a period for what's skipped, and list it under never_published if it never appeared",
   ])
@@ -163,6 +167,49 @@ test "continuous numbers aren't taken to start again at 1" with scenarios {
     "journals: journal tides: the period from v.2 needs a first_number, "
       + "since it's continuous and isn't the first of its series",
   ])
+}
+
+test "a gap doesn't name what never appeared" with scenarios {
+  period = `"first_volume": 1, "last_volume": 6, "first_year": 1990, "issues_per_volume": 8`
+  rows = rows_of("Arts", 2, "1 7 8")
+    + rows_of("Law", 1, "1 2 3 4 5 6 7")
+    + rows_of("Law", 6, "2 3 4 5 6 7 8")
+    + rows_of("Zoo", 2, "2 6")
+  stdout = """
+    journal,library,statement,gaps
+    tides,Arts,"v.2:no.1(1991), v.2:no.7-8(1991)","v.2:no.2(1991), v.2:no.6(1991)"
+    tides,Law,"v.1:no.1-7(1990), v.6:no.2-8(1995)","v.1:no.8(1990)-v.3(1992), v.5(1994)-v.6:no.1(1995)"
+    tides,Zoo,v.2:no.2-6(1991),
+
+    """
+  with_tool(() => {
+    write_file("journals", tides([period], never_published: `"v.2:no.3-5", "v.4"`))
+    write_file("held", header + rows)
+    expect run_command("statements journals held") == CommandResult { stdout }
+  })
+}
+
+test "what isn't on the shelf doesn't name what never appeared" with scenarios {
+  period = `"first_volume": 8, "last_volume": 8, "first_year": 2004, "issues_per_volume": 18`
+  twelve = "1 2 3 4 5 6 7 8 9 10 11 12"
+  rows = rows_of("Central", 8, "{twelve} 13 14 17 18") + rows_of("Marine", 8, twelve)
+  stdout = """
+    Tides (tides) at Marine
+      old: v.8
+      new: v.8:no.1-12(2004)
+      not on the shelf: v.8:no.13-14(2004); send borrowers to Central
+      not on the shelf: v.8:no.17-18(2004); send borrowers to Central
+
+    Old statements that misdirect borrowers: 1 of 2
+    Issues listed but not on the shelf: 4
+    Issues on the shelf but not listed: 0
+
+    """
+  with_tool(() => {
+    write_file("journals", tides([period], never_published: `"v.8:no.15-16"`))
+    write_file("held", header + rows)
+    expect run_command("audit journals held") == CommandResult { exit_code: 1, stdout }
+  })
 }
 
 test "a missing file is reported" with scenarios {
