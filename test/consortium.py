@@ -14,6 +14,7 @@ import re
 import shutil
 import subprocess
 import sys
+from bisect import bisect
 from collections import Counter, namedtuple
 from itertools import count, groupby, zip_longest
 from pathlib import Path
@@ -135,7 +136,7 @@ def drop_some(planned):
 
 
 def make_journal(name, frequencies, volumes_per_period):
-    """Returns a pattern and the issues that were published."""
+    """Returns a pattern, the issues that were published and those that never appeared."""
     periods, planned = [], []
     for _ in range(3):
         previous = planned[-1] if planned else NO_ISSUE
@@ -146,7 +147,7 @@ def make_journal(name, frequencies, volumes_per_period):
     never_published, published = drop_some(planned)
     pattern = {"id": name, "title": f"The {name}", "periods": periods, "combined": combined,
                "never_published": never_published}
-    return pattern, published
+    return pattern, published, sorted(set(planned) - set(published))
 
 
 def expand(statement, volumes):
@@ -175,6 +176,14 @@ def runs(published, chosen):
         else:
             found.append([])
     return [run for run in found if run]
+
+
+def broken_up(missing, volumes, never):
+    """Breaks a run of missing issues at what never appeared, except in a volume that's all in it."""
+    passed_over = by_volume(never[bisect(never, missing[0]):bisect(never, missing[-1])])
+    breaks = [issue for key, issues in passed_over.items() for issue in issues
+              if not (key in volumes and missing[0] <= volumes[key][0] and volumes[key][-1] <= missing[-1])]
+    return [list(part) for _, part in groupby(missing, lambda issue: bisect(breaks, issue))]
 
 
 def range_text(issues, volumes):
@@ -211,20 +220,24 @@ def rows_for(library, name, issue):
 
 
 def write_inputs(journals, shelves):
-    Path("journals.json").write_text(json.dumps([pattern for pattern, _ in journals.values()]))
+    Path("journals.json").write_text(json.dumps([pattern for pattern, _, _ in journals.values()]))
     rows = [row for (name, library), held in shelves.items() for issue in sorted(held)
             for row in rows_for(library, name, issue)]
     rng.shuffle(rows)
     Path("holdings.csv").write_text("library,journal,series,volume,number\n" + "".join(rows))
 
 
-def check_statement(row, published, volumes, held):
+def check_statement(row, published, volumes, never, held):
     assert expand(row["statement"], volumes) == runs(published, held), row
     first, last = min(held), max(held)
     missing = {issue for issue in published if first < issue < last} - held
-    assert expand(row["gaps"], volumes) == runs(published, missing), row
+    gaps = [part for issues in runs(published, missing) for part in broken_up(issues, volumes, never)]
+    assert expand(row["gaps"], volumes) == gaps, row
     assert row["statement"] == statement_text(published, volumes, held), row
-    assert row["gaps"] == statement_text(published, volumes, missing), row
+    assert row["gaps"] == ", ".join(range_text(issues, volumes) for issues in gaps), row
+    for issues, passed_over in zip(gaps, expand(row["gaps"], by_volume(never))):
+        for key in by_volume(passed_over):
+            assert key in volumes and set(issues).issuperset(volumes[key]), row
     for series, volume, by_number in re.findall(r"(?:ser\.(\d+):)?v\.(\d+)(:no)?", row["statement"]):
         assert held.issuperset(volumes[int(series or 1), int(volume)]) == (not by_number), row
 
@@ -234,8 +247,8 @@ def check_statements(program, journals, shelves):
     rows = list(csv.DictReader(io.StringIO(run(program, "statements", 0))))
     assert [(row["journal"], row["library"]) for row in rows] == [key for key in shelves if shelves[key]]
     for row in rows:
-        _, published = journals[row["journal"]]
-        check_statement(row, published, by_volume(published), shelves[row["journal"], row["library"]])
+        _, published, never = journals[row["journal"]]
+        check_statement(row, published, by_volume(published), never, shelves[row["journal"], row["library"]])
 
 
 def advice(issue, listed, held, shelves_by_library):
@@ -254,14 +267,15 @@ def check_audit(program, journals, shelves, summarizer):
     for (name, library), held in shelves.items():
         if not held:
             continue
-        pattern, published = journals[name]
+        pattern, published, never = journals[name]
         volumes, others = by_volume(published), {other: shelves[name, other] for other in LIBRARIES}
         old = summarizer([(issue.series, issue.volume, issue.number()) for issue in sorted(held)])
         listed = set().union(*expand(old, volumes))  # An old statement's ranges may overlap.
         findings = [
-            f"  {words[0]}: {range_text(list(issues), volumes)}; {words[1]}"
+            f"  {words[0]}: {range_text(part, volumes)}; {words[1]}"
             for words, issues in groupby(published, lambda issue: advice(issue, listed, held, others))
             if words
+            for part in broken_up(list(issues), volumes, never if words[0] == "not on the shelf" else [])
         ]
         if findings:
             expected += [f"{pattern['title']} ({name}) at {library}", f"  old: {old}",
@@ -296,7 +310,7 @@ def main():
     journals = {f"j{n}": make_journal(f"j{n}", [1, 2, 4, 6, 12, 24, 52], rng.randint(1, 8)) for n in range(300)}
     journals["daily"] = make_journal("daily", [365], 50)
     shelves = {}
-    for name, (_, published) in journals.items():
+    for name, (_, published, _) in journals.items():
         for library in LIBRARIES:
             share = rng.choice([0, 0.1, 0.6, 0.95, 0.99, 1])
             shelves[name, library] = {issue for issue in published if rng.random() < share}
