@@ -26,6 +26,9 @@ pub spec fn Journal.is_held(self, library: Str, at: Int) -> Bool {
 spec fn Journal.follows(self, pattern: Pattern) -> Bool {
   @title == pattern.title
     and every issue: Issue { @published.issues.has(issue) == pattern.declares(issue) }
+    and every issue: Issue {
+      @published.never_published.has(issue) == pattern.cancels(issue)
+    }
 }
 
 // `rows` has the rows of the holdings that were accepted.

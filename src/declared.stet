@@ -87,13 +87,22 @@ spec fn starts_with(issue: Issue, part: Issue) -> Bool {
     and part.year == issue.year
 }
 
-// A published issue is a planned one that no exception touches, or one that `combined` makes of
-// several. Either way, `never_published` doesn't name it.
-pub spec fn Pattern.declares(self, issue: Issue) -> Bool {
+// An issue that was due is a planned one that `combined` doesn't touch, or one that it makes of
+// several.
+spec fn Pattern.is_due(self, issue: Issue) -> Bool {
   is_as_planned = @plans(issue) and not is_named_in(@combined, issue)
   is_merged = @combined.any(entry => is_entry_for(entry, issue))
     and any part: Issue { @plans(part) and starts_with(issue, part) }
-  (is_as_planned or is_merged) and not is_named_in(@never_published, issue)
+  is_as_planned or is_merged
+}
+
+// An issue that was due was published, unless `never_published` names it.
+pub spec fn Pattern.declares(self, issue: Issue) -> Bool {
+  @is_due(issue) and not is_named_in(@never_published, issue)
+}
+
+pub spec fn Pattern.cancels(self, issue: Issue) -> Bool {
+  @is_due(issue) and is_named_in(@never_published, issue)
 }
 
 // One number of one volume, as a borrower would ask for it, whichever cover it's on.

@@ -28,23 +28,48 @@ pub fn Issue.precedes(self, other: Issue) -> Bool {
 }
 
 // Every issue of a journal that really appeared. A set of them, such as a library's holdings, is a
-// list with a Bool for each.
-pub type Published { pub readonly issues: List<Issue> }
+// list with a Bool for each. `never_published` has those that were planned, but didn't appear.
+pub type Published { pub readonly issues: List<Issue>, pub readonly never_published: List<Issue> }
   // The issues are in order, and no two of them share a number.
   claim every later in 0..@issues.size {
     every earlier in 0..later { @issues[earlier].precedes(@issues[later]) }
   }
 
+  // So are those that never appeared, and none of them shares a number with one that did.
+  claim every later in 0..@never_published.size {
+    every earlier in 0..later { @never_published[earlier].precedes(@never_published[later]) }
+  }
+
+  claim every issue in @issues {
+    every absent in @never_published { issue.precedes(absent) or absent.precedes(issue) }
+  }
+
 pub data OutOfOrder { issue: Issue, previous: Issue }
 
-pub fn Published.new() -> Published { Published { issues: [] } }
+pub fn Published.new() -> Published { Published { issues: [], never_published: [] } }
 
 pub fn Published.add(edit self, issue: Issue) {
   claim if succeeds { @issues == old @issues + [issue] }
+  claim @never_published == old @never_published
 
+  @check_is_next(issue)
+  @issues.push(issue)
+}
+
+pub fn Published.add_never_published(edit self, issue: Issue) {
+  claim if succeeds { @never_published == old @never_published + [issue] }
+  claim @issues == old @issues
+
+  @check_is_next(issue)
+  @never_published.push(issue)
+}
+
+fn Published.check_is_next(self, issue: Issue) {
   if @issues.last() is some(previous) and not previous.precedes(issue) {
     fail OutOfOrder { issue, previous }
   }
 
-  @issues.push(issue)
+  if @never_published.last() is some(previous) and not previous.precedes(issue) {
+    fail OutOfOrder { issue, previous }
+  }
 }

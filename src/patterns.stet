@@ -77,6 +77,11 @@ pub fn Pattern.published(self) -> Published {
     }
   }
 
+  // What never appeared is remembered, so that no list of missing issues will ask for it.
+  claim if succeeds {
+    every issue: Issue { result.never_published.has(issue) == @cancels(issue) }
+  }
+
   // A statement would pass over a volume that had no period, as though it had never appeared.
   claim if succeeds { @has_no_forgotten_volume() }
   claim if succeeds { @has_needed_first_numbers() }
@@ -364,7 +369,7 @@ fn with_combined(planned: Published, entries: [Text]) -> Published {
   still_in_order(merged)
 }
 
-// Drops the planned issues in ranges such as v.3:no.5 or v.6-v.8.
+// Sets aside the planned issues in ranges such as v.3:no.5 or v.6-v.8.
 fn without(planned: Published, never_published: [Range]) -> Published {
   // An issue that never appeared isn't published, so it can't be a gap. All the others are.
   claim every issue: Issue {
@@ -372,13 +377,24 @@ fn without(planned: Published, never_published: [Range]) -> Published {
       == (planned.issues.has(issue) and not never_published.any(range => range.covers(issue)))
   }
 
-  is_dropped = expand(never_published, planned)
-  var kept = List<Issue>()
-  for at, issue in planned.issues {
-    if not is_dropped[at] { kept.push(issue) }
+  claim every issue: Issue {
+    result.never_published.has(issue)
+      == (planned.issues.has(issue) and never_published.any(range => range.covers(issue)))
   }
 
-  still_in_order(kept)
+  is_dropped = expand(never_published, planned)
+  var published = Published()
+  for at, issue in planned.issues {
+    (if is_dropped[at] {
+      published.add_never_published(issue)
+    } else {
+      published.add(issue)
+    }) catch _ {
+      panic("the planned issues are in order")
+    }
+  }
+
+  published
 }
 
 fn named_ranges(entries: [Text], planned: Published) -> List<Range> {
@@ -441,7 +457,7 @@ fn still_in_order(remaining: [Issue]) -> Published {
 
   var published = Published()
   for issue in remaining {
-    published.add(issue) catch _ { panic("merging or dropping issues keeps them in order") }
+    published.add(issue) catch _ { panic("merging issues keeps them in order") }
   }
 
   published

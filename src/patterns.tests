@@ -97,6 +97,11 @@ test "what was never published is left out" {
   expect with_double_issues(never_published: ["v.1", "v.1:no.1"]) == "1 2/3 4"
 }
 
+test "what was never published is remembered" {
+  published = pattern([quarterly(1, 2)], ["v.2:no.1/2"], ["v.1:no.4-v.2:no.1/2"]).published()
+  expect published.never_published.map(notation.issue_text) == ["v.1:no.4", "v.2:no.1/2"]
+}
+
 test "an exception that doesn't match the periods is refused" {
   entry = each("v.3", "v.2-v.3", "v.2-v.1", "v.1:no.2", "v.1:no.3", "v.1:no.4-5", "ser.2:v.1")
   expect with_double_issues(never_published: [entry]) fails :not_planned(_)
