@@ -110,6 +110,20 @@ pub proof fn expands_to_what_is_held(published: Published, held: [Bool]) {
   claim expand(condense(published, held), published) == held
 }
 
+// Says whether a volume has published issues, and the range covers them all.
+spec fn has_whole_volume(range: Range, volume: Volume, published: Published) -> Bool {
+  published.issues.any(issue => issue.volume == volume)
+    and every issue in published.issues { issue.volume != volume or range.covers(issue) }
+}
+
+// **No wasted search.** Someone who looks for all that's in a range of missing issues won't look
+// for what never appeared, except as part of a whole volume.
+pub spec fn can_be_found(range: Range, published: Published) -> Bool {
+  every absent in published.never_published {
+    if range.covers(absent) { has_whole_volume(range, absent.volume, published) }
+  }
+}
+
 // Returns the ranges that a library lacks, between the first issue that it holds and the last.
 pub fn gaps(published: Published, held: [Bool]) -> List<Range> {
   require held.size == published.issues.size
@@ -120,8 +134,51 @@ pub fn gaps(published: Published, held: [Bool]) -> List<Range> {
   }
 
   claim every range in result { has_real_ends(range, published) }
+  claim every range in result { can_be_found(range, published) }
 
   first = held.find(true) else return []
   last = held.find_last_where(is_held => is_held) else panic("an issue is held")
-  condense(published, List.filled_by(held.size, at => first < at < last and not held[at]))
+  missing = List.filled_by(held.size, at => first < at < last and not held[at])
+  var ranges = List<Range>(), start = 0
+  while start < missing.size {
+    invariant every at, issue in published.issues {
+      ranges.any(range => range.covers(issue)) == (at < start and missing[at])
+    }
+
+    run_end = end_of_run(missing, start)
+    while start < run_end {
+      invariant every at, issue in published.issues {
+        ranges.any(range => range.covers(issue)) == (at < start and missing[at])
+      }
+
+      end = end_of_gap(published, start, run_end)
+      ranges.push(range_between(published, start, end - 1))
+      start = end
+    }
+
+    start = run_end + 1
+  }
+
+  ranges
+}
+
+// The published issues at positions `start..end` are all missing. Returns where their first range
+// has to end, so as not to pass over what never appeared.
+pub fn end_of_gap(published: Published, start: Size, end: Size) -> Size {
+  require start < end <= published.issues.size
+
+  claim start < result <= end
+  claim can_be_found(range_between(published, start, result - 1), published)
+
+  (all, absences) = (published.issues, published.never_published)
+  from = absences.partition_point(absent => absent.precedes(all[start]))
+  to = absences.partition_point(absent => absent.precedes(all[end - 1]))
+  for absent in absences[from..to] {
+    volume = Endpoint { volume: absent.volume }
+    (volume_start, volume_end) = Range { from: volume, to: volume }.locate(published)
+    is_wholly_missing = start <= volume_start < volume_end <= end
+    if not is_wholly_missing { return all.partition_point(issue => issue.precedes(absent)) }
+  }
+
+  end
 }

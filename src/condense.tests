@@ -1,4 +1,5 @@
 import ./issues { Numbers }
+import ./notation
 
 // v.1 has no.1 and no.2, v.2 never appeared, and v.3 has no.2 and no.4.
 fn journal() -> Published {
@@ -33,4 +34,46 @@ test "a missing issue splits the range, and its volume is shown by number" {
     == [Range { from: numbered(1, 1), to: numbered(1, 1) }, Range { from: whole(3), to: whole(3) }]
   expect condense(journal(), [true, true, true, false])
     == [Range { from: whole(1), to: numbered(3, 2) }]
+}
+
+// Draws a journal with a bar between volumes, an x for an issue that's held, a dot for one that's
+// missing and a dash for one that never appeared.
+fn gaps_in(drawing: Str) -> Text {
+  var published = Published(), held = List<Bool>()
+  for volume, marks in drawing.split('|').list() {
+    for number, mark in marks.bytes {
+      issue = Issue {
+        volume: Volume { number: volume + 1 },
+        numbers: Numbers.single(number + 1),
+        year: 0,
+      }
+
+      if mark == '-' {
+        published.add_never_published(issue)
+      } else {
+        published.add(issue)
+        held.push(mark == 'x')
+      }
+    }
+  }
+
+  notation.statement_text(gaps(published, held)).replace("(0)", "")
+}
+
+test "a gap breaks at the numbers and the volumes that never appeared" {
+  expect gaps_in("x..--.-.x") == "v.1:no.2-3, v.1:no.6, v.1:no.8"
+  expect gaps_in("x.|--|.x") == "v.1:no.2, v.3:no.1"
+  expect gaps_in("x|..|--|..|x") == "v.2, v.4"
+  expect gaps_in("x-.-x") == "v.1:no.3"
+}
+
+test "a gap breaks at the edge of a volume that's partly held" {
+  expect gaps_in("x.-|..|x") == "v.1:no.2, v.2"
+  expect gaps_in("x|..|-.x") == "v.2, v.3:no.2"
+}
+
+test "a volume that's wholly missing is named whole, or passed over" {
+  expect gaps_in("x|-.-.-|x") == "v.2"
+  expect gaps_in("x.|-.-.-|.x") == "v.1:no.2-v.3:no.1"
+  expect gaps_in("x.-.|.-.|-.-|.-.x") == "v.1:no.2, v.1:no.4-v.4:no.1, v.4:no.3"
 }
