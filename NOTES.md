@@ -1,7 +1,7 @@
 # Notes
 
 ## Open questions
-- **Should a range of missing issues break at what never appeared?** It doesn't. If no.3-5 never appeared and a library lacks no.2 and no.6, its gap reads `v.2:no.2-6`, and so would the audit's line. That expands to just the two, but a reader who doesn't have the pattern could go looking for five. The alternative is `v.2:no.2, v.2:no.6`.
+- **Should a gap break at a jump in the numbering?** It breaks only at what's in `never_published`. If one period ends a volume's numbers at 4 and the next carries on from 101, a library that lacks those two gets `no.4-101`. To break it there, give no.5-100 a period and list them under `never_published`. The alternative is to break at every jump inside a volume, or to refuse one that isn't declared.
 - **How large may a pattern be?** There's no limit, and each declared issue takes about 50 bytes, so 30,000 monthlies of 60 years take 1 GB. A slip of many digits in `last_volume` or `issues_per_volume` uses up the memory, and the message doesn't name the journal. A limit would turn that into a plain refusal.
 
 ## Rules that must always hold
@@ -12,6 +12,7 @@
 5. The audit never sends a borrower to a library that doesn't hold the issue.
 6. Every line of an accepted holdings file, apart from the header and blank lines, puts its issue on a shelf.
 7. In an accepted pattern, every volume between a series' first and last belongs to a period.
+8. The gaps cover exactly the published issues that are missing between the first held and the last. Their ranges pass over nothing in `never_published`, except inside a volume that's wholly missing.
 
 ## Other rules
 - A row that isn't a published issue of a declared journal stops the run with no output, since either the row or the pattern is wrong. Every such row is listed, and so is every malformed one. If the header's columns can't be read, only that is reported.
@@ -21,7 +22,8 @@
 - An issue that's combined across two periods of a volume has the year of its first part.
 - A combined issue has every number from its first to its last, even across a jump in the numbering.
 - A second copy of an issue changes nothing.
-- A range runs on across a change of numbering or series, and across what never appeared.
+- A range runs on across a change of numbering or series. In a statement or a `not listed` line, it also runs on across what never appeared.
+- The audit also ends a range where the holders change. If that's inside a volume, no range has the whole volume, so each `not on the shelf` line breaks at what never appeared there.
 - Issues before the first that a library holds, or after the last, aren't listed as gaps.
 - A pattern's issues count as published whatever today's date is. For a volume in progress, list the issues still to come under `never_published`, or it's never shown as complete and the audit may report them.
 - Expanding goes by the numbering alone, and ignores years.

@@ -9,6 +9,8 @@ Build it with `stet build`, which needs Python 3.11 and a C compiler. That write
 
 prints each library's new statement and its gaps, as [CSV](sample/statements.csv). A statement looks like `v.1(1990)-v.3(1992), v.4:no.2-7/8(1993), ser.2:v.1(2001)`. A volume with no issue numbers is complete, and each comma is a real gap.
 
+A range of missing issues, in the gaps or in the audit, breaks at whatever is in `never_published`. If no.3-5 never appeared, a library that lacks no.2 and no.6 has the gaps `v.2:no.2(1991), v.2:no.6(1991)`. The exception is a volume whose published issues are all in the range, which is named whole or passed over.
+
     tmp/main audit sample/journals.json sample/holdings.csv
 
 expands the old and the new statements back into issues, and reports each difference. The [report](sample/audit.txt) begins:
@@ -50,7 +52,7 @@ There's no list of libraries. A file is refused if two of its library names diff
 
 ## What's proved
 **Patterns**
-- Each pattern in an accepted file gets its own journal. Its published issues, and their years, are exactly those that its periods, `combined` and `never_published` declare. src/declared.stet says what that means.
+- Each pattern in an accepted file gets its own journal. Its published issues, their years and the issues that never appeared are exactly those that its periods, `combined` and `never_published` declare. src/declared.stet says what that means.
 - No number is lost or kept by mistake: each number of a period is on a published issue, unless `never_published` has that number, and then it isn't.
 - In an accepted pattern, every volume between a series' first and last belongs to a period, and a continuous period gives its `first_number` unless it's the first of its series.
 
@@ -62,20 +64,21 @@ There's no list of libraries. A file is refused if two of its library names diff
 **Statements**
 - A new statement's ranges expand to exactly the issues that the library holds.
 - Two held issues with no published issue between them are in one range. The gaps cover exactly the published issues that are missing between the first one held and the last, and no gap is empty.
+- No gap passes over anything in `never_published`, except inside a volume that has published issues, all of them in that gap.
 - Each range of a statement or of its gaps starts and ends with a published issue, and shows that issue's year.
 - A volume that a range names without issue numbers, or passes over, has all of its published issues on the shelf.
 - Each library that holds any of a journal gets a row, and each row has the statement and the gaps of that library's own shelf.
 
 **The audit**
 - Each library that holds any of a journal is audited for it once. The old summarizer is given exactly the issues on that library's shelf, and the new statement is that shelf's too.
-- The findings cover exactly the published issues on which the old statement and the shelf disagree. A finding for an issue that isn't on the shelf names every library that holds it, and no other.
+- The findings cover exactly the published issues on which the old statement and the shelf disagree. A finding for an issue that isn't on the shelf names every library that holds it, and no other. Like a gap, it passes over nothing in `never_published`, except inside a volume that it has whole.
 - The totals count each wrong statement once, and each of its wrong issues once, under the right fault.
 
 **Checked on every run:** each new statement, list of gaps and finding's range is read back once it's written, and the program stops unless that gives the very same ranges. That check, and not a proof of the notation, is what carries the rules above over to the printed text.
 
 **Where the proofs stop.** They start from what the JSON and CSV libraries read, and end at the cells that are given to the CSV writer and at the findings and totals that the report is written from. They take an old statement, an exception in a pattern or a row's number to mean whatever src/notation.stet reads it as. They don't say that a run finishes, or that a good file is accepted.
 
-**Only tested:** reading the two files and the notation, that the CSV library finds a row on every line but the header and blank ones, writing an issue's number for the old summarizer, which patterns, headers and names are refused, that every bad row is listed, the years that a finding shows, the order of the output and that no range or CSV row is repeated, the report's lines and wording, how main joins the parts, the exit codes, and the Python.
+**Only tested:** reading the two files and the notation, that the CSV library finds a row on every line but the header and blank ones, writing an issue's number for the old summarizer, which patterns, headers and names are refused, that every bad row is listed, that a gap or a finding is broken nowhere else, the years that a finding shows, the order of the output and that no range or CSV row is repeated, the report's lines and wording, how main joins the parts, the exit codes, and the Python.
 
 test/consortium.py compares all that both commands print with a separate model, on 300 made-up journals and 150 volumes of a daily, which use every field of a pattern. It audits them again with a summarizer that leaves issues out, which legacy/summarizer.py never does. test/broken_summarizers.py tries summarizers that fail, and test/speed.py checks how the time grows with the input.
 

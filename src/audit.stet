@@ -1,7 +1,7 @@
 // Compares what the old and the new statements list, to find where borrowers were misdirected.
 import glue
 import scan
-import ./condense { condense, range_between }
+import ./condense { can_be_found, condense, end_of_gap, range_between }
 import ./consortium { Journal, Shelf }
 import ./holders { Holders }
 import ./issues { Issue, Published }
@@ -136,17 +136,19 @@ pub fn findings(published: Published, listing: Listing, holders: Holders) -> Lis
       and finding.issue_count > 0
   }
 
+  claim every finding in result {
+    finding.fault is :not_listed or can_be_found(finding.range, published)
+  }
+
   // No issue is counted twice, or under the other fault.
   claim result.sum(finding => finding.not_on_shelf_count()) == listing.not_on_shelf_count()
   claim result.sum(finding => finding.not_listed_count()) == listing.not_listed_count()
 
   mismatches = List.filled_by(published.issues.size, at => mismatch_at(at, listing, holders))
-  var found = List<Finding>(), start = 0
-  for at, mismatch in mismatches {
-    invariant 0 <= start <= at
-    invariant every pending in start..at {
-      at < mismatches.size and mismatches[pending] == mismatches[at]
-    }
+  var found = List<Finding>(), start = 0, run_end = 0
+  while start < mismatches.size {
+    invariant 0 <= start <= run_end <= mismatches.size
+    invariant every pending in start..run_end { mismatches[pending] == mismatches[start] }
 
     invariant every done, issue in published.issues {
       found.any(finding => finding.range.covers(issue))
@@ -162,16 +164,20 @@ pub fn findings(published: Published, listing: Listing, holders: Holders) -> Lis
         and finding.issue_count > 0
     }
 
-    if at + 1 < mismatches.size and mismatches[at + 1] == mismatch { continue }
-    proof counts_a_run(listing.old_statement.listed, listing.new_statement.listed, start, at + 1)
-    proof counts_a_run(listing.new_statement.listed, listing.old_statement.listed, start, at + 1)
+    mismatch = mismatches[start]
+    while run_end < mismatches.size and mismatches[run_end] == mismatch { run_end += 1 }
+    is_missing = mismatch is some(:not_on_shelf(_))
+    end = if is_missing { end_of_gap(published, start, run_end) } else { run_end }
+
+    proof counts_a_run(listing.old_statement.listed, listing.new_statement.listed, start, end)
+    proof counts_a_run(listing.new_statement.listed, listing.old_statement.listed, start, end)
     if mismatch is some(shared) {
-      range = range_between(published, start, at)
-      proof counts_a_range(range, published.issues, start, at + 1)
-      found.push(Finding { range, issue_count: at + 1 - start, fault: shared.fault(holders) })
+      range = range_between(published, start, end - 1)
+      proof counts_a_range(range, published.issues, start, end)
+      found.push(Finding { range, issue_count: end - start, fault: shared.fault(holders) })
     }
 
-    start = at + 1
+    start = end
   }
 
   found

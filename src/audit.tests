@@ -39,6 +39,12 @@ test "glossing over an issue that never appeared isn't a fault" {
   expect audit_first([("A", "10 12")]) == []
 }
 
+test "a gap is split where an issue never appeared" {
+  OldSummarizer.summarize.answer_next("v.1:no.8-12")
+  expect audit_first([("A", "8")])
+    == [("v.1:no.9-10(1990)", 2, :not_on_shelf([])), ("v.1:no.12(1990)", 1, :not_on_shelf([]))]
+}
+
 test "issues that the old statement left out are reported" {
   OldSummarizer.summarize.answer_next("v.1:no.9")
   expect audit_first([("A", "9 10 12")]) == [("v.1:no.10-12(1990)", 2, :not_listed)]

@@ -1,6 +1,7 @@
 // The audit of a whole consortium, written for a librarian to read.
 import printf
 import ./audit { Fault, Finding, Listing }
+import ./condense { can_be_found }
 import ./consortium { Consortium, Journal }
 import ./holders { Holders }
 import ./notation
@@ -128,6 +129,11 @@ fn Report.add(edit self, journal: Journal, listing: Listing, findings: [Finding]
     every at, issue in journal.published.issues {
       if finding.range.covers(issue) { is_good_advice(finding.fault, journal, listing.library, at) }
     }
+  }
+
+  // Nobody is told that what never appeared isn't on the shelf, except as part of a whole volume.
+  proved require every finding in findings {
+    finding.fault is :not_listed or can_be_found(finding.range, journal.published)
   }
 
   claim @audited == old @audited + [Audited { journal: journal.id, listing }]
