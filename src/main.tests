@@ -212,6 +212,14 @@ test "what isn't on the shelf doesn't name what never appeared" with scenarios {
   })
 }
 
+test "a journal that plans over a million numbers is refused by name" with scenarios {
+  period = quarterly.replace(": 4", ": 1000001")
+  expect_refusal(tides([period]), header + rows_of("Central", 1, "1"), [
+    "journals: journal tides: the periods plan more than 1,000,000 numbers; "
+      + "look for a slip in last_volume or issues_per_volume",
+  ])
+}
+
 test "a missing file is reported" with scenarios {
   with_tool(() => {
     expect run_command("statements journals x")
