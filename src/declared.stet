@@ -42,6 +42,13 @@ spec fn Period.plans(self, issue: Issue) -> Bool {
 
 spec fn Pattern.plans(self, issue: Issue) -> Bool { @periods.any(period => period.plans(issue)) }
 
+// Counts the periods' numbers, before `combined` and `never_published`.
+spec fn Pattern.planned_count(self) -> Int { @periods.sum(period => period.planned_count()) }
+
+spec fn Period.planned_count(self) -> Int {
+  (@last_volume - @first_volume + 1) * @issues_per_volume
+}
+
 // Every volume between a series' first and last belongs to a period.
 spec fn Pattern.has_no_forgotten_volume(self) -> Bool {
   every low in @periods {

@@ -86,6 +86,10 @@ pub fn Pattern.published(self) -> Published {
   claim if succeeds { @has_no_forgotten_volume() }
   claim if succeeds { @has_needed_first_numbers() }
 
+  // No issue is laid out for a pattern that's too large.
+  claim if succeeds { @planned_count() <= 1_000_000 }
+  claim before Period.add_issues(_, _) { @planned_count() <= 1_000_000 }
+
   planned = @planned()
   merged = with_combined(planned, @combined)
   never_published = named_ranges(@never_published, merged)

@@ -1,0 +1,67 @@
+#!/usr/bin/env python3
+"""Runs the built program, $PROGRAM, on journals at the limit of a million numbers, and beyond it."""
+import json
+import os
+import subprocess
+from pathlib import Path
+
+MILLION = 1_000_000
+
+
+def period(first_volume, last_volume, issues, **fields):
+    return {"first_volume": first_volume, "last_volume": last_volume, "first_year": 1990,
+            "volumes_per_year": MILLION, "issues_per_volume": issues} | fields
+
+
+def run(command, periods, held, **exceptions):
+    """Central holds each volume and number in `held`. The journal comes after a small one."""
+    small = {"id": "small", "title": "Small", "periods": [period(1, 1, 4)]}
+    tides = {"id": "tides", "title": "Tides", "periods": periods} | exceptions
+    Path("journals.json").write_text(json.dumps([small, tides]))
+    rows = "".join(f"Central,tides,,{volume},{number}\n" for volume, number in held)
+    Path("holdings.csv").write_text("library,journal,series,volume,number\n" + rows)
+    return subprocess.run([os.environ["PROGRAM"], command, "journals.json", "holdings.csv"],
+                          capture_output=True, text=True, timeout=60)
+
+
+def check_refused(periods, **exceptions):
+    for command in ["statements", "audit"]:
+        ran = run(command, periods, [(1, 1)], **exceptions)
+        assert (ran.returncode, ran.stdout) == (2, ""), (periods[0], ran)
+        assert ran.stderr.startswith("holdings: journals.json: journal tides: "), (periods[0], ran)
+
+
+def check_too_large():
+    for size in [MILLION + 1, 1200000000000, 2**56, 2**56 + 1, 2**63, 10**30]:
+        check_refused([period(1, 1, size)])
+        check_refused([period(1, size, 1)])
+        check_refused([period(1, size, size)])
+    check_refused([period(0, MILLION, 1)])
+    check_refused([period(1, 1000, 500), period(1, 1000, 500, series=2), period(1, 1, 1, series=3)])
+    check_refused([period(1, 2**56, 2**56, series=series) for series in range(1, 70_000)])
+    check_refused([period(1, 1, MILLION + 1, combined=["1/9"])], never_published=["v.1:no.10-99"])
+
+
+def check_accepted(periods, held, gaps, **exceptions):
+    ran = run("statements", periods, held, **exceptions)
+    assert (ran.returncode, ran.stderr) == (0, ""), (periods[0], ran.stderr)
+    assert ran.stdout.endswith(f",{gaps}\n"), (periods[0], ran.stdout[-200:])
+
+    ran = run("audit", periods, held, **exceptions)
+    assert (ran.returncode, ran.stderr) == (0, ""), (periods[0], ran.stderr)
+
+
+def check_exactly_a_million():
+    check_accepted([period(1, 1, MILLION)], [(1, 1), (1, 5)], "v.1:no.2-4(1990)")
+    check_accepted([period(1, 1000, 500), period(1001, 501_000, 1)], [(1, 1), (501_000, 1)],
+                   "v.1:no.2(1990)-v.500999(1990)")
+
+    # Every other volume never appeared, so one run of missing issues breaks into the most gaps.
+    gaps = ", ".join(f"v.{volume}(1990)" for volume in range(3, MILLION - 1, 2))
+    check_accepted([period(1, MILLION, 1)], [(1, 1), (MILLION - 1, 1)], f'"{gaps}"',
+                   never_published=[f"v.{volume}" for volume in range(2, MILLION + 1, 2)])
+
+
+if __name__ == "__main__":
+    check_too_large()
+    check_exactly_a_million()
