@@ -2,7 +2,6 @@
 
 ## Open questions
 - **Should a gap break at a jump in the numbering?** It breaks only at what's in `never_published`. If one period ends a volume's numbers at 4 and the next carries on from 101, a library that lacks those two gets `no.4-101`. To break it there, give no.5-100 a period and list them under `never_published`. The alternative is to break at every jump inside a volume, or to refuse one that isn't declared.
-- **How large may a pattern be?** There's no limit, and each declared issue takes about 50 bytes, so 30,000 monthlies of 60 years take 1 GB. A slip of many digits in `last_volume` or `issues_per_volume` uses up the memory, and the message doesn't name the journal. A limit would turn that into a plain refusal.
 
 ## Rules that must always hold
 1. Expanding a new statement gives exactly the issues that the library holds.
@@ -17,6 +16,7 @@
 ## Other rules
 - A row that isn't a published issue of a declared journal stops the run with no output, since either the row or the pattern is wrong. Every such row is listed, and so is every malformed one. If the header's columns can't be read, only that is reported.
 - A carriage return inside a cell is a line break too, and is refused.
+- Each journal with a mistake in its pattern is listed, with just the first mistake that's found.
 - An exception that isn't in a journal's periods, or that splits a combined issue, is refused.
 - A combined issue is one piece. A row or an old statement that has one of its numbers has all of it.
 - An issue that's combined across two periods of a volume has the year of its first part.

@@ -31,7 +31,7 @@ The old summarizer is legacy/summarizer.py, and it runs in a sandbox. **It's wri
 
 There's no list of libraries. A file is refused if two of its library names differ only in capitals or white space, apart from the spaces around a cell. **Other misspellings aren't caught:** a row for `Centrl` makes a second library, and leaves a false gap at Central.
 
-**Patterns** are a JSON list, as in [sample/journals.json](sample/journals.json). Every issue has a number in one volume, so there's no way to declare an unnumbered supplement. Declare an issue that spans two volumes in the first of them, and the rest of it as never published.
+**Patterns** are a JSON list, as in [sample/journals.json](sample/journals.json). Every issue has a number in one volume, so there's no way to declare an unnumbered supplement. Declare an issue that spans two volumes in the first of them, and the rest of it as never published. A journal's periods can plan at most 1,000,000 numbers in all, counted before `combined` and `never_published`.
 
 | A journal has | |
 |-|-|
@@ -55,6 +55,7 @@ There's no list of libraries. A file is refused if two of its library names diff
 - Each pattern in an accepted file gets its own journal. Its published issues, their years and the issues that never appeared are exactly those that its periods, `combined` and `never_published` declare. src/declared.stet says what that means.
 - No number is lost or kept by mistake: each number of a period is on a published issue, unless `never_published` has that number, and then it isn't.
 - In an accepted pattern, every volume between a series' first and last belongs to a period, and a continuous period gives its `first_number` unless it's the first of its series.
+- A pattern that plans more than 1,000,000 numbers is refused before any of its issues is laid out.
 
 **Shelves**
 - A library's shelf is exactly the issues that its own rows name.
@@ -80,6 +81,6 @@ There's no list of libraries. A file is refused if two of its library names diff
 
 **Only tested:** reading the two files and the notation, that the CSV library finds a row on every line but the header and blank ones, writing an issue's number for the old summarizer, which patterns, headers and names are refused, that every bad row is listed, that a gap or a finding is broken nowhere else, the years that a finding shows, the order of the output and that no range or CSV row is repeated, the report's lines and wording, how main joins the parts, the exit codes, and the Python.
 
-test/consortium.py compares all that both commands print with a separate model, on 300 made-up journals and 150 volumes of a daily, which use every field of a pattern. It audits them again with a summarizer that leaves issues out, which legacy/summarizer.py never does. test/broken_summarizers.py tries summarizers that fail, and test/speed.py checks how the time grows with the input.
+test/consortium.py compares all that both commands print with a separate model, on 300 made-up journals and 150 volumes of a daily, which use every field of a pattern. It audits them again with a summarizer that leaves issues out, which legacy/summarizer.py never does. test/broken_summarizers.py tries summarizers that fail, test/limits.py tries journals at the limit of size and beyond it, and test/speed.py checks how the time grows with the input.
 
 On ten million rows, `statements` took 9 seconds and `audit` took 40, most of it in Python, each in about 230 MB. Every issue that a pattern declares is kept in memory, and so is the output. Each finding names all the holders, so with a thousand libraries one journal's report can pass 1 GB.

@@ -73,7 +73,7 @@ pub fn Consortium.from_patterns(patterns_json: Str) -> Consortium {
   }
 
   declared = json.decode_strict<List<Pattern>>(patterns_json) catch e {
-    fail BadInput { problems: ["{e}"] }
+    fail BadInput { problems: [json_problem(e, patterns_json)] }
   }
 
   var journals = Map<Text, Journal>(), problems = List<Text>()
@@ -103,6 +103,20 @@ pub fn Consortium.from_patterns(patterns_json: Str) -> Consortium {
 
   if not problems.is_empty() { fail BadInput { problems } }
   Consortium { journals }
+}
+
+// A journal that's too large is refused by name, even if its size has too many digits to be read.
+// The error's path is then such as [0].periods[1].last_volume.
+fn json_problem(error: json.Error, patterns_json: Str) -> Text {
+  is_size = error.path.ends_with(".last_volume") or error.path.ends_with(".issues_per_volume")
+  if is_size and id_at(error.path, patterns_json) is some(id) { return "journal {id}: {error}" }
+  "{error}"
+}
+
+fn id_at(path: Str, patterns_json: Str) -> Text? {
+  position = try path.trim_prefix("[").cut(']').0.to_int()
+  patterns = json.parse(patterns_json) catch _ { return none }
+  Text(try patterns.root().item(position).at("id").as_text())
 }
 
 data Row is csv.Csv { library: Name, journal: Text, series: Count?, volume: Size, number: Text }

@@ -6,6 +6,8 @@ import ./issues { Issue, Numbers, OutOfOrder, Published, Volume, first_series }
 import ./notation
 import ./ranges { Endpoint, Range, expand }
 
+const max_planned_numbers = 1_000_000
+
 pub type Name = Text where not it.is_blank(), "can't be blank"
 pub type Count = Size where it >= 1
 
@@ -44,6 +46,7 @@ pub type PatternError =
   | out_of_order(OutOfOrder)
   | skipped(volumes: Range)
   | no_first_number(from: Volume)
+  | too_large
 
 pub fn PatternError.message(self) -> Text {
   match self {
@@ -58,6 +61,8 @@ pub fn PatternError.message(self) -> Text {
       + "add a period for what's skipped, and list it under never_published if it never appeared"
     :no_first_number(from) => "the period from {notation.volume_text(from)} needs a first_number, "
       + "since it's continuous and isn't the first of its series"
+    :too_large => "the periods plan more than {max_planned_numbers.with_commas()} numbers; "
+      + "look for a slip in last_volume or issues_per_volume"
   }
 }
 
@@ -123,7 +128,10 @@ fn Pattern.planned(self) -> Published {
   }
 
   claim if succeeds { @has_no_forgotten_volume() and @has_needed_first_numbers() }
+  claim if succeeds { @planned_count() <= 1_000_000 }
+  claim before Period.add_issues(_, _) { @planned_count() <= 1_000_000 }
 
+  @check_size()
   @check_first_numbers()
 
   var planned = Published()
@@ -137,6 +145,18 @@ fn Pattern.planned(self) -> Published {
   // This comes last, so that a period that's out of place isn't reported as forgotten.
   @check_no_volume_is_skipped()
   planned
+}
+
+fn Pattern.check_size(self) {
+  claim succeeds == (@planned_count() <= 1_000_000)
+
+  var count: i128 = 0
+  for done, period in @periods {
+    invariant count == @periods[..done].sum(earlier => earlier.planned_count())
+
+    count += i128(period.last_volume - period.first_volume + 1) * period.issues_per_volume
+    if count > max_planned_numbers { fail PatternError.too_large }
+  }
 }
 
 // A continuous period that started again from 1 by default would plan numbers that never existed.
