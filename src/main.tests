@@ -220,6 +220,34 @@ test "a journal that plans over a million numbers is refused by name" with scena
   ])
 }
 
+test "input that only resembles a slip is accepted" with scenarios {
+  (two, continuous) = (`, "issues_per_volume": 2`, `, "numbering": "continuous"`)
+  periods: List<Text> = [
+    `"first_volume": 1, "last_volume": 1, "first_year": 1990` + two + continuous,
+    `"first_volume": 2, "last_volume": 4, "first_year": 1991` + two,
+    `"first_volume": 5, "last_volume": 5, "first_year": 1994, "first_number": 3` + two + continuous,
+    `"first_volume": 7, "last_volume": 7, "first_year": 1995, "series": 2` + two + continuous,
+  ]
+
+  holdings = """
+    library,journal,series,volume,number,note
+    Central,tides,,1,1,"torn, 12"" tall"
+    Central,tides,,1,2,
+    Central,tides,,5,3,
+    Central,tides,,5,4,
+    Central,tides,2,7,1,
+    Central Annex,tides,2,7,2,
+    """
+  stdout = "journal,library,statement,gaps\n"
+    + "tides,Central,v.1(1990)-ser.2:v.7:no.1(1995),\n"
+    + "tides,Central Annex,ser.2:v.7:no.2(1995),\n"
+  with_tool(() => {
+    write_file("journals", tides(periods, never_published: `"v.2-v.4"`))
+    write_file("held", holdings)
+    expect run_command("statements journals held") == CommandResult { stdout }
+  })
+}
+
 test "a missing file is reported" with scenarios {
   with_tool(() => {
     expect run_command("statements journals x")
