@@ -171,14 +171,28 @@ pub fn end_of_gap(published: Published, start: Size, end: Size) -> Size {
   claim can_be_found(range_between(published, start, result - 1), published)
 
   (all, absences) = (published.issues, published.never_published)
-  from = absences.partition_point(absent => absent.precedes(all[start]))
-  to = absences.partition_point(absent => absent.precedes(all[end - 1]))
-  for absent in absences[from..to] {
+  var at = absences.partition_point(absent => absent.precedes(all[start]))
+  while at < absences.size and absences[at].precedes(all[end - 1]) {
+    invariant every passed in absences[..at] {
+      passed.precedes(all[start]) or is_volume_within(passed.volume, published, start, end)
+    }
+
+    invariant every later in absences[at..] { all[start].precedes(later) }
+
+    absent = absences[at]
     volume = Endpoint { volume: absent.volume }
     (volume_start, volume_end) = Range { from: volume, to: volume }.locate(published)
     is_wholly_missing = start <= volume_start < volume_end <= end
     if not is_wholly_missing { return all.partition_point(issue => issue.precedes(absent)) }
+
+    // The rest of this volume is passed over too, however much of it never appeared.
+    at = absences.partition_point(later => not absent.volume.precedes(later.volume))
   }
 
   end
+}
+
+spec fn is_volume_within(volume: Volume, published: Published, start: Int, end: Int) -> Bool {
+  published.issues.any(issue => issue.volume == volume)
+    and every at, issue in published.issues { issue.volume != volume or start <= at < end }
 }

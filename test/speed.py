@@ -38,6 +38,15 @@ def check_a_daily_at_many_libraries():
     assert f"Issues listed but not on the shelf: {800 * 14 * 9 * 365}\n" in report
 
 
+def check_many_issues_that_never_appeared():
+    """Each branch lacks the same whole volumes, in which nearly a million issues never appeared."""
+    never_published = [f"v.{volume}:no.2-999" for volume in range(1, 1001)]
+    write_inputs([pattern("rare", 1000, 1000) | {"never_published": never_published}],
+                 ((f"Branch {branch}", "rare", volume, 1) for branch in range(2000) for volume in (1, 1000)))
+
+    assert run("statements").count(",v.1:no.1000(1850)-v.999(2848)\n") == 2000
+
+
 WEEKLY = {"journals": 1, "libraries": 50, "volumes": 10, "issues": 52}
 DAILY = {"journals": 1, "libraries": 50, "volumes": 41, "issues": 365}
 
@@ -83,3 +92,4 @@ def check_time_grows_with_the_input():
 if __name__ == "__main__":
     check_time_grows_with_the_input()
     check_a_daily_at_many_libraries()
+    check_many_issues_that_never_appeared()
