@@ -159,6 +159,8 @@ pub fn findings(published: Published, listing: Listing, holders: Holders) -> Lis
       == count_only_in(listing.old_statement.listed, listing.new_statement.listed, start)
     invariant found.sum(finding => finding.not_listed_count())
       == count_only_in(listing.new_statement.listed, listing.old_statement.listed, start)
+
+    // Each piece of a broken run counts its own issues, and not the whole run's.
     invariant every finding in found {
       finding.issue_count == published.issues.count(issue => finding.range.covers(issue))
         and finding.issue_count > 0

@@ -151,9 +151,7 @@ fn Pattern.check_size(self) {
   claim succeeds == (@planned_count() <= 1_000_000)
 
   var count: i128 = 0
-  for done, period in @periods {
-    invariant count == @periods[..done].sum(earlier => earlier.planned_count())
-
+  for period in @periods {
     count += i128(period.last_volume - period.first_volume + 1) * period.issues_per_volume
     if count > max_planned_numbers { fail PatternError.too_large }
   }
