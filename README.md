@@ -59,7 +59,7 @@ There's no list of libraries. A file is refused if two of its library names diff
 
 **Shelves**
 - A library's shelf is exactly the issues that its own rows name.
-- A row that can be read is refused exactly when it isn't a published issue of a declared journal. A file is only accepted if each line was read by itself, none was malformed, and every row in it was shelved.
+- A row that can be read, and that doesn't spell a library a second way, is refused exactly when it isn't a published issue of a declared journal. A file is only accepted if each line was read by itself, the CSV library found none malformed, and every row in it was shelved.
 - No two library names in an accepted file become the same once their capitals and white space are set aside. Setting those aside is only tested.
 
 **Statements**
@@ -79,7 +79,7 @@ There's no list of libraries. A file is refused if two of its library names diff
 
 **Where the proofs stop.** They start from what the JSON and CSV libraries read, and end at the cells that are given to the CSV writer and at the findings and totals that the report is written from. They take an old statement, an exception in a pattern or a row's number to mean whatever src/notation.stet reads it as. They don't say that a run finishes, or that a good file is accepted.
 
-**Only tested:** reading the two files and the notation, that the CSV library finds a row on every line but the header and blank ones, writing an issue's number for the old summarizer, which patterns, headers and names are refused, that every bad row is listed, that a gap or a finding is broken nowhere else, the years that a finding shows, the order of the output and that no range or CSV row is repeated, the report's lines and wording, how main joins the parts, the exit codes, and the Python.
+**Only tested:** reading the two files and the notation, that the CSV library finds a row on every line but the header and blank ones, writing an issue's number for the old summarizer, that a carriage return in a cell is refused, which other patterns, headers and names are refused, that every bad row is listed, that a gap or a finding is broken nowhere else, the years that a finding shows, the order of the output and that no range or CSV row is repeated, the report's lines and wording, how main joins the parts, the exit codes, and the Python.
 
 test/consortium.py compares all that both commands print with a separate model, on 300 made-up journals and 150 volumes of a daily, which use every field of a pattern. It audits them again with a summarizer that leaves issues out, which legacy/summarizer.py never does. test/broken_summarizers.py tries summarizers that fail, test/limits.py tries journals at the limit of size and beyond it, and test/speed.py checks how the time grows with the input.
 

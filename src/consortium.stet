@@ -72,6 +72,12 @@ pub fn Consortium.from_patterns(patterns_json: Str) -> Consortium {
     }
   }
 
+  claim if succeeds {
+    every json.decode_strict<List<Pattern>> returned declared {
+      every pattern in declared { pattern.is_acceptable() }
+    }
+  }
+
   declared = json.decode_strict<List<Pattern>>(patterns_json) catch e {
     fail BadInput { problems: [json_problem(e, patterns_json)] }
   }
@@ -91,6 +97,9 @@ pub fn Consortium.from_patterns(patterns_json: Str) -> Consortium {
         journals.get(earlier.id) is some(journal) and journal.follows(earlier)
       }
     }
+
+    invariant not problems.is_empty()
+      or every earlier in declared[..done] { earlier.is_acceptable() }
 
     if journals.has(pattern.id) { problems.push("journal {pattern.id}: it's declared twice") }
     published = pattern.published() catch e {

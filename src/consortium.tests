@@ -126,6 +126,7 @@ test "a quoted name is kept exactly" {
 test "a cell can't have a line break" {
   name = each("Far\nEast", "Far\r\nEast", "Far\rEast")
   expect shelves("{header}\"{name}\",tides,,1,1\r\n") fails BadInput { .. }
+  expect shelves("\"{name}\",{header},East,tides,,1,1\r\n") fails BadInput { .. }
 }
 
 // Cells with the same `library` differ only in capitals or white space. Those with the same

@@ -49,7 +49,8 @@ spec fn Period.planned_count(self) -> Int {
   (@last_volume - @first_volume + 1) * @issues_per_volume
 }
 
-// Every volume between a series' first and last belongs to a period.
+// Every volume between a series' first and last belongs to a period. A statement would pass over
+// one that didn't, as though it had never appeared.
 spec fn Pattern.has_no_forgotten_volume(self) -> Bool {
   every low in @periods {
     every high in @periods {
@@ -71,6 +72,10 @@ spec fn Pattern.has_needed_first_numbers(self) -> Bool {
       every earlier in @periods[..at] { earlier.series != period.series }
     }
   }
+}
+
+pub spec fn Pattern.is_acceptable(self) -> Bool {
+  @has_no_forgotten_volume() and @has_needed_first_numbers() and @planned_count() <= 1_000_000
 }
 
 spec fn ranges_in(entry: Str) -> List<Range> {

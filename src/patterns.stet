@@ -87,12 +87,9 @@ pub fn Pattern.published(self) -> Published {
     every issue: Issue { result.never_published.has(issue) == @cancels(issue) }
   }
 
-  // A statement would pass over a volume that had no period, as though it had never appeared.
-  claim if succeeds { @has_no_forgotten_volume() }
-  claim if succeeds { @has_needed_first_numbers() }
+  claim if succeeds { @is_acceptable() }
 
   // No issue is laid out for a pattern that's too large.
-  claim if succeeds { @planned_count() <= 1_000_000 }
   claim before Period.add_issues(_, _) { @planned_count() <= 1_000_000 }
 
   planned = @planned()
@@ -127,8 +124,7 @@ fn Pattern.planned(self) -> Published {
     }
   }
 
-  claim if succeeds { @has_no_forgotten_volume() and @has_needed_first_numbers() }
-  claim if succeeds { @planned_count() <= 1_000_000 }
+  claim if succeeds { @is_acceptable() }
   claim before Period.add_issues(_, _) { @planned_count() <= 1_000_000 }
 
   @check_size()
