@@ -114,12 +114,10 @@ pub fn Consortium.from_patterns(patterns_json: Str) -> Consortium {
   Consortium { journals }
 }
 
-// A journal that's too large is refused by name, even if its size has too many digits to be read.
-// The error's path is then such as [0].periods[1].last_volume.
+// A field that can't be read is refused along with its journal's name. The error's path is then
+// such as [0].periods[1].last_volume.
 fn json_problem(error: json.Error, patterns_json: Str) -> Text {
-  is_size = error.path.ends_with(".last_volume") or error.path.ends_with(".issues_per_volume")
-  if is_size and id_at(error.path, patterns_json) is some(id) { return "journal {id}: {error}" }
-  "{error}"
+  if id_at(error.path, patterns_json) is some(id) { "journal {id}: {error}" } else { "{error}" }
 }
 
 fn id_at(path: Str, patterns_json: Str) -> Text? {

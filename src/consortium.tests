@@ -269,3 +269,10 @@ test "a misspelled field in a pattern is refused" {
   misspelled = tides.replace("never_published", "unpublished")
   expect Consortium.from_patterns("[{misspelled}]") fails BadInput { .. }
 }
+
+test "a field that can't be read names its journal" {
+  (right, wrong) = each(("1990", "-1"), (`"first_volume": 1`, `"first_volume": 2`), ("title", "x"))
+  waves = tides.replace("tides", "waves").replace(right, wrong)
+  expect Consortium.from_patterns("[{tides}, {waves}]") fails BadInput { problems: [problem] }
+    and problem.starts_with("journal waves: ")
+}
