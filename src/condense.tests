@@ -1,4 +1,5 @@
 import ./issues { Numbers }
+import ./months { Month }
 import ./notation
 
 // v.1 has no.1 and no.2, v.2 never appeared, and v.3 has no.2 and no.4.
@@ -9,6 +10,7 @@ fn journal() -> Published {
       volume: Volume { number: volume },
       numbers: Numbers.single(number),
       year: 2000 + volume,
+      due: Month.of(2000 + volume, number),
     })
   }
 
@@ -46,6 +48,7 @@ fn gaps_in(drawing: Str) -> Text {
         volume: Volume { number: volume + 1 },
         numbers: Numbers.single(number + 1),
         year: 0,
+        due: Month.of(0, 1),
       }
 
       if mark == '-' {

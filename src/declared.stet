@@ -32,12 +32,39 @@ spec fn Period.number_before(self, volume: Int) -> Int {
   }
 }
 
+spec fn goes_down_at(months: [Int], at: Int) -> Bool {
+  1 <= at < months.size and months[at] < months[at - 1]
+}
+
+// There's a month for each number of a year, and they go down at most once.
+spec fn Period.has_good_months(self) -> Bool {
+  months = @months else return true
+  months.size == @issues_per_volume * @volumes_per_year
+    and months.all(month => 1 <= month <= 12)
+    and every later in 0..months.size {
+      every earlier in 0..later {
+        not (goes_down_at(months, earlier) and goes_down_at(months, later))
+      }
+    }
+}
+
+// The index of the month when a number is due, given its volume and its place there, from 1.
+spec fn Period.due_index(self, volume: Int, place: Int) -> Int {
+  opaque
+  january = 12 * (@first_year + (volume - @first_volume) / @volumes_per_year)
+  k = (volume - @first_volume) % @volumes_per_year * @issues_per_volume + place - 1
+  months = @months else return january + 12 * k / (@issues_per_volume * @volumes_per_year)
+  has_gone_down = any at in 0..=k { goes_down_at(months, at) }
+  january + (if has_gone_down { 12 } else { 0 }) + (months.get(k) else 1) - 1
+}
+
 spec fn Period.plans(self, issue: Issue) -> Bool {
   before = @number_before(issue.volume.number)
   issue.volume.series == @series
     and @first_volume <= issue.volume.number <= @last_volume
     and issue.year == @first_year + (issue.volume.number - @first_volume) / @volumes_per_year
     and @has_cover(issue.numbers.first - before, issue.numbers.last - before)
+    and issue.due.index == @due_index(issue.volume.number, issue.numbers.last - before)
 }
 
 spec fn Pattern.plans(self, issue: Issue) -> Bool { @periods.any(period => period.plans(issue)) }
@@ -75,7 +102,10 @@ spec fn Pattern.has_needed_first_numbers(self) -> Bool {
 }
 
 pub spec fn Pattern.is_acceptable(self) -> Bool {
-  @has_no_forgotten_volume() and @has_needed_first_numbers() and @planned_count() <= 1_000_000
+  @has_no_forgotten_volume()
+    and @has_needed_first_numbers()
+    and @planned_count() <= 1_000_000
+    and every period in @periods { period.has_good_months() }
 }
 
 spec fn ranges_in(entry: Str) -> List<Range> {
@@ -99,22 +129,28 @@ spec fn starts_with(issue: Issue, part: Issue) -> Bool {
     and part.year == issue.year
 }
 
-// An issue that was due is a planned one that `combined` doesn't touch, or one that it makes of
+// It's due with its last part.
+spec fn ends_with(issue: Issue, part: Issue) -> Bool {
+  part.volume == issue.volume and part.numbers.last == issue.numbers.last and part.due == issue.due
+}
+
+// An expected issue is a planned one that `combined` doesn't touch, or one that it makes of
 // several.
-spec fn Pattern.is_due(self, issue: Issue) -> Bool {
+spec fn Pattern.expects(self, issue: Issue) -> Bool {
   is_as_planned = @plans(issue) and not is_named_in(@combined, issue)
   is_merged = @combined.any(entry => is_entry_for(entry, issue))
     and any part: Issue { @plans(part) and starts_with(issue, part) }
+    and any part: Issue { @plans(part) and ends_with(issue, part) }
   is_as_planned or is_merged
 }
 
-// An issue that was due was published, unless `never_published` names it.
+// An expected issue was published, unless `never_published` names it.
 pub spec fn Pattern.declares(self, issue: Issue) -> Bool {
-  @is_due(issue) and not is_named_in(@never_published, issue)
+  @expects(issue) and not is_named_in(@never_published, issue)
 }
 
 pub spec fn Pattern.cancels(self, issue: Issue) -> Bool {
-  @is_due(issue) and is_named_in(@never_published, issue)
+  @expects(issue) and is_named_in(@never_published, issue)
 }
 
 // One number of one volume, as a borrower would ask for it, whichever cover it's on.
@@ -125,7 +161,7 @@ spec fn Citation.is_on(self, issue: Issue) -> Bool {
 }
 
 spec fn Citation.alone(self) -> Issue {
-  Issue { volume: @volume, numbers: Numbers.single(@number), year: 0 }
+  Issue { volume: @volume, numbers: Numbers.single(@number), year: 0, due: Month { index: 0 } }
 }
 
 spec fn Period.has(self, cited: Citation) -> Bool {

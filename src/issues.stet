@@ -1,4 +1,5 @@
 // Issues, and the list of those that a journal has published.
+import ./months { Month }
 
 // A journal that starts its volume numbers again begins a new series.
 pub data Volume { series: Int = first_series, number: Int }
@@ -20,7 +21,8 @@ pub fn Numbers.contains(self, other: Numbers) -> Bool {
   @first <= other.first and other.last <= @last
 }
 
-pub data Issue { volume: Volume, numbers: Numbers, year: Int }
+// `year` is the one that's shown with the issue, which may be before the one that it's due in.
+pub data Issue { volume: Volume, numbers: Numbers, year: Int, due: Month }
 
 pub fn Issue.precedes(self, other: Issue) -> Bool {
   @volume.precedes(other.volume)

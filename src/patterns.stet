@@ -3,6 +3,7 @@ part declared
 
 import json { Json }
 import ./issues { Issue, Numbers, OutOfOrder, Published, Volume, first_series }
+import ./months { Month }
 import ./notation
 import ./ranges { Endpoint, Range, expand }
 
@@ -22,6 +23,7 @@ pub data Pattern is Json {
 
 // A run of volumes that were all planned alike. Any change of frequency or numbering starts a new
 // period. `combined` counts places within each volume from 1, whatever their numbers are.
+// `months` has the month that each of a year's numbers is due in.
 pub data Period {
   series: Count = first_series,
   first_volume: Size,
@@ -32,6 +34,7 @@ pub data Period {
   numbering: Numbering = :restarts,
   first_number: Size? = none,
   combined: List<Text> = [],
+  months: List<Int>? = none,
 } where first_volume <= last_volume, "last_volume is before first_volume"
 
 Period is Json { null_is_none = false }
@@ -46,6 +49,7 @@ pub type PatternError =
   | out_of_order(OutOfOrder)
   | skipped(volumes: Range)
   | no_first_number(from: Volume)
+  | bad_months(from: Volume, rule: Text)
   | too_large
 
 pub fn PatternError.message(self) -> Text {
@@ -61,6 +65,7 @@ pub fn PatternError.message(self) -> Text {
       + "add a period for what's skipped, and list it under never_published if it never appeared"
     :no_first_number(from) => "the period from {notation.volume_text(from)} needs a first_number, "
       + "since it's continuous and isn't the first of its series"
+    :bad_months(from, rule) => "the months of the period from {notation.volume_text(from)} {rule}"
     :too_large => "the periods plan more than {max_planned_numbers.with_commas()} numbers; "
       + "look for a slip in last_volume or issues_per_volume"
   }
@@ -133,6 +138,7 @@ fn Pattern.planned(self) -> Published {
   var planned = Published()
   for done, period in @periods {
     invariant are_in_order(@periods[..done])
+    invariant every earlier in @periods[..done] { earlier.has_good_months() }
     invariant done == 0 or planned.issues.any(issue => @periods[done - 1].ends_with(issue.volume))
 
     period.add_issues(edit planned)
@@ -217,7 +223,10 @@ fn Period.add_issues(self, edit planned: Published) {
       and every issue in (old planned).issues { not @volume(@first_volume).precedes(issue.volume) }
   }
 
+  claim if succeeds { @has_good_months() }
+
   places = @places()
+  turn = @turn_of_year()
   var first_number: Int = @first_number else 1
   for number in @first_volume..=@last_volume {
     invariant first_number == @number_before(number) + 1
@@ -248,6 +257,7 @@ fn Period.add_issues(self, edit planned: Published) {
               and places[..done].any(
                 cover => issue.numbers.first == first_number + cover.first - 1
                   and issue.numbers.last == first_number + cover.last - 1
+                  and issue.due.index == @due_index(number, cover.last)
               )))
       }
 
@@ -256,7 +266,10 @@ fn Period.add_issues(self, edit planned: Published) {
         last: first_number + place.last - 1,
       }
 
-      planned.add(Issue { volume, numbers, year }) catch e { fail PatternError.out_of_order(e) }
+      due = @due(number, place.last, turn)
+      planned.add(Issue { volume, numbers, year, due }) catch e {
+        fail PatternError.out_of_order(e)
+      }
     }
 
     prove every issue in earlier { not volume.precedes(issue.volume) }
@@ -276,6 +289,59 @@ fn Period.add_issues(self, edit planned: Published) {
 
     if @numbering is :continuous { first_number += @issues_per_volume }
   }
+}
+
+fn Period.numbers_a_year(self) -> i128 { i128(@issues_per_volume) * @volumes_per_year }
+
+// Returns the position in `months` where they go down, or none if they don't.
+fn Period.turn_of_year(self) -> Size? {
+  claim succeeds == @has_good_months()
+  claim if succeeds { @turns_at(result) }
+
+  months = try @months
+  from = @volume(@first_volume)
+  if months.size != @numbers_a_year() {
+    fail PatternError.bad_months(
+      from,
+      "have to be a list of {@numbers_a_year()}, one for each number of a year",
+    )
+  }
+
+  if not months.all(month => 1 <= month <= 12) {
+    fail PatternError.bad_months(from, "have to be from 1 to 12")
+  }
+
+  var turn: Size? = none
+  for at in 1..months.size {
+    invariant every done in 1..at { goes_down_at(months, done) == (turn == done) }
+    invariant if turn is some(found) { 1 <= found < at }
+
+    if months[at] >= months[at - 1] { continue }
+    if turn is not none { fail PatternError.bad_months(from, "can only go down once") }
+    turn = at
+  }
+
+  turn
+}
+
+spec fn Period.turns_at(self, turn: Size?) -> Bool {
+  months = @months else return true
+  (every at in 1..months.size { goes_down_at(months, at) == (turn == at) })
+    and if turn is some(at) { 1 <= at < months.size }
+}
+
+// Returns when the number at one place of a volume is due, counting those places from 1.
+fn Period.due(self, volume: Int, place: Int, turn: Size?) -> Month {
+  proved require volume >= @first_volume and 1 <= place <= @issues_per_volume
+  proved require @has_good_months() and @turns_at(turn)
+
+  claim result.index == @due_index(volume, place)
+
+  year = @first_year + (volume - @first_volume) / @volumes_per_year
+  place_in_year = (volume - @first_volume) % @volumes_per_year * @issues_per_volume + place - 1
+  months = @months else return Month.of(year, 1 + Int(12 * i128(place_in_year) / @numbers_a_year()))
+  is_next_year = turn is some(at) and place_in_year >= at
+  Month.of(if is_next_year { year + 1 } else { year }, months[place_in_year])
 }
 
 // Returns the places that each issue of a volume takes, such as 1, 2/3 and 4.
@@ -331,7 +397,8 @@ fn with_combined(planned: Published, entries: [Text]) -> Published {
       result.issues.has(issue)
         == ((planned.issues.has(issue) and not is_named_in(entries, issue))
           or (entries.any(entry => is_entry_for(entry, issue))
-            and planned.issues.any(part => starts_with(issue, part))))
+            and planned.issues.any(part => starts_with(issue, part))
+            and planned.issues.any(part => ends_with(issue, part))))
     }
   }
 
@@ -361,12 +428,14 @@ fn with_combined(planned: Published, entries: [Text]) -> Published {
       if is_merged[at] {
         entries[..done].any(earlier => is_entry_for(earlier, issue))
           and planned.issues.any(part => starts_with(issue, part))
+          and planned.issues.any(part => ends_with(issue, part))
       }
     }
 
     invariant every issue: Issue {
       every at, part in planned.issues {
         if starts_with(issue, part)
+            and planned.issues.any(last => ends_with(issue, last))
             and entries[..done].any(earlier => is_entry_for(earlier, issue)) {
           is_merged[at] and merged[at] == issue
         }
@@ -380,7 +449,8 @@ fn with_combined(planned: Published, entries: [Text]) -> Published {
     (start, end) = locate_exactly(range, planned) else fail PatternError.not_planned(entry)
     if is_merged[start..end].has(true) { fail PatternError.combined_twice(entry) }
     is_merged[start..end].fill(true)
-    merged[start..end].fill(Issue { ..planned.issues[start], numbers })
+    due = planned.issues[end - 1].due
+    merged[start..end].fill(Issue { ..planned.issues[start], numbers, due })
   }
 
   merged.dedup()

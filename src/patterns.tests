@@ -115,3 +115,44 @@ test "a combined issue is one run of whole issues" {
   expect with_double_issues(combined: ["v.1:no.1/3", "v.1:no.2/4"]) fails :combined_twice(_)
   expect with_double_issues(combined: ["1/2"]) fails :unreadable(_, _)
 }
+
+fn due_months(declared: Pattern) -> Text {
+  declared.published().issues.map(issue => "{issue.due}").join(" ")
+}
+
+test "a year's numbers are spread over its months, from January" {
+  expect due_months(pattern([quarterly(1, 1)])) == "1990-01 1990-04 1990-07 1990-10"
+
+  five_a_year = Period { ..quarterly(1, 1), issues_per_volume: 5 }
+  expect due_months(pattern([five_a_year])) == "1990-01 1990-03 1990-05 1990-08 1990-10"
+
+  two_volumes = Period { ..quarterly(7, 9), issues_per_volume: 2, volumes_per_year: 2 }
+  expect due_months(pattern([two_volumes])) == "1990-01 1990-04 1990-07 1990-10 1991-01 1991-04"
+
+  countless = Period { ..quarterly(1, 1), issues_per_volume: 1000, volumes_per_year: 1 << 56 }
+  expect due_months(pattern([countless])).ends_with(" 1990-01")
+}
+
+test "once the months go down they're in the next year, though the year that's shown isn't" {
+  terms = pattern([
+    Period { ..quarterly(1, 3), issues_per_volume: 2, volumes_per_year: 2, months: [9, 12, 3, 3] },
+  ])
+  expect due_months(terms) == "1990-09 1990-12 1991-03 1991-03 1991-09 1991-12"
+  expect terms.published().issues.map(issue => issue.year) == [1990, 1990, 1990, 1990, 1991, 1991]
+}
+
+test "any other list of months is refused" {
+  listed = each("", "1 4 7", "1 4 7 10 12", "0 4 7 10", "1 4 7 13", "9 3 12 6", "4 3 2 2")
+  months = listed.words().filter_map(word => word.to_int())
+  expect due_months(pattern([Period { ..quarterly(1, 1), months }])) fails :bad_months(_, _)
+}
+
+test "a combined issue is due with its last number" {
+  expect due_months(pattern([Period { ..quarterly(1, 1), combined: ["2/3"] }]))
+    == "1990-01 1990-07 1990-10"
+
+  later = Period { ..quarterly(1, 1), first_number: 5, first_year: 1991 }
+  across_periods = pattern([quarterly(1, 1), later], combined: ["v.1:no.2/7"])
+  expect due_months(across_periods) == "1990-01 1991-07 1991-10"
+  expect across_periods.published().issues[1].year == 1990
+}

@@ -1,7 +1,13 @@
 import ./issues { OutOfOrder }
+import ./months { Month }
 
 fn issue(series: Int, volume: Int, first: Int, last: Int) -> Issue {
-  Issue { volume: Volume { series, number: volume }, numbers: Numbers { first, last }, year: 1990 }
+  Issue {
+    volume: Volume { series, number: volume },
+    numbers: Numbers { first, last },
+    year: 1990,
+    due: Month.of(1990, 1),
+  }
 }
 
 // v.1 has no.1 and no.2/3, v.2 has no.1 and no.3, and the second series has v.1:no.1.
