@@ -2,6 +2,7 @@
 import csv
 import json
 import ./issues { Issue, Published, Volume, first_series }
+import ./months { Month }
 import ./notation
 import ./patterns { Count, Name, Pattern }
 import ./ranges { Endpoint, Range }
@@ -23,11 +24,13 @@ pub spec fn Journal.is_held(self, library: Str, at: Int) -> Bool {
   @held_by_library.get(library) is some(held) and held.get(at) == true
 }
 
-spec fn Journal.follows(self, pattern: Pattern) -> Bool {
+spec fn Journal.follows(self, pattern: Pattern, as_of: Month?) -> Bool {
   @title == pattern.title
-    and every issue: Issue { @published.issues.has(issue) == pattern.declares(issue) }
     and every issue: Issue {
-      @published.never_published.has(issue) == pattern.cancels(issue)
+      @published.issues.has(issue) == pattern.declares(issue, as_of)
+    }
+    and every issue: Issue {
+      @published.never_published.has(issue) == pattern.cancels(issue, as_of)
     }
 }
 
@@ -60,21 +63,21 @@ pub type Consortium {
 // Every mistake that was found in a file, so that they can all be mended at once.
 pub data BadInput { problems: List<Text> }
 
-pub fn Consortium.from_patterns(patterns_json: Str) -> Consortium {
+pub fn Consortium.from_patterns(patterns_json: Str, as_of: Month? = none) -> Consortium {
   claim if succeeds { result.rows.is_empty() }
 
   // Each pattern in the file gets a journal of its own, in the same order.
   claim if succeeds {
     any json.decode_strict<List<Pattern>> returned declared {
       result.journals.keys() == declared.map(pattern => pattern.id) and every pattern in declared {
-        result.journals.get(pattern.id) is some(journal) and journal.follows(pattern)
+        result.journals.get(pattern.id) is some(journal) and journal.follows(pattern, as_of)
       }
     }
   }
 
   claim if succeeds {
     every json.decode_strict<List<Pattern>> returned declared {
-      every pattern in declared { pattern.is_acceptable() }
+      every pattern in declared { pattern.is_acceptable(as_of) }
     }
   }
 
@@ -94,15 +97,15 @@ pub fn Consortium.from_patterns(patterns_json: Str) -> Consortium {
 
     invariant if problems.is_empty() {
       every earlier in declared[..done] {
-        journals.get(earlier.id) is some(journal) and journal.follows(earlier)
+        journals.get(earlier.id) is some(journal) and journal.follows(earlier, as_of)
       }
     }
 
     invariant not problems.is_empty()
-      or every earlier in declared[..done] { earlier.is_acceptable() }
+      or every earlier in declared[..done] { earlier.is_acceptable(as_of) }
 
     if journals.has(pattern.id) { problems.push("journal {pattern.id}: it's declared twice") }
-    published = pattern.published() catch e {
+    published = pattern.published(as_of) catch e {
       problems.push("journal {pattern.id}: {e.message()}")
       continue
     }

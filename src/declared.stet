@@ -58,34 +58,58 @@ spec fn Period.due_index(self, volume: Int, place: Int) -> Int {
   january + (if has_gone_down { 12 } else { 0 }) + (months.get(k) else 1) - 1
 }
 
-spec fn Period.plans(self, issue: Issue) -> Bool {
+spec fn Period.has_an_end(self, as_of: Month?) -> Bool {
+  @last_volume is not none or as_of is not none
+}
+
+// The last volume that's planned. `plans_through_next_year` says what this is for an open period.
+spec fn Period.end(self, as_of: Month?) -> Int {
+  opaque
+  if @last_volume is some(last) { return last }
+  month = as_of else return @first_volume
+  @first_volume + max(0, (month.index / 12 + 2 - @first_year) * @volumes_per_year - 1)
+}
+
+// An open period plans its first volume, and each whose year is at most one after that of `as_of`.
+pub proof fn plans_through_next_year(period: Period, as_of: Month, volume: Int) {
+  require period.last_volume is none and volume >= period.first_volume
+
+  spec year = period.first_year + (volume - period.first_volume) / period.volumes_per_year
+  claim (volume <= period.end(as_of)) == (volume == period.first_volume or year <= as_of.year() + 1)
+}
+
+spec fn Period.plans(self, issue: Issue, as_of: Month?) -> Bool {
   before = @number_before(issue.volume.number)
   issue.volume.series == @series
-    and @first_volume <= issue.volume.number <= @last_volume
+    and @first_volume <= issue.volume.number <= @end(as_of)
     and issue.year == @first_year + (issue.volume.number - @first_volume) / @volumes_per_year
     and @has_cover(issue.numbers.first - before, issue.numbers.last - before)
     and issue.due.index == @due_index(issue.volume.number, issue.numbers.last - before)
 }
 
-spec fn Pattern.plans(self, issue: Issue) -> Bool { @periods.any(period => period.plans(issue)) }
+spec fn Pattern.plans(self, issue: Issue, as_of: Month?) -> Bool {
+  @periods.any(period => period.plans(issue, as_of))
+}
 
 // Counts the periods' numbers, before `combined` and `never_published`.
-spec fn Pattern.planned_count(self) -> Int { @periods.sum(period => period.planned_count()) }
+spec fn Pattern.planned_count(self, as_of: Month?) -> Int {
+  @periods.sum(period => period.planned_count(as_of))
+}
 
-spec fn Period.planned_count(self) -> Int {
-  (@last_volume - @first_volume + 1) * @issues_per_volume
+spec fn Period.planned_count(self, as_of: Month?) -> Int {
+  (@end(as_of) - @first_volume + 1) * @issues_per_volume
 }
 
 // Every volume between a series' first and last belongs to a period. A statement would pass over
 // one that didn't, as though it had never appeared.
-spec fn Pattern.has_no_forgotten_volume(self) -> Bool {
+spec fn Pattern.has_no_forgotten_volume(self, as_of: Month?) -> Bool {
   every low in @periods {
     every high in @periods {
-      every volume in low.first_volume..=high.last_volume {
+      every volume in low.first_volume..=high.end(as_of) {
         low.series != high.series
           or @periods.any(
             period => period.series == low.series
-              and period.first_volume <= volume <= period.last_volume
+              and period.first_volume <= volume <= period.end(as_of)
           )
       }
     }
@@ -101,11 +125,16 @@ spec fn Pattern.has_needed_first_numbers(self) -> Bool {
   }
 }
 
-pub spec fn Pattern.is_acceptable(self) -> Bool {
-  @has_no_forgotten_volume()
+spec fn Pattern.is_open_only_at_the_end(self) -> Bool {
+  every at, period in @periods { period.last_volume is not none or at == @periods.size - 1 }
+}
+
+pub spec fn Pattern.is_acceptable(self, as_of: Month?) -> Bool {
+  @has_no_forgotten_volume(as_of)
     and @has_needed_first_numbers()
-    and @planned_count() <= 1_000_000
-    and every period in @periods { period.has_good_months() }
+    and @planned_count(as_of) <= 1_000_000
+    and @is_open_only_at_the_end()
+    and every period in @periods { period.has_good_months() and period.has_an_end(as_of) }
 }
 
 spec fn ranges_in(entry: Str) -> List<Range> {
@@ -136,21 +165,36 @@ spec fn ends_with(issue: Issue, part: Issue) -> Bool {
 
 // An expected issue is a planned one that `combined` doesn't touch, or one that it makes of
 // several.
-spec fn Pattern.expects(self, issue: Issue) -> Bool {
-  is_as_planned = @plans(issue) and not is_named_in(@combined, issue)
+spec fn Pattern.expects(self, issue: Issue, as_of: Month?) -> Bool {
+  is_as_planned = @plans(issue, as_of) and not is_named_in(@combined, issue)
   is_merged = @combined.any(entry => is_entry_for(entry, issue))
-    and any part: Issue { @plans(part) and starts_with(issue, part) }
-    and any part: Issue { @plans(part) and ends_with(issue, part) }
+    and any part: Issue { @plans(part, as_of) and starts_with(issue, part) }
+    and any part: Issue { @plans(part, as_of) and ends_with(issue, part) }
   is_as_planned or is_merged
 }
 
 // An expected issue was published, unless `never_published` names it.
-pub spec fn Pattern.declares(self, issue: Issue) -> Bool {
-  @expects(issue) and not is_named_in(@never_published, issue)
+pub spec fn Pattern.declares(self, issue: Issue, as_of: Month?) -> Bool {
+  @expects(issue, as_of) and not is_named_in(@never_published, issue)
 }
 
-pub spec fn Pattern.cancels(self, issue: Issue) -> Bool {
-  @expects(issue) and is_named_in(@never_published, issue)
+pub spec fn Pattern.cancels(self, issue: Issue, as_of: Month?) -> Bool {
+  @expects(issue, as_of) and is_named_in(@never_published, issue)
+}
+
+// **Whole volumes.** If one month has any issue of a volume, no other month adds to that volume. So
+// a volume can't look complete for want of the issues that are still to come.
+pub proof fn plans_whole_volumes(
+  pattern: Pattern,
+  one: Month?,
+  other: Month?,
+  known: Issue,
+  issue: Issue,
+) {
+  require pattern.is_acceptable(one) and pattern.is_acceptable(other)
+  require pattern.declares(known, one) and issue.volume == known.volume
+
+  claim if pattern.declares(issue, other) { pattern.declares(issue, one) }
 }
 
 // One number of one volume, as a borrower would ask for it, whichever cover it's on.
@@ -164,8 +208,8 @@ spec fn Citation.alone(self) -> Issue {
   Issue { volume: @volume, numbers: Numbers.single(@number), year: 0, due: Month { index: 0 } }
 }
 
-spec fn Period.has(self, cited: Citation) -> Bool {
+spec fn Period.has(self, cited: Citation, as_of: Month?) -> Bool {
   cited.volume.series == @series
-    and @first_volume <= cited.volume.number <= @last_volume
+    and @first_volume <= cited.volume.number <= @end(as_of)
     and 1 <= cited.number - @number_before(cited.volume.number) <= @issues_per_volume
 }

@@ -1,10 +1,11 @@
-// holdings statements JOURNALS HOLDINGS
-// holdings audit JOURNALS HOLDINGS
+// holdings statements JOURNALS HOLDINGS [--as-of YYYY-MM]
+// holdings audit JOURNALS HOLDINGS [--as-of YYYY-MM]
 import cli
 import io
 import system
 import ./catalog
 import ./consortium { BadInput, Consortium }
+import ./months { Month }
 import ./report { Report }
 
 // Condenses the journal issues that libraries hold into catalog statements.
@@ -15,10 +16,14 @@ type Command =
 data Inputs {
   journals: cli.File,  // the publishing patterns, in JSON
   holdings: cli.File,  // the issues on the shelves, in CSV
+  as_of: Month?,       // the month to answer for, which is needed if a period is open
 }
 
 Command is cli.Cli
-Inputs is cli.Cli { journals as "JOURNALS", holdings as "HOLDINGS" }
+
+Inputs is cli.Cli {
+  journals as "JOURNALS", holdings as "HOLDINGS", as_of as "--as-of YYYY-MM"
+}
 
 table Exit    | code: u8 {
   done        | 0
@@ -40,7 +45,7 @@ fn refusal(file: cli.File, input: BadInput) -> Failure {
 }
 
 fn Inputs.load(self) -> Consortium {
-  var consortium = Consortium.from_patterns(read_text(@journals)) catch BadInput(input) {
+  var consortium = Consortium.from_patterns(read_text(@journals), @as_of) catch BadInput(input) {
     fail refusal(@journals, input)
   }
 

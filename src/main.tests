@@ -248,6 +248,59 @@ test "input that only resembles a slip is accepted" with scenarios {
   })
 }
 
+// An open quarterly, whose v.3 is for 2026.
+const current = `"first_volume": 1, "first_year": 2024, "issues_per_volume": 4`
+
+// Runs a command on these files, with the options given after them.
+fn expect_run(command: Str, journals: Str, holdings: Str, options: Str, expected: CommandResult) {
+  with_tool(() => {
+    write_file("journals", journals)
+    write_file("held", holdings)
+    expect run_command("{command} journals held {options}") == expected
+  })
+}
+
+test "an open period's statements are the same in any month" with scenarios {
+  rows = rows_of("Central", 1, "1 2 3 4")
+    + rows_of("Central", 2, "1 2 3 4")
+    + rows_of("Central", 3, "1 2")
+    + rows_of("Marine", 3, "1")
+    + rows_of("Marine", 4, "1")
+  stdout = """
+    journal,library,statement,gaps
+    tides,Central,v.1(2024)-v.3:no.2(2026),
+    tides,Marine,"v.3:no.1(2026), v.4:no.1(2027)",v.3:no.2-4(2026)
+
+    """
+  month = each("2026-01", "2026-04", "2026-12", "2040-06")
+  expect_run("statements", tides([current]), header + rows, "--as-of {month}", CommandResult {
+    stdout,
+  })
+}
+
+test "an open period needs --as-of" with scenarios {
+  expect_refusal(tides([current]), header + rows_of("Central", 1, "1"), [
+    "journals: journal tides: its last period has no last_volume, so --as-of is needed",
+  ])
+}
+
+test "a row beyond the year after --as-of is refused" with scenarios {
+  rows = rows_of("Central", 4, "4") + rows_of("Central", 5, "1")
+  stderr = "holdings: held: line 3: v.5:no.1 isn't a published issue of tides\n"
+  expect_run("statements", tides([current]), header + rows, "--as-of 2026-12", CommandResult {
+    exit_code: 2,
+    stderr,
+  })
+}
+
+test "--as-of has to be a month" with scenarios {
+  with_tool(() => {
+    ran = run_command("{each("statements", "audit")} journals held --as-of 2026-13")
+    expect ran.exit_code == 2 and ran.stdout == ""
+    expect ran.stderr.contains("--as-of") and ran.stderr.contains("YYYY-MM")
+  })
+}
+
 test "a missing file is reported" with scenarios {
   with_tool(() => {
     expect run_command("statements journals x")

@@ -23,11 +23,12 @@ pub data Pattern is Json {
 
 // A run of volumes that were all planned alike. Any change of frequency or numbering starts a new
 // period. `combined` counts places within each volume from 1, whatever their numbers are.
-// `months` has the month that each of a year's numbers is due in.
+// `months` has the month that each of a year's numbers is due in. A period with no `last_volume` is
+// open: the journal is still coming out.
 pub data Period {
   series: Count = first_series,
   first_volume: Size,
-  last_volume: Size,
+  last_volume: Size? = none,
   first_year: Size,
   volumes_per_year: Count = 1,
   issues_per_volume: Count,
@@ -35,7 +36,7 @@ pub data Period {
   first_number: Size? = none,
   combined: List<Text> = [],
   months: List<Int>? = none,
-} where first_volume <= last_volume, "last_volume is before first_volume"
+} where first_volume <= (last_volume else first_volume), "last_volume is before first_volume"
 
 Period is Json { null_is_none = false }
 
@@ -50,7 +51,9 @@ pub type PatternError =
   | skipped(volumes: Range)
   | no_first_number(from: Volume)
   | bad_months(from: Volume, rule: Text)
-  | too_large
+  | open_before_last(from: Volume)
+  | no_month
+  | too_large(is_open: Bool)
 
 pub fn PatternError.message(self) -> Text {
   match self {
@@ -66,21 +69,28 @@ pub fn PatternError.message(self) -> Text {
     :no_first_number(from) => "the period from {notation.volume_text(from)} needs a first_number, "
       + "since it's continuous and isn't the first of its series"
     :bad_months(from, rule) => "the months of the period from {notation.volume_text(from)} {rule}"
-    :too_large => "the periods plan more than {max_planned_numbers.with_commas()} numbers; "
-      + "look for a slip in last_volume or issues_per_volume"
+    :open_before_last(from) => "the period from {notation.volume_text(from)} needs a last_volume, "
+      + "since it isn't the journal's last"
+    :no_month => "its last period has no last_volume, so --as-of is needed"
+    :too_large(is_open) =>
+      "the periods plan more than {max_planned_numbers.with_commas()} numbers; "
+        + "look for a slip in "
+        + (if is_open { "--as-of, first_year, volumes_per_year" } else { "last_volume" })
+        + " or issues_per_volume"
   }
 }
 
-pub fn Pattern.published(self) -> Published {
+// `as_of` only says how far an open period goes.
+pub fn Pattern.published(self, as_of: Month? = none) -> Published {
   claim if succeeds {
-    every issue: Issue { result.issues.has(issue) == @declares(issue) }
+    every issue: Issue { result.issues.has(issue) == @declares(issue, as_of) }
   }
 
   // A lost number would make its volume look complete, and one that never appeared would be a
   // false gap. So a period's number is on a cover unless `never_published` has that very number.
   claim if succeeds {
     every cited: Citation {
-      if @periods.any(period => period.has(cited)) {
+      if @periods.any(period => period.has(cited, as_of)) {
         result.issues.any(issue => cited.is_on(issue))
           != is_named_in(@never_published, cited.alone())
       }
@@ -89,19 +99,21 @@ pub fn Pattern.published(self) -> Published {
 
   // What never appeared is remembered, so that no list of missing issues will ask for it.
   claim if succeeds {
-    every issue: Issue { result.never_published.has(issue) == @cancels(issue) }
+    every issue: Issue { result.never_published.has(issue) == @cancels(issue, as_of) }
   }
 
-  claim if succeeds { @is_acceptable() }
+  claim if succeeds { @is_acceptable(as_of) }
 
   // No issue is laid out for a pattern that's too large.
-  claim before Period.add_issues(_, _) { @planned_count() <= 1_000_000 }
+  claim before Period.add_issues(_, _, _) { @planned_count(as_of) <= 1_000_000 }
 
-  planned = @planned()
+  planned = @planned(as_of)
   merged = with_combined(planned, @combined)
   never_published = named_ranges(@never_published, merged)
   prove every cited: Citation {
-    if @periods.any(period => period.has(cited)) { merged.issues.any(issue => cited.is_on(issue)) }
+    if @periods.any(period => period.has(cited, as_of)) {
+      merged.issues.any(issue => cited.is_on(issue))
+    }
   }
 
   prove every issue in merged.issues {
@@ -116,46 +128,72 @@ pub fn Pattern.published(self) -> Published {
 }
 
 // Returns the issues of the periods, before any exception.
-fn Pattern.planned(self) -> Published {
+fn Pattern.planned(self, as_of: Month?) -> Published {
   claim if succeeds {
-    every issue: Issue { result.issues.has(issue) == @plans(issue) }
+    every issue: Issue { result.issues.has(issue) == @plans(issue, as_of) }
   }
 
   claim if succeeds {
     every cited: Citation {
-      if @periods.any(period => period.has(cited)) {
+      if @periods.any(period => period.has(cited, as_of)) {
         result.issues.any(issue => cited.is_on(issue))
       }
     }
   }
 
-  claim if succeeds { @is_acceptable() }
-  claim before Period.add_issues(_, _) { @planned_count() <= 1_000_000 }
+  claim if succeeds { @is_acceptable(as_of) }
+  claim before Period.add_issues(_, _, _) { @planned_count(as_of) <= 1_000_000 }
 
-  @check_size()
+  @check_only_the_last_is_open()
+  @check_size(as_of)
   @check_first_numbers()
 
   var planned = Published()
   for done, period in @periods {
-    invariant are_in_order(@periods[..done])
+    invariant are_in_order(@periods[..done], as_of)
     invariant every earlier in @periods[..done] { earlier.has_good_months() }
-    invariant done == 0 or planned.issues.any(issue => @periods[done - 1].ends_with(issue.volume))
+    invariant done == 0
+      or planned.issues.any(issue => @periods[done - 1].ends_with(issue.volume, as_of))
 
-    period.add_issues(edit planned)
+    period.add_issues(edit planned, as_of)
   }
 
   // This comes last, so that a period that's out of place isn't reported as forgotten.
-  @check_no_volume_is_skipped()
+  @check_no_volume_is_skipped(as_of)
   planned
 }
 
-fn Pattern.check_size(self) {
-  claim succeeds == (@planned_count() <= 1_000_000)
+fn Pattern.check_only_the_last_is_open(self) {
+  claim succeeds == @is_open_only_at_the_end()
+
+  for at, period in @periods {
+    if period.last_volume is none and at < @periods.size - 1 {
+      fail PatternError.open_before_last(period.volume(period.first_volume))
+    }
+  }
+}
+
+// An open period goes on to the end of the year after `as_of`, and has its first volume whatever
+// the year. Until the size is checked, that may be too far for an Int.
+fn Period.last_planned(self, as_of: Month?) -> i128 {
+  claim succeeds == @has_an_end(as_of)
+  claim if succeeds { result == @end(as_of) and result >= @first_volume }
+
+  if @last_volume is some(last) { return last }
+
+  month = as_of else fail PatternError.no_month
+  years = month.year() + 2 - @first_year
+  if years <= 0 { @first_volume } else { i128(years) * @volumes_per_year + @first_volume - 1 }
+}
+
+fn Pattern.check_size(self, as_of: Month?) {
+  claim succeeds
+    == (@periods.all(period => period.has_an_end(as_of)) and @planned_count(as_of) <= 1_000_000)
 
   var count: i128 = 0
   for period in @periods {
-    count += i128(period.last_volume - period.first_volume + 1) * period.issues_per_volume
-    if count > max_planned_numbers { fail PatternError.too_large }
+    count += (period.last_planned(as_of) - period.first_volume + 1) * period.issues_per_volume
+    if count > max_planned_numbers { fail PatternError.too_large(period.last_volume is none) }
   }
 }
 
@@ -170,33 +208,34 @@ fn Pattern.check_first_numbers(self) {
   }
 }
 
-spec fn Period.ends_with(self, volume: Volume) -> Bool {
-  volume.series == @series and volume.number == @last_volume
+spec fn Period.ends_with(self, volume: Volume, as_of: Month?) -> Bool {
+  volume.series == @series and volume.number == @end(as_of)
 }
 
-spec fn are_in_order(periods: [Period]) -> Bool {
+spec fn are_in_order(periods: [Period], as_of: Month?) -> Bool {
   every later in 0..periods.size {
     every earlier in 0..later {
-      (periods[earlier].series, periods[earlier].last_volume)
+      (periods[earlier].series, periods[earlier].end(as_of))
         <= (periods[later].series, periods[later].first_volume)
     }
   }
 }
 
-fn Pattern.check_no_volume_is_skipped(self) {
-  proved require are_in_order(@periods)
+fn Pattern.check_no_volume_is_skipped(self, as_of: Month?) {
+  proved require @is_open_only_at_the_end()
+  proved require are_in_order(@periods, as_of)
 
-  claim succeeds == @has_no_forgotten_volume()
+  claim succeeds == @has_no_forgotten_volume(as_of)
 
   for at in 1..@periods.size {
     (previous, period) = (@periods[at - 1], @periods[at])
-    if period.series == previous.series and period.first_volume > previous.last_volume + 1 {
+    next = (previous.last_volume else panic("only the last period is open")) + 1
+    if period.series == previous.series and period.first_volume > next {
       prove not @periods.any(
-        other => other.series == period.series
-          and other.first_volume <= previous.last_volume + 1 <= other.last_volume
+        other => other.series == period.series and other.first_volume <= next <= other.end(as_of)
       )
       fail PatternError.skipped(Range {
-        from: Endpoint { volume: period.volume(previous.last_volume + 1) },
+        from: Endpoint { volume: period.volume(next) },
         to: Endpoint { volume: period.volume(period.first_volume - 1) },
       })
     }
@@ -205,21 +244,21 @@ fn Pattern.check_no_volume_is_skipped(self) {
 
 fn Period.volume(self, number: Int) -> Volume { Volume { series: @series, number } }
 
-fn Period.add_issues(self, edit planned: Published) {
+fn Period.add_issues(self, edit planned: Published, as_of: Month?) {
   claim if succeeds {
     every issue: Issue {
-      planned.issues.has(issue) == ((old planned).issues.has(issue) or @plans(issue))
+      planned.issues.has(issue) == ((old planned).issues.has(issue) or @plans(issue, as_of))
     }
   }
 
   claim if succeeds {
     every cited: Citation {
-      if @has(cited) { planned.issues.any(issue => cited.is_on(issue)) }
+      if @has(cited, as_of) { planned.issues.any(issue => cited.is_on(issue)) }
     }
   }
 
   claim if succeeds {
-    planned.issues.any(issue => @ends_with(issue.volume))
+    planned.issues.any(issue => @ends_with(issue.volume, as_of))
       and every issue in (old planned).issues { not @volume(@first_volume).precedes(issue.volume) }
   }
 
@@ -228,19 +267,21 @@ fn Period.add_issues(self, edit planned: Published) {
   places = @places()
   turn = @turn_of_year()
   var first_number: Int = @first_number else 1
-  for number in @first_volume..=@last_volume {
+  last_volume = Int(@last_planned(as_of))
+  for number in @first_volume..=last_volume {
     invariant first_number == @number_before(number) + 1
     invariant number == @first_volume
       or every issue in (old planned).issues { not @volume(@first_volume).precedes(issue.volume) }
     invariant every cited: Citation {
-      if @has(cited) and cited.volume.number < number {
+      if @has(cited, as_of) and cited.volume.number < number {
         planned.issues.any(issue => cited.is_on(issue))
       }
     }
 
     invariant every issue: Issue {
       planned.issues.has(issue)
-        == ((old planned).issues.has(issue) or (@plans(issue) and issue.volume.number < number))
+        == ((old planned).issues.has(issue)
+          or (@plans(issue, as_of) and issue.volume.number < number))
     }
 
     volume = @volume(number)
@@ -274,7 +315,7 @@ fn Period.add_issues(self, edit planned: Published) {
 
     prove every issue in earlier { not volume.precedes(issue.volume) }
     prove every issue: Issue {
-      if @plans(issue) and issue.volume.number == number {
+      if @plans(issue, as_of) and issue.volume.number == number {
         places.has(Numbers {
           first: issue.numbers.first - first_number + 1,
           last: issue.numbers.last - first_number + 1,
@@ -284,7 +325,7 @@ fn Period.add_issues(self, edit planned: Published) {
 
     prove every issue: Issue {
       planned.issues.has(issue)
-        == (earlier.has(issue) or (@plans(issue) and issue.volume.number == number))
+        == (earlier.has(issue) or (@plans(issue, as_of) and issue.volume.number == number))
     }
 
     if @numbering is :continuous { first_number += @issues_per_volume }

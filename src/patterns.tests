@@ -156,3 +156,47 @@ test "a combined issue is due with its last number" {
   expect due_months(across_periods) == "1990-01 1991-07 1991-10"
   expect across_periods.published().issues[1].year == 1990
 }
+
+fn open_from(first_volume: Size, volumes_per_year: Count = 1) -> Period {
+  Period { first_volume, first_year: 1990, issues_per_volume: 4, volumes_per_year }
+}
+
+fn last_issue(declared: Pattern, year: Int) -> Text {
+  issues = declared.published(Month.of(year, each(1, 12))).issues
+  notation.issue_text(issues[issues.size - 1])
+}
+
+test "an open period plans the volumes of the year after --as-of" {
+  expect last_issue(pattern([open_from(5)]), 1991) == "v.7:no.4"
+  expect last_issue(pattern([open_from(5, volumes_per_year: 3)]), 1989) == "v.7:no.4"
+}
+
+test "an open period plans its first volume, however far off that is" {
+  expect last_issue(pattern([open_from(5, volumes_per_year: 3)]), each(0, 1988)) == "v.5:no.4"
+}
+
+test "only the last period can be open" {
+  expect last_issue(pattern([quarterly(1, 4), open_from(5)]), 1990) == "v.6:no.4"
+
+  next = Period { ..each(quarterly(1, 1), open_from(1)), series: 2 }
+  expect last_issue(pattern([open_from(1), next]), 1990) fails :open_before_last(_)
+}
+
+test "an open period can't skip volumes either" {
+  expect last_issue(pattern([quarterly(1, 3), open_from(5)]), 1990) fails :skipped(_)
+}
+
+test "an exception beyond an open period's volumes is refused" {
+  expect last_issue(pattern([open_from(1)], never_published: ["v.2"]), 1990) == "v.1:no.4"
+
+  beyond = each(
+    pattern([open_from(1)], never_published: ["v.2-v.3"]),
+    pattern([open_from(1)], combined: ["v.3:no.1/2"]),
+  )
+  expect last_issue(beyond, 1990) fails :not_planned(_)
+}
+
+test "an open period's volumes count toward the million numbers" {
+  period = open_from(1, volumes_per_year: each(125_001, 1 << 56))
+  expect last_issue(pattern([period]), each(1990, 9999)) fails :too_large(true)
+}
