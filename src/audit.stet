@@ -5,13 +5,20 @@ import ./condense { can_be_found, condense, end_of_gap, range_between }
 import ./consortium { Journal, Shelf }
 import ./holders { Holders }
 import ./issues { Issue, Published }
+import ./months { Month }
 import ./notation
 import ./old_summarizer { OldSummarizer, Piece }
 import ./ranges { Range, expand }
 import ./statement { Statement }
 
-// Both statements of one journal at one library.
-pub data Listing { library: Text, old_statement: Statement, new_statement: Statement }
+// Both statements of one journal at one library. `promised` has the issues that the old one lists
+// and that are out, since nobody can be misdirected to the others.
+pub data Listing {
+  library: Text,
+  old_statement: Statement,
+  new_statement: Statement,
+  promised: List<Bool>,
+}
 
 pub type Fault =
   | not_on_shelf(holders: List<Text>)  // Borrowers were sent here, and not to one of the holders.
@@ -23,12 +30,16 @@ pub data Finding { range: Range, issue_count: Size, fault: Fault }
 pub data NoOldStatement { journal: Text, library: Text, reason: Text }
 
 // The new statement is that of the library's own shelf, and each `listed` is what its text lists.
-pub spec fn Listing.is_from(self, journal: Journal) -> Bool {
+pub spec fn Listing.is_from(self, journal: Journal, as_of: Month?) -> Bool {
   journal.has_shelf(Shelf { library: @library, held: @new_statement.listed })
     and notation.parse_statement(@new_statement.text) returns new_ranges
     and new_ranges == condense(journal.published, @new_statement.listed)
     and notation.parse_statement(@old_statement.text) returns old_ranges
     and @old_statement.listed == expand(old_ranges, journal.published)
+    and @promised.size == @old_statement.listed.size
+    and every at, is_listed in @old_statement.listed {
+      @promised[at] == (is_listed and journal.is_out(at, as_of))
+    }
 }
 
 pub spec fn has_every_holder(listings: [Listing], journal: Journal) -> Bool {
@@ -39,10 +50,10 @@ pub spec fn has_every_holder(listings: [Listing], journal: Journal) -> Bool {
   }
 }
 
-pub fn listings_of(journal: Journal) -> List<Listing> {
+pub fn listings_of(journal: Journal, as_of: Month?) -> List<Listing> {
   claim fails == (old_statement failed _)
   claim if succeeds {
-    every listing in result { listing.is_from(journal) }
+    every listing in result { listing.is_from(journal, as_of) }
   }
 
   claim if succeeds { has_every_holder(result, journal) }
@@ -64,10 +75,16 @@ pub fn listings_of(journal: Journal) -> List<Listing> {
     }
   }
 
-  journal.shelves().map(shelf => Listing {
-    library: shelf.library,
-    old_statement: old_statement(journal, shelf),
-    new_statement: Statement.of_holdings(journal.published, shelf.held),
+  is_out = journal.issues_out(as_of)
+  journal.shelves().map(shelf => {
+    statement = old_statement(journal, shelf)
+    promised = List.filled_by(is_out.size, at => statement.listed[at] and is_out[at])
+    Listing {
+      library: shelf.library,
+      old_statement: statement,
+      new_statement: Statement.of_holdings(journal.published, shelf.held),
+      promised,
+    }
   })
 }
 
@@ -115,13 +132,13 @@ fn old_statement(journal: Journal, shelf: Shelf) -> Statement {
 // Returns what one listing's old statement got wrong.
 pub fn findings(published: Published, listing: Listing, holders: Holders) -> List<Finding> {
   require holders.group_at.size == published.issues.size
-  require listing.old_statement.listed.size == published.issues.size
+  require listing.promised.size == published.issues.size
   require listing.new_statement.listed.size == published.issues.size
 
-  // An issue is reported exactly when the two statements disagree about it.
+  // An issue is reported exactly when what was promised and the new statement disagree about it.
   claim every at, issue in published.issues {
     result.any(finding => finding.range.covers(issue))
-      == (listing.old_statement.listed[at] != listing.new_statement.listed[at])
+      == (listing.promised[at] != listing.new_statement.listed[at])
   }
 
   // What a finding says is true of every issue in its range.
@@ -156,9 +173,9 @@ pub fn findings(published: Published, listing: Listing, holders: Holders) -> Lis
     }
 
     invariant found.sum(finding => finding.not_on_shelf_count())
-      == count_only_in(listing.old_statement.listed, listing.new_statement.listed, start)
+      == count_only_in(listing.promised, listing.new_statement.listed, start)
     invariant found.sum(finding => finding.not_listed_count())
-      == count_only_in(listing.new_statement.listed, listing.old_statement.listed, start)
+      == count_only_in(listing.new_statement.listed, listing.promised, start)
 
     // Each piece of a broken run counts its own issues, and not the whole run's.
     invariant every finding in found {
@@ -171,8 +188,8 @@ pub fn findings(published: Published, listing: Listing, holders: Holders) -> Lis
     is_missing = mismatch is some(:not_on_shelf(_))
     end = if is_missing { end_of_gap(published, start, run_end) } else { run_end }
 
-    proof counts_a_run(listing.old_statement.listed, listing.new_statement.listed, start, end)
-    proof counts_a_run(listing.new_statement.listed, listing.old_statement.listed, start, end)
+    proof counts_a_run(listing.promised, listing.new_statement.listed, start, end)
+    proof counts_a_run(listing.new_statement.listed, listing.promised, start, end)
     if mismatch is some(shared) {
       range = range_between(published, start, end - 1)
       proof counts_a_range(range, published.issues, start, end)
@@ -193,14 +210,14 @@ pub spec fn Finding.not_listed_count(self) -> Int {
   if @fault is :not_listed { @issue_count } else { 0 }
 }
 
-pub spec fn Listing.is_wrong(self) -> Bool { @old_statement.listed != @new_statement.listed }
+pub spec fn Listing.is_wrong(self) -> Bool { @promised != @new_statement.listed }
 
 pub spec fn Listing.not_on_shelf_count(self) -> Int {
-  count_only_in(@old_statement.listed, @new_statement.listed, @new_statement.listed.size)
+  count_only_in(@promised, @new_statement.listed, @new_statement.listed.size)
 }
 
 pub spec fn Listing.not_listed_count(self) -> Int {
-  count_only_in(@new_statement.listed, @old_statement.listed, @new_statement.listed.size)
+  count_only_in(@new_statement.listed, @promised, @new_statement.listed.size)
 }
 
 // Counts the positions before `end` that one set of issues has and the other lacks.
@@ -240,7 +257,7 @@ spec fn is_true_of(fault: Fault, at: Int, listing: Listing, holders: Holders) ->
 type Mismatch = not_on_shelf(group: Size) | not_listed
 
 fn mismatch_at(at: Size, listing: Listing, holders: Holders) -> Mismatch? {
-  match (listing.old_statement.listed[at], listing.new_statement.listed[at]) {
+  match (listing.promised[at], listing.new_statement.listed[at]) {
     (true, false) => :not_on_shelf(holders.group_at[at])
     (false, true) => :not_listed
     (true, true) | (false, false) => none

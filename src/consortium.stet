@@ -24,6 +24,15 @@ pub spec fn Journal.is_held(self, library: Str, at: Int) -> Bool {
   @held_by_library.get(library) is some(held) and held.get(at) == true
 }
 
+// An issue is out once it's due, or once any library has it or a later one. With no month, all are.
+pub spec fn Journal.is_out(self, at: Int, as_of: Month?) -> Bool {
+  month = as_of else return true
+  is_due = @published.issues.get(at) is some(issue) and issue.due.index <= month.index
+  is_due or any library: Text {
+    any later in at..@published.issues.size { @is_held(library, later) }
+  }
+}
+
 spec fn Journal.follows(self, pattern: Pattern, as_of: Month?) -> Bool {
   @title == pattern.title
     and every issue: Issue {
@@ -316,6 +325,36 @@ fn Row.position_in(self, published: Published) -> Size {
   (start, end) = Range { from: named, to: named }.locate(published)
   if published.issues[start..end] is [issue] and issue.numbers.contains(numbers) { return start }
   fail BadRow { reason: "{notation.endpoint_text(named)} isn't a published issue of {@journal}" }
+}
+
+// Says for each published issue whether it's out.
+pub fn Journal.issues_out(self, as_of: Month?) -> List<Bool> {
+  claim result.size == @published.issues.size
+  claim every at, is_out in result { is_out == @is_out(at, as_of) }
+
+  month = as_of else return List.filled(@published.issues.size, true)
+  arrived = @end_of_held()
+  List.filled_by(
+    @published.issues.size,
+    at => at < arrived or month.months_since(@published.issues[at].due) >= 0,
+  )
+}
+
+// Returns the position after the last issue that any library has.
+fn Journal.end_of_held(self) -> Size {
+  claim result <= @published.issues.size
+  claim result == 0 or any library: Text { @is_held(library, result - 1) }
+  claim every library: Text {
+    every at in result..@published.issues.size { not @is_held(library, at) }
+  }
+
+  var end: Size = 0
+  for _, held in @held_by_library {
+    last = held.find_last_where(is_held => is_held) else panic("a shelf isn't empty")
+    end = max(end, last + 1)
+  }
+
+  end
 }
 
 pub spec fn Journal.has_shelf(self, shelf: Shelf) -> Bool {

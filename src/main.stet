@@ -70,7 +70,7 @@ fn run(command: Command) -> Exit {
     }
     :audit(inputs) => {
       loaded = inputs.load()
-      audited = Report.of(loaded) catch e {
+      audited = Report.of(loaded, inputs.as_of) catch e {
         fail Failure { exit: :unfinished, messages: ["{e.journal} at {e.library}: {e.reason}"] }
       }
 

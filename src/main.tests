@@ -113,6 +113,8 @@ fn tides(periods: [Text], never_published: Str = "") -> Text {
     + "]}]"
 }
 
+const twelve = "1 2 3 4 5 6 7 8 9 10 11 12"
+
 fn rows_of(library: Str, volume: Int, numbers: Str) -> Text {
   numbers.words().map(number => "{library},tides,,{volume},{number}\n").join("")
 }
@@ -191,7 +193,6 @@ test "a gap doesn't name what never appeared" with scenarios {
 
 test "what isn't on the shelf doesn't name what never appeared" with scenarios {
   period = `"first_volume": 8, "last_volume": 8, "first_year": 2004, "issues_per_volume": 18`
-  twelve = "1 2 3 4 5 6 7 8 9 10 11 12"
   rows = rows_of("Central", 8, "{twelve} 13 14 17 18") + rows_of("Marine", 8, twelve)
   stdout = """
     Tides (tides) at Marine
@@ -291,6 +292,47 @@ test "a row beyond the year after --as-of is refused" with scenarios {
     exit_code: 2,
     stderr,
   })
+}
+
+test "the audit leaves out what isn't out yet" with scenarios {
+  journals = """
+    [\{"id": "harbor", "title": "Harbor Bulletin",
+      "periods": [\{"first_volume": 8, "first_year": 2026, "issues_per_volume": 24}]},
+     \{"id": "reef", "title": "Reef Notes",
+      "periods": [\{"first_volume": 1, "last_volume": 1, "first_year": 2026, "issues_per_volume": 18}]}]
+    """
+  rows = (rows_of("Central", 8, twelve) + rows_of("Marine", 8, "16")).replace("tides", "harbor")
+    + rows_of("Law", 1, twelve).replace("tides", "reef")
+  stdout = """
+    Harbor Bulletin (harbor) at Central
+      old: v.8
+      new: v.8:no.1-12(2026)
+      not on the shelf: v.8:no.13-15(2026); no library holds it
+      not on the shelf: v.8:no.16(2026); send borrowers to Marine
+
+    Old statements that misdirect borrowers: 1 of 3
+    Issues listed but not on the shelf: 4
+    Issues on the shelf but not listed: 0
+
+    """
+  expect_run("audit", journals, header + rows, "--as-of 2026-07", CommandResult {
+    exit_code: 1,
+    stdout,
+  })
+}
+
+test "an audit exits with 0 if all that's wrongly listed is still to come" with scenarios {
+  journals = tides([current.replace(": 4", ": 24")])
+  stdout = "Old statements that misdirect borrowers: 0 of 1\n"
+    + "Issues listed but not on the shelf: 0\n"
+    + "Issues on the shelf but not listed: 0\n"
+  expect_run(
+    "audit",
+    journals,
+    header + rows_of("Law", 1, twelve),
+    "--as-of 2024-06",
+    CommandResult { stdout },
+  )
 }
 
 test "--as-of has to be a month" with scenarios {

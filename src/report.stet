@@ -4,6 +4,7 @@ import ./audit { Fault, Finding, Listing }
 import ./condense { can_be_found }
 import ./consortium { Consortium, Journal }
 import ./holders { Holders }
+import ./months { Month }
 import ./notation
 
 data Audited { journal: Text, listing: Listing }
@@ -22,11 +23,12 @@ pub type Report {
   claim @not_on_shelf_count == @audited.sum(entry => entry.listing.not_on_shelf_count())
   claim @not_listed_count == @audited.sum(entry => entry.listing.not_listed_count())
 
-pub fn Report.of(consortium: Consortium) -> Report {
+pub fn Report.of(consortium: Consortium, as_of: Month?) -> Report {
   // Each library that holds any of a journal is audited for it, just once, and no other is.
   claim if succeeds {
     every entry in result.audited {
-      consortium.journals.get(entry.journal) is some(journal) and entry.listing.is_from(journal)
+      consortium.journals.get(entry.journal) is some(journal)
+        and entry.listing.is_from(journal, as_of)
     }
   }
 
@@ -41,7 +43,7 @@ pub fn Report.of(consortium: Consortium) -> Report {
     invariant every entry in report.audited {
       not _rest.has(entry.journal)
         and consortium.journals.get(entry.journal) is some(done)
-        and entry.listing.is_from(done)
+        and entry.listing.is_from(done, as_of)
     }
 
     invariant every id, done in consortium.journals {
@@ -50,7 +52,7 @@ pub fn Report.of(consortium: Consortium) -> Report {
 
     invariant has_no_repeats(report.audited)
 
-    report.add_journal(journal)
+    report.add_journal(journal, as_of)
   }
 
   report
@@ -75,25 +77,25 @@ spec fn has_no_repeats(audited: [Audited]) -> Bool {
   }
 }
 
-fn Report.add_journal(edit self, journal: Journal) {
+fn Report.add_journal(edit self, journal: Journal, as_of: Month?) {
   claim if succeeds { (old @audited).is_prefix_of(@audited) }
   claim if succeeds {
     every entry in @audited[(old @audited).size..] {
-      entry.journal == journal.id and entry.listing.is_from(journal)
+      entry.journal == journal.id and entry.listing.is_from(journal, as_of)
     }
   }
 
   claim if succeeds { has_every_holder(@audited, journal) }
   claim if succeeds { has_no_repeats(@audited[(old @audited).size..]) }
 
-  listings = audit.listings_of(journal)
+  listings = audit.listings_of(journal, as_of)
   holders = Holders.of(journal)
   for done, listing in listings {
     invariant @audited
       == old @audited
         + listings[..done].map(added => Audited { journal: journal.id, listing: added })
 
-    @add(journal, listing, audit.findings(journal.published, listing, holders))
+    @add(journal, listing, audit.findings(journal.published, listing, holders), proof_only(as_of))
   }
 }
 
@@ -110,17 +112,24 @@ pub fn Report.text(self) -> Text {
     + "Issues on the shelf but not listed: {@not_listed_count}\n"
 }
 
-fn Report.add(edit self, journal: Journal, listing: Listing, findings: [Finding]) {
-  proved require listing.is_from(journal)
+fn Report.add(
+  edit self,
+  journal: Journal,
+  listing: Listing,
+  findings: [Finding],
+  as_of: ProofOnly<Month?>,
+) {
+  proved require listing.is_from(journal, as_of)
   proved require findings.is_empty() != listing.is_wrong()
   proved require findings.sum(finding => finding.not_on_shelf_count())
     == listing.not_on_shelf_count()
   proved require findings.sum(finding => finding.not_listed_count()) == listing.not_listed_count()
 
-  // The findings cover every issue that the old statement got wrong, and no other.
+  // The findings cover every issue that's out and that the old statement got wrong, and no other.
   proved require every at, issue in journal.published.issues {
     findings.any(finding => finding.range.covers(issue))
-      == (listing.old_statement.listed.get(at) != journal.is_held(listing.library, at))
+      == (journal.is_out(at, as_of)
+        and listing.old_statement.listed.get(at) != journal.is_held(listing.library, at))
   }
 
   // **No wasted trip.** Each library that the report sends a borrower to has the issue on its
