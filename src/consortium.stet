@@ -1,4 +1,6 @@
-// Reads the two inputs: the journals' patterns, and the issues on each library's shelves.
+// Reads the inputs: the journals' patterns, and each library's shelves and subscriptions.
+part subscriptions
+
 import csv
 import json
 import ./issues { Issue, Published, Volume, first_series }
@@ -7,6 +9,7 @@ import ./notation
 import ./patterns { Count, Name, Pattern }
 import ./ranges { Endpoint, Range }
 import ./spellings { Respelled, Spellings }
+import ./terms { Term }
 
 // `held` says for each published issue whether the library has it.
 pub data Shelf { library: Text, held: List<Bool> }
@@ -16,6 +19,7 @@ pub type Journal {
   pub readonly title: Text,
   pub readonly published: Published,
   held_by_library: Map<Text, List<Bool>> = Map(),
+  terms_by_library: Map<Text, List<Term>> = Map(),
 }
   claim every _, held in @held_by_library { held.size == @published.issues.size and held.has(true) }
 
@@ -43,10 +47,12 @@ spec fn Journal.follows(self, pattern: Pattern, as_of: Month?) -> Bool {
     }
 }
 
-// `rows` has the rows of the holdings that were accepted.
+// `rows` has the rows of the holdings that were accepted, and `subscriptions` those of their file.
 pub type Consortium {
   pub readonly journals: Map<Text, Journal>,
+  libraries: Spellings,
   rows: ProofOnly<List<Row>> = proof_only([]),
+  subscriptions: ProofOnly<List<Subscription>> = proof_only([]),
 }
   claim every id, journal in @journals { journal.id == id }
 
@@ -60,7 +66,17 @@ pub type Consortium {
     }
   }
 
-  // Shelving changes no journal's published issues.
+  // **Exact subscriptions.** A library subscribes for the months of its own rows, and no others.
+  claim every id, journal in @journals {
+    every library: Text {
+      every month: Month {
+        journal.is_subscribed(library, month)
+          == @subscriptions.any(row => row.is_for(id, library, month))
+      }
+    }
+  }
+
+  // Adding rows changes no journal's published issues.
   claim every method {
     @journals.keys() == (old @journals).keys() and every id, was in old @journals {
       @journals.get(id) is some(journal)
@@ -69,11 +85,19 @@ pub type Consortium {
     }
   }
 
+// Says that no library is spelled in two ways, in either file or between them.
+pub spec fn Consortium.has_one_spelling_each(self) -> Bool {
+  @libraries.agree()
+    and @rows.all(row => @libraries.has(row.library))
+    and @subscriptions.all(row => @libraries.has(row.library))
+}
+
 // Every mistake that was found in a file, so that they can all be mended at once.
 pub data BadInput { problems: List<Text> }
 
 pub fn Consortium.from_patterns(patterns_json: Str, as_of: Month? = none) -> Consortium {
-  claim if succeeds { result.rows.is_empty() }
+  claim if succeeds { result.rows.is_empty() and result.subscriptions.is_empty() }
+  claim if succeeds { result.has_one_spelling_each() }
 
   // Each pattern in the file gets a journal of its own, in the same order.
   claim if succeeds {
@@ -97,7 +121,9 @@ pub fn Consortium.from_patterns(patterns_json: Str, as_of: Month? = none) -> Con
   var journals = Map<Text, Journal>(), problems = List<Text>()
   for done, pattern in declared {
     invariant every id, journal in journals {
-      journal.id == id and journal.held_by_library.is_empty()
+      journal.id == id
+        and journal.held_by_library.is_empty()
+        and journal.terms_by_library.is_empty()
     }
 
     invariant if problems.is_empty() {
@@ -123,7 +149,7 @@ pub fn Consortium.from_patterns(patterns_json: Str, as_of: Month? = none) -> Con
   }
 
   if not problems.is_empty() { fail BadInput { problems } }
-  Consortium { journals }
+  Consortium { journals, libraries: Spellings() }
 }
 
 // A field that can't be read is refused along with its journal's name. The error's path is then
@@ -151,7 +177,11 @@ spec fn Row.names(self, issue: Issue) -> Bool {
 
 data BadRow { reason: Text }
 
+fn no_pattern(journal: Str) -> BadRow { BadRow { reason: "journal \"{journal}\" has no pattern" } }
+
 pub fn Consortium.add_holdings(edit self, holdings_csv: Str) {
+  proved require @has_one_spelling_each()
+
   // No row is passed over: each line goes to the reader, and each row is shelved as it was read.
   spec lines = holdings_csv.split('\n').remaining()
   claim if succeeds { csv.LineReader.add_line.calls.size == lines.size }
@@ -190,32 +220,28 @@ pub fn Consortium.add_holdings(edit self, holdings_csv: Str) {
     }
   }
 
-  check_header(holdings_csv)
+  claim if succeeds { @has_one_spelling_each() }
 
-  // Unlike a csv.Reader, this one carries on after a malformed line.
-  var rows = csv.named_line_reader_with(csv.Options {
-    header_rules: csv.HeaderRules { duplicate_names: :first },
-    max_row_bytes: Size.max_items(),
-  })
+  check_header(holdings_csv, csv.column_names<Row>())
 
-  var libraries = Spellings(), problems = List<Text>()
+  var rows = row_reader(), problems = List<Text>()
   for line in holdings_csv.split('\n') {
     invariant _rest.remaining() == lines[csv.LineReader.add_line.calls.size..]
     invariant not problems.is_empty() or csv.LineReader.add_line never returned :invalid(_)
     invariant not problems.is_empty() or csv.LineReader.end never returned :invalid(_)
     invariant not problems.is_empty() or csv.LineReader.decode<Row> never failed
     invariant not problems.is_empty() or every csv.LineReader.decode<Row> returned row {
-      @rows.has(row) and libraries.has(row.library)
+      @rows.has(row) and @libraries.has(row.library)
     }
 
-    invariant not problems.is_empty() or libraries.agree()
+    invariant not problems.is_empty() or @has_one_spelling_each()
 
     match read_line(edit rows, line) {
       :need_input => {}
       :invalid(kind) => problems.push(syntax_problem(rows.line, kind))
       :row => {
         row = rows.decode<Row>(csv.RecordOptions { trim_cells: true })
-        libraries.add(row.library, rows.line)
+        @libraries.add(row.library, :holdings, rows.line)
         @shelve(row)
       } catch e {
         problems.push(match e {
@@ -230,6 +256,14 @@ pub fn Consortium.add_holdings(edit self, holdings_csv: Str) {
   if not problems.is_empty() { fail BadInput { problems } }
 }
 
+// Unlike a csv.Reader, this one carries on after a malformed line.
+fn row_reader() -> csv.LineReader {
+  csv.named_line_reader_with(csv.Options {
+    header_rules: csv.HeaderRules { duplicate_names: :first },
+    max_row_bytes: Size.max_items(),
+  })
+}
+
 // A row is one line. CSV lets a quoted cell have line breaks, but then two stray quotes would
 // swallow the rows between them.
 fn read_line(edit rows: csv.LineReader, line: Str) -> csv.LineResult {
@@ -240,10 +274,10 @@ fn read_line(edit rows: csv.LineReader, line: Str) -> csv.LineResult {
 }
 
 // Each column that's read has to be there just once. The others may have any names.
-fn check_header(holdings_csv: Str) {
-  header = header_of(holdings_csv)
+fn check_header(file: Str, columns: [Text]) {
+  header = header_of(file)
   var problems = List<Text>()
-  for column in csv.column_names<Row>() {
+  for column in columns {
     match header.count(name => name.trim() == column) {
       0 => problems.push("the header has no column \"{column}\"")
       1 => {}
@@ -255,9 +289,9 @@ fn check_header(holdings_csv: Str) {
 }
 
 // Returns the cells of the first line that isn't blank.
-fn header_of(holdings_csv: Str) -> List<Text> {
+fn header_of(file: Str) -> List<Text> {
   var line_number = 0
-  for line in holdings_csv.split('\n') {
+  for line in file.split('\n') {
     line_number += 1
     rows = csv.rows("{line}\n", ',') catch e {
       fail BadInput { problems: [syntax_problem(line_number, e.kind)] }
@@ -286,8 +320,7 @@ fn Consortium.shelve(edit self, row: Row) {
       and journal.published.issues.any(issue => row.names(issue)))
   claim @rows == if succeeds { old @rows + [row] } else { old @rows }
 
-  edit journal = @journals.get(row.journal)
-    else fail BadRow { reason: "journal \"{row.journal}\" has no pattern" }
+  edit journal = @journals.get(row.journal) else fail no_pattern(row.journal)
   journal.add_copy(row.library, row.position_in(journal.published))
   @rows = proof_only(@rows + [row])
 }
@@ -295,7 +328,7 @@ fn Consortium.shelve(edit self, row: Row) {
 fn Journal.add_copy(edit self, library: Str, at: Size) {
   require at < @published.issues.size
 
-  claim @id == old @id and @title == old @title and @published == old @published
+  claim identical(self, Journal { ..old self, held_by_library: @held_by_library })
   claim every other: Text {
     every position in 0..@published.issues.size {
       @is_held(other, position)

@@ -276,3 +276,71 @@ test "a field that can't be read names its journal" {
   expect Consortium.from_patterns("[{tides}, {waves}]") fails BadInput { problems: [problem] }
     and problem.starts_with("journal waves: ")
 }
+
+const subscriptions_header = "library,journal,from,to\n"
+
+// East holds an issue, on line 2 of the holdings.
+fn subscribers(subscriptions_csv: Str) -> List<Subscriber> {
+  var consortium = Consortium.from_patterns("[{tides}]")
+  consortium.add_holdings("{header}East,tides,,1,1\n")
+  consortium.add_subscriptions(subscriptions_csv)
+  consortium.journals.values().flat_map(journal => journal.subscribers())
+}
+
+fn subscription_problems(subscriptions_csv: Str) -> List<Text> {
+  _ = subscribers(subscriptions_csv) catch e {
+    return e.problems.map(problem => Text(problem.cut(';').0))
+  }
+
+  []
+}
+
+test "a library may have several subscriptions, and needn't hold anything" {
+  file = "to,note,from,journal,library\r\n , ,1990-02, tides ,West\r\n\r\n"
+    + "1990-03,,1990-03,tides,West\r\n,,1989-12,tides,East"
+  (december, february, march) = (Month.of(1989, 12), Month.of(1990, 2), Month.of(1990, 3))
+  expect subscribers(file) == [
+    Subscriber { library: "East", terms: [Term { from: december, to: none }] },
+    Subscriber {
+      library: "West",
+      terms: [Term { from: february, to: none }, Term { from: march, to: march }],
+    },
+  ]
+}
+
+test "every bad subscription is reported" {
+  rows = """
+    East,tydes,1990-01,
+    East,tides,1990-02,1990-01
+    East,tides,1990-1,
+    East,tides,1990-01,1990-13
+    East,tides,,1990-01
+    ,tides,1990-01,
+    East,tides,1990-01
+    East,tides,1990-01,"
+    East,tides,1990-01,"
+    east,tides,1990-01,
+    West,tides,1990-01,
+    We st,tides,1990-01,
+    """
+  expect subscription_problems(subscriptions_header + rows) == [
+    `line 2: journal "tydes" has no pattern`,
+    "line 3: to is 1990-01, which is before from",
+    "line 4: from must be a month, as YYYY-MM",
+    "line 5: to must be a month, as YYYY-MM",
+    "line 6: from must be a month, as YYYY-MM",
+    "line 7: library can't be blank",
+    "line 8: {csv.ErrorKind.wrong_cell_count.message()}",
+    "line 9: a quote isn't closed on this line",
+    "line 10: a quote isn't closed on this line",
+    `line 11: library "east" is spelled "East" on line 2 of the holdings`,
+    `line 13: library "We st" is spelled "West" on line 12`,
+  ]
+}
+
+test "a misspelled or repeated column isn't taken for a subscription that's still running" {
+  expect subscription_problems("library,journal,from,To\n") == [`the header has no column "to"`]
+  expect subscription_problems("library,journal,from,to,to\n")
+    == [`the header has more than one column "to"`]
+  expect subscribers("") fails BadInput { .. }
+}

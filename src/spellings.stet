@@ -2,14 +2,16 @@
 // slips in capitals and white space.
 import unicode
 
-data Spelling { name: Text, line: Int }
+pub type File = holdings | subscriptions
+
+data Spelling { name: Text, file: File, line: Int }
 
 // `seen` has every name so far, so that each is only looked into once.
 pub type Spellings { seen: Set<Text>, first_by_key: Map<Text, Spelling> }
 
 pub fn Spellings.new() -> Spellings { Spellings { seen: Set(), first_by_key: Map() } }
 
-pub data Respelled { name: Text, first: Text, first_line: Int }
+pub type Respelled { again: Spelling, first: Spelling }
 
 // Names have the same key if they differ only in capitals or white space.
 pub fn key(name: Str) -> Text {
@@ -31,20 +33,20 @@ pub spec fn Spellings.agree(self) -> Bool {
 }
 
 // Fails for a new way to spell an earlier name. The later rows that are spelled that way pass.
-pub fn Spellings.add(edit self, name: Str, line: Int) {
+pub fn Spellings.add(edit self, name: Str, file: File, line: Int) {
   claim every other: Text { @has(other) == ((old self).has(other) or other == name) }
   claim if succeeds and (old self).agree() { @agree() }
 
   if @seen.has(name) { return }
 
   @seen.add(name)
-  first = @first_by_key.get_or_insert(key(name), Spelling { name, line })
-  if first.name != name {
-    fail Respelled { name, first: first.name, first_line: first.line }
-  }
+  spelling = Spelling { name, file, line }
+  first = @first_by_key.get_or_insert(key(name), spelling)
+  if first.name != name { fail Respelled { again: spelling, first } }
 }
 
 pub fn Respelled.message(self) -> Text {
-  "library \"{@name}\" is spelled \"{@first}\" on line {@first_line}; "
+  file = if @first.file == @again.file { "" } else { " of the {@first.file.name}" }
+  "library \"{@again.name}\" is spelled \"{@first.name}\" on line {@first.line}{file}; "
     + "make the capitals and the white space the same"
 }

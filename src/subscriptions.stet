@@ -1,0 +1,122 @@
+// Reads which libraries subscribe to each journal, and for which months.
+part of consortium
+
+data Subscription is csv.Csv { library: Name, journal: Text, from: Month, to: Month? }
+
+spec fn Subscription.is_for(self, journal: Str, library: Str, month: Month) -> Bool {
+  @journal == journal and @library == library and Term { from: @from, to: @to }.has(month)
+}
+
+pub spec fn Journal.is_subscribed(self, library: Str, month: Month) -> Bool {
+  @terms_by_library.get(library) is some(terms) and terms.any(term => term.has(month))
+}
+
+pub fn Consortium.add_subscriptions(edit self, subscriptions_csv: Str) {
+  // No row is passed over: each line goes to the reader, and each row is kept as it was read.
+  spec lines = subscriptions_csv.split('\n').remaining()
+  claim if succeeds { read_line.calls.size == lines.size }
+  claim before read_line(_, line) { lines.get(read_line.calls.size) == line.bytes }
+  claim if succeeds { read_line never returned :invalid(_) }
+  claim if succeeds {
+    read_line.calls.count(call => call.result is :row)
+      == csv.LineReader.decode<Subscription>.calls.size
+  }
+
+  claim if succeeds { csv.LineReader.decode<Subscription> never failed }
+  claim if succeeds {
+    every csv.LineReader.decode<Subscription> returned row { @subscriptions.has(row) }
+  }
+
+  claim every row in @subscriptions {
+    (old @subscriptions).has(row) or csv.LineReader.decode<Subscription> returned row
+  }
+
+  claim @rows == old @rows
+  claim if succeeds and (old self).has_one_spelling_each() { @has_one_spelling_each() }
+
+  check_header(subscriptions_csv, csv.column_names<Subscription>())
+
+  var rows = row_reader(), problems = List<Text>()
+  for line in subscriptions_csv.split('\n') {
+    invariant _rest.remaining() == lines[read_line.calls.size..]
+    invariant not problems.is_empty() or read_line never returned :invalid(_)
+    invariant not problems.is_empty() or csv.LineReader.decode<Subscription> never failed
+    invariant not problems.is_empty()
+      or every csv.LineReader.decode<Subscription> returned row { @subscriptions.has(row) }
+
+    invariant if problems.is_empty() and (old self).has_one_spelling_each() {
+      @has_one_spelling_each()
+    }
+
+    match read_line(edit rows, line) {
+      :need_input => {}
+      :invalid(kind) => problems.push(syntax_problem(rows.line, kind))
+      :row => {
+        row = rows.decode<Subscription>(csv.RecordOptions { trim_cells: true })
+        @libraries.add(row.library, :subscriptions, rows.line)
+        @subscribe(row)
+      } catch e {
+        problems.push(match e {
+          csv.RecordError(cell) => "line {rows.line}: {cell.column} {cell.message}"
+          Respelled(library) => "line {rows.line}: {library.message()}"
+          BadRow(row) => "line {rows.line}: {row.reason}"
+        })
+      }
+    }
+  }
+
+  if not problems.is_empty() { fail BadInput { problems } }
+}
+
+fn Consortium.subscribe(edit self, row: Subscription) {
+  // A subscription is refused only if its journal isn't declared, or it ends before it begins.
+  claim succeeds
+    == ((old @journals).has(row.journal) and (if row.to is some(to) { row.from.index <= to.index }))
+  claim @subscriptions == if succeeds { old @subscriptions + [row] } else { old @subscriptions }
+
+  edit journal = @journals.get(row.journal) else fail no_pattern(row.journal)
+  if row.to is some(to) and to.months_since(row.from) < 0 {
+    fail BadRow { reason: "to is {to}, which is before from" }
+  }
+
+  journal.add_term(row.library, Term { from: row.from, to: row.to })
+  @subscriptions = proof_only(@subscriptions + [row])
+}
+
+fn Journal.add_term(edit self, library: Str, term: Term) {
+  claim identical(self, Journal { ..old self, terms_by_library: @terms_by_library })
+  claim every other: Text {
+    every month: Month {
+      @is_subscribed(other, month)
+        == ((old self).is_subscribed(other, month) or (other == library and term.has(month)))
+    }
+  }
+
+  @terms_by_library.get_or_insert(library, []).push(term)
+}
+
+pub data Subscriber { library: Text, terms: List<Term> }
+
+pub spec fn Journal.has_subscriber(self, subscriber: Subscriber) -> Bool {
+  every month: Month {
+    subscriber.terms.any(term => term.has(month)) == @is_subscribed(subscriber.library, month)
+  }
+}
+
+// Returns each library that has ever subscribed to the journal, in order of their names.
+pub fn Journal.subscribers(self) -> List<Subscriber> {
+  claim every subscriber in result { @has_subscriber(subscriber) }
+  claim every library: Text {
+    every month: Month {
+      if @is_subscribed(library, month) { result.any(subscriber => subscriber.library == library) }
+    }
+  }
+
+  claim every later in 0..result.size {
+    every earlier in 0..later { result[earlier].library < result[later].library }
+  }
+
+  @terms_by_library
+    .map((library, terms) => Subscriber { library, terms })
+    .sorted_by(subscriber => subscriber.library[..])
+}
