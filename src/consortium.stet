@@ -6,7 +6,7 @@ import json
 import ./issues { Issue, Published, Volume, first_series }
 import ./months { Month }
 import ./notation
-import ./patterns { Count, Name, Pattern }
+import ./patterns { Count, Name, Pattern, Wait }
 import ./ranges { Endpoint, Range }
 import ./spellings { Respelled, Spellings }
 import ./terms { Term }
@@ -17,6 +17,7 @@ pub data Shelf { library: Text, held: List<Bool> }
 pub type Journal {
   pub readonly id: Text,
   pub readonly title: Text,
+  pub readonly claim_after: Wait,
   pub readonly published: Published,
   held_by_library: Map<Text, List<Bool>> = Map(),
   terms_by_library: Map<Text, List<Term>> = Map(),
@@ -39,6 +40,7 @@ pub spec fn Journal.is_out(self, at: Int, as_of: Month?) -> Bool {
 
 spec fn Journal.follows(self, pattern: Pattern, as_of: Month?) -> Bool {
   @title == pattern.title
+    and @claim_after == pattern.claim_after
     and every issue: Issue {
       @published.issues.has(issue) == pattern.declares(issue, as_of)
     }
@@ -81,6 +83,7 @@ pub type Consortium {
     @journals.keys() == (old @journals).keys() and every id, was in old @journals {
       @journals.get(id) is some(journal)
         and journal.title == was.title
+        and journal.claim_after == was.claim_after
         and journal.published == was.published
     }
   }
@@ -145,7 +148,12 @@ pub fn Consortium.from_patterns(patterns_json: Str, as_of: Month? = none) -> Con
       continue
     }
 
-    journals[pattern.id] = Journal { id: pattern.id, title: pattern.title, published }
+    journals[pattern.id] = Journal {
+      id: pattern.id,
+      title: pattern.title,
+      claim_after: pattern.claim_after,
+      published,
+    }
   }
 
   if not problems.is_empty() { fail BadInput { problems } }
@@ -358,6 +366,18 @@ fn Row.position_in(self, published: Published) -> Size {
   (start, end) = Range { from: named, to: named }.locate(published)
   if published.issues[start..end] is [issue] and issue.numbers.contains(numbers) { return start }
   fail BadRow { reason: "{notation.endpoint_text(named)} isn't a published issue of {@journal}" }
+}
+
+// Says for each published issue whether the library has it. It needn't have any.
+pub fn Journal.held_by(self, library: Str) -> List<Bool> {
+  claim result.size == @published.issues.size
+  claim every at, is_held in result { is_held == @is_held(library, at) }
+
+  if @held_by_library.get(library) is some(held) {
+    held
+  } else {
+    List.filled(@published.issues.size, false)
+  }
 }
 
 // Says for each published issue whether it's out.

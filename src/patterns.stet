@@ -11,14 +11,17 @@ const max_planned_numbers = 1_000_000
 
 pub type Name = Text where not it.is_blank(), "can't be blank"
 pub type Count = Size where it >= 1
+pub type Wait = Int where it >= 0
 
 // `combined` and `never_published` are the exceptions to the periods, written as in a statement.
+// `claim_after` is how many months it takes for an issue to be overdue.
 pub data Pattern is Json {
   id: Name,
   title: Name,
   periods: List<Period>,
   combined: List<Text> = [],
   never_published: List<Text> = [],
+  claim_after: Wait = 2,
 }
 
 // A run of volumes that were all planned alike. Any change of frequency or numbering starts a new
