@@ -1,17 +1,20 @@
 // holdings statements JOURNALS HOLDINGS [--as-of YYYY-MM]
 // holdings audit JOURNALS HOLDINGS [--as-of YYYY-MM]
+// holdings claims JOURNALS HOLDINGS SUBSCRIPTIONS --as-of YYYY-MM
 import cli
 import io
 import system
 import ./catalog
+import ./claim_list
 import ./consortium { BadInput, Consortium }
 import ./months { Month }
 import ./report { Report }
 
 // Condenses the journal issues that libraries hold into catalog statements.
 type Command =
-  | statements(Inputs)  // print each library's new statement and gaps, as CSV
-  | audit(Inputs)       // report where the old statements sent borrowers to the wrong library
+  | statements(Inputs)   // print each library's new statement and gaps, as CSV
+  | audit(Inputs)        // report where the old statements sent borrowers to the wrong library
+  | claims(ClaimInputs)  // print the issues that each library should claim, as CSV
 
 data Inputs {
   journals: cli.File,  // the publishing patterns, in JSON
@@ -19,10 +22,24 @@ data Inputs {
   as_of: Month?,       // the month to answer for, which is needed if a period is open
 }
 
+data ClaimInputs {
+  journals: cli.File,       // the publishing patterns, in JSON
+  holdings: cli.File,       // the issues on the shelves, in CSV
+  subscriptions: cli.File,  // the months that each library subscribes for, in CSV
+  as_of: Month,             // the month to answer for
+}
+
 Command is cli.Cli
 
 Inputs is cli.Cli {
   journals as "JOURNALS", holdings as "HOLDINGS", as_of as "--as-of YYYY-MM"
+}
+
+ClaimInputs is cli.Cli {
+  journals as "JOURNALS",
+  holdings as "HOLDINGS",
+  subscriptions as "SUBSCRIPTIONS",
+  as_of as "--as-of YYYY-MM"
 }
 
 table Exit    | code: u8 {
@@ -44,15 +61,35 @@ fn refusal(file: cli.File, input: BadInput) -> Failure {
   Failure { exit: :bad_input, messages: input.problems.map(problem => "{file}: {problem}") }
 }
 
-fn Inputs.load(self) -> Consortium {
-  var consortium = Consortium.from_patterns(read_text(@journals), @as_of) catch BadInput(input) {
-    fail refusal(@journals, input)
+fn load_patterns(file: cli.File, as_of: Month?) -> Consortium {
+  Consortium.from_patterns(read_text(file), as_of) catch BadInput(input) {
+    fail refusal(file, input)
   }
+}
 
+fn Inputs.load(self) -> Consortium {
+  var consortium = load_patterns(@journals, @as_of)
   consortium.add_holdings(read_text(@holdings)) catch BadInput(input) {
     fail refusal(@holdings, input)
   }
 
+  consortium
+}
+
+// The bad rows of both CSV files are listed together.
+fn ClaimInputs.load(self) -> Consortium {
+  claim if succeeds { result.has_one_spelling_each() }
+
+  var consortium = load_patterns(@journals, @as_of), messages = List<Text>()
+  consortium.add_holdings(read_text(@holdings)) catch BadInput(input) {
+    messages += refusal(@holdings, input).messages
+  }
+
+  consortium.add_subscriptions(read_text(@subscriptions)) catch BadInput(input) {
+    messages += refusal(@subscriptions, input).messages
+  }
+
+  if not messages.is_empty() { fail Failure { exit: :bad_input, messages } }
   consortium
 }
 
@@ -76,6 +113,10 @@ fn run(command: Command) -> Exit {
 
       print(audited.text())
       if audited.has_findings() { :misdirected } else { :done }
+    }
+    :claims(inputs) => {
+      print(claim_list.claims_csv(inputs.load(), inputs.as_of))
+      :done
     }
   }
 }

@@ -343,6 +343,120 @@ test "--as-of has to be a month" with scenarios {
   })
 }
 
+const claims_header = "journal,library,issue,due,reason,held_by\n"
+
+fn expect_claims(
+  journals: Str,
+  rows: Str,
+  subscriptions: Str,
+  as_of: Str,
+  expected: CommandResult,
+) {
+  with_tool(() => {
+    write_file("journals", journals)
+    write_file("held", header + rows)
+    write_file("subscribed", "library,journal,from,to\n{subscriptions}")
+    expect run_command("claims journals held subscribed --as-of {as_of}") == expected
+  })
+}
+
+test "claims give their reasons, and who holds each issue" with scenarios {
+  period = `"first_volume": 3, "first_year": 2026, "issues_per_volume": 12, "combined": ["7/8"]`
+  journals = tides([period], never_published: `"v.3:no.4"`)
+  rows = rows_of("Marine", 3, "1 2 3 5 6 7/8 9")
+    + rows_of("Central", 3, "1 3 5")
+    + rows_of("Arts", 3, "2 6")
+    + rows_of("Law", 3, "1 2 3 5 6 7/8 10")
+  subscriptions = "Marine,tides,2026-01,\nLaw,tides,2026-01,\nCentral,tides,2026-01,\n"
+  stdout = claims_header
+    + "tides,Central,v.3:no.2(2026),2026-02,skipped,Arts; Law; Marine\n"
+    + "tides,Central,v.3:no.6(2026),2026-06,overdue,Arts; Law; Marine\n"
+    + "tides,Central,v.3:no.7/8(2026),2026-08,overdue,Law; Marine\n"
+    + "tides,Law,v.3:no.9(2026),2026-09,skipped,Marine\n"
+  expect_claims(journals, rows, subscriptions, "2026-10", CommandResult { stdout })
+}
+
+test "a library that holds nothing claims by the months that a period gives" with scenarios {
+  journals = tides([current + `, "months": [9, 12, 3, 6]`])
+    .replace(`"periods"`, `"claim_after": 0, "periods"`)
+  subscriptions = "Annex,tides,2026-01,\nAnnex,tides,2024-12,2025-03\nAnnex,tides,2025-02,2025-06\n"
+  stdout = claims_header
+    + "tides,Annex,v.1:no.2(2024),2024-12,overdue,Central\n"
+    + "tides,Annex,v.1:no.3(2024),2025-03,overdue,\n"
+    + "tides,Annex,v.1:no.4(2024),2025-06,overdue,\n"
+    + "tides,Annex,v.2:no.3(2025),2026-03,overdue,\n"
+  expect_claims(journals, rows_of("Central", 1, "2"), subscriptions, "2026-03", CommandResult {
+    stdout,
+  })
+}
+
+test "claims follow a journal into a new series" with scenarios {
+  journals = """
+    [\{"id": "wave", "title": "Wave Letters", "claim_after": 3, "combined": ["ser.2:v.1:no.4/5"],
+      "periods": [
+        \{"first_volume": 1, "last_volume": 1, "first_year": 2025, "issues_per_volume": 1},
+        \{"series": 2, "first_volume": 1, "first_year": 2026, "issues_per_volume": 5,
+         "volumes_per_year": 2, "numbering": "continuous"}]},
+     \{"id": "tides", "title": "Tides", "periods": [\{{current}}]}]
+    """
+  rows =
+    "Central,wave,2,1,1\nCentral,wave,2,1,2\nCentral,wave,2,1,3\n" + rows_of("Central", 3, "1 2 3")
+  subscriptions = "Central,tides,2026-01,\nCentral,wave,2025-01,\n"
+  stdout = claims_header
+    + "wave,Central,v.1:no.1(2025),2025-01,skipped,\n"
+    + "wave,Central,ser.2:v.1:no.4/5(2026),2026-05,overdue,\n"
+    + "wave,Central,ser.2:v.2:no.6(2026),2026-07,overdue,\n"
+    + "wave,Central,ser.2:v.2:no.7(2026),2026-08,overdue,\n"
+  expect_claims(journals, rows, subscriptions, "2026-11", CommandResult { stdout })
+}
+
+test "with nothing to claim, there's just the header" with scenarios {
+  subscriptions = each("", "Central,tides,2024-01,2024-03\n")
+  expect_claims(
+    tides([current]),
+    rows_of("Central", 1, "1"),
+    subscriptions,
+    "2026-04",
+    CommandResult { stdout: claims_header },
+  )
+}
+
+test "an issue can be due in the last year that a pattern can give" with scenarios {
+  year = 1 << 56
+  journals = tides([quarterly.replace("1990", "{year}")])
+  stdout = claims_header + "tides,A,v.1:no.1({year}),{year}-01,skipped,\n"
+  expect_claims(journals, rows_of("A", 1, "2"), "A,tides,2026-01,\n", "2026-04", CommandResult {
+    stdout,
+  })
+}
+
+test "a subscriber's spelling is compared with the holdings, even if those have a bad row"
+    with scenarios {
+  is_row_bad = each(false, true)
+  rows = rows_of("Central", 1, if is_row_bad { "1 5" } else { "1" })
+  bad_row = if is_row_bad {
+    "holdings: held: line 3: v.1:no.5 isn't a published issue of tides\n"
+  } else {
+    ""
+  }
+
+  stderr = bad_row
+    + `holdings: subscribed: line 2: library "central" is spelled "Central" on line 2 of the holdings; `
+    + "make the capitals and the white space the same\n"
+  expect_claims(tides([current]), rows, "central,tides,2024-01,\n", "2026-04", CommandResult {
+    exit_code: 2,
+    stderr,
+  })
+}
+
+test "claims need --as-of, even if no period is open" with scenarios {
+  with_tool(() => {
+    write_file("subscribed", "library,journal,from,to\n")
+    ran = run_command("claims journals held subscribed")
+    expect ran.exit_code == 2 and ran.stdout == "" and ran.stderr.contains("--as-of")
+  })
+}
+
 test "a missing file is reported" with scenarios {
   with_tool(() => {
     expect run_command("statements journals x")
