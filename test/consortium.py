@@ -16,7 +16,7 @@ import subprocess
 import sys
 from bisect import bisect
 from collections import Counter, namedtuple
-from itertools import count, groupby, zip_longest
+from itertools import count, groupby, takewhile, zip_longest
 from pathlib import Path
 
 sys.dont_write_bytecode = True
@@ -25,6 +25,7 @@ import careless_summarizer
 from summarizer import summarize
 
 LIBRARIES = ["Arts", "Central", "Law", "Marine", "Music"]
+FREQUENCIES = [1, 2, 4, 6, 12, 24, 52]
 DEFAULTS = {"series": 1, "volumes_per_year": 1, "numbering": "restarts", "first_number": 1, "combined": []}
 ENDPOINT = re.compile(r"(?:(?:ser\.(\d+):)?v\.(\d+))?(?:(?::no\.)?(\d+)(?:/(\d+))?)?(?:\(\d+\))?")
 
@@ -32,7 +33,9 @@ rng = random.Random(1)
 drawn = Counter()
 
 
-class Issue(namedtuple("Issue", "series volume first last year")):
+class Issue(namedtuple("Issue", "series volume first last year due")):
+    """`due` is a year and a month."""
+
     def number(self):
         return str(self.first) if self.first == self.last else f"{self.first}/{self.last}"
 
@@ -43,7 +46,8 @@ class Issue(namedtuple("Issue", "series volume first last year")):
         return f"{self.volume_text()}:no.{self.number()}"
 
 
-NO_ISSUE = Issue(1, 0, 0, 0, 1899)  # What a journal's first period follows.
+NO_ISSUE = Issue(1, 0, 0, 0, 1899, None)  # What a journal's first period follows.
+AS_OF = (1908, 7)  # Some of the journals have ended by then, and some haven't begun their last period.
 
 
 def chance(probability, feature):
@@ -66,8 +70,36 @@ def by_volume(issues):
     return {key: list(volume) for key, volume in groupby(issues, lambda issue: issue[:2])}
 
 
+def month_text(month):
+    return "%04d-%02d" % month
+
+
+def months_later(month, months):
+    year, number = month
+    for _ in range(months):
+        year, number = (year + 1, 1) if number == 12 else (year, number + 1)
+    return year, number
+
+
+def make_calendar(size):
+    """Returns a period's `months`, if any, and the years to add and the month for each number of a year."""
+    if not chance(0.4, "a list of months"):
+        return None, [(0, 1 + 12 * k // size) for k in range(size)]
+    months = sorted(rng.choices(range(1, 13), k=size))
+    if chance(0.6, "months that may go down"):
+        next_year = rng.sample(months, rng.randrange(size))
+        this_year = sorted((Counter(months) - Counter(next_year)).elements())
+        if next_year and min(next_year) < this_year[-1]:
+            calendar = [(0, month) for month in this_year] + [(1, month) for month in sorted(next_year)]
+            return [month for _, month in calendar], calendar
+    return months, [(0, month) for month in months]
+
+
 def make_period(previous, frequency, volume_count):
-    """Returns a period that can follow the issue `previous`, and the issues that it plans."""
+    """Returns a period that can follow the issue `previous`, and the issues that it plans.
+
+    With no `volume_count` it's open, and planned for AS_OF.
+    """
     series, volume, number, year = previous.series, previous.volume + 1, 1, previous.year + 1
     continuous = chance(0.3, "continuous numbers")
     if continuous:
@@ -82,17 +114,22 @@ def make_period(previous, frequency, volume_count):
     volumes_per_year = rng.choice([2, 3]) if chance(0.3, "several volumes a year") else 1
     covers = list(pieces(range(1, frequency + 1), rng.choice([0, 0.2]), "a period's combined issue"))
     combined = [f"{places[0]}/{places[-1]}" for places in covers if len(places) > 1]
+    months, calendar = make_calendar(frequency * volumes_per_year)
     period = {
-        "series": series, "first_volume": volume, "last_volume": volume + volume_count - 1,
+        "series": series, "first_volume": volume, "last_volume": volume_count and volume + volume_count - 1,
         "first_year": year, "volumes_per_year": volumes_per_year, "issues_per_volume": frequency,
         "numbering": "continuous" if continuous else "restarts", "first_number": number,
-        "combined": rng.sample(combined, len(combined)),
+        "combined": rng.sample(combined, len(combined)), "months": months,
     }
 
     planned, years = [], (later for later in count(year) for _ in range(volumes_per_year))
-    for volume, year in zip(range(volume, volume + volume_count), years):
+    if not volume_count:
+        years = [next(years), *takewhile(lambda later: later <= AS_OF[0] + 1, years)]
+    dues = ((later + added, month) for later in count(year) for added, month in calendar)
+    for volume, year in zip(range(volume, volume + (volume_count or len(years))), years):
         for places in covers:
-            planned.append(Issue(series, volume, number, number + len(places) - 1, year))
+            due = [next(dues) for _ in places][-1]
+            planned.append(Issue(series, volume, number, number + len(places) - 1, year, due))
             number += len(places)
         if not continuous:
             number = period["first_number"]
@@ -105,7 +142,7 @@ def combine_some(planned):
     entries, merged = [], []
     for volume in by_volume(planned).values():
         for parts in pieces(volume, 0.15, "an issue that was combined once"):
-            merged.append(parts[0]._replace(last=parts[-1].last))
+            merged.append(parts[0]._replace(last=parts[-1].last, due=parts[-1].due))
             if len(parts) > 1:
                 entries.append(merged[-1].label())
     return rng.sample(entries, len(entries)), merged
@@ -135,18 +172,20 @@ def drop_some(planned):
     return entries, [issue for issue in planned if issue not in dropped]
 
 
-def make_journal(name, frequencies, volumes_per_period):
+def make_journal(name, frequencies, volumes_per_period, is_open=False):
     """Returns a pattern, the issues that were published and those that never appeared."""
     periods, planned = [], []
-    for _ in range(3):
+    for volume_count in [volumes_per_period, volumes_per_period, None if is_open else volumes_per_period]:
         previous = planned[-1] if planned else NO_ISSUE
-        period, issues = make_period(previous, rng.choice(frequencies), volumes_per_period)
+        period, issues = make_period(previous, rng.choice(frequencies), volume_count)
         periods.append(period)
         planned += issues
     combined, planned = combine_some(planned)
     never_published, published = drop_some(planned)
     pattern = {"id": name, "title": f"The {name}", "periods": periods, "combined": combined,
                "never_published": never_published}
+    if chance(0.5, "a journal's own claim_after"):
+        pattern["claim_after"] = rng.choice([0, 1, 3, 14])
     return pattern, published, sorted(set(planned) - set(published))
 
 
@@ -203,8 +242,9 @@ def statement_text(published, volumes, chosen):
     return ", ".join(range_text(issues, volumes) for issues in runs(published, chosen))
 
 
-def run(program, command, exit_code):
-    ran = subprocess.run([program, command, "journals.json", "holdings.csv"],
+def run(program, command, exit_code, as_of=None, files=()):
+    options = ["--as-of", month_text(as_of)] if as_of else []
+    ran = subprocess.run([program, command, "journals.json", "holdings.csv", *files, *options],
                          capture_output=True, text=True)
     assert (ran.returncode, ran.stderr) == (exit_code, ""), ran.stderr
     return ran.stdout
@@ -242,9 +282,9 @@ def check_statement(row, published, volumes, never, held):
         assert held.issuperset(volumes[int(series or 1), int(volume)]) == (not by_number), row
 
 
-def check_statements(program, journals, shelves):
+def check_statements(program, journals, shelves, as_of=None):
     csv.field_size_limit(sys.maxsize)
-    rows = list(csv.DictReader(io.StringIO(run(program, "statements", 0))))
+    rows = list(csv.DictReader(io.StringIO(run(program, "statements", 0, as_of))))
     assert [(row["journal"], row["library"]) for row in rows] == [key for key in shelves if shelves[key]]
     for row in rows:
         _, published, never = journals[row["journal"]]
@@ -261,7 +301,13 @@ def advice(issue, listed, held, shelves_by_library):
     return "not on the shelf", f"send borrowers to {holders}" if holders else "no library holds it"
 
 
-def check_audit(program, journals, shelves, summarizer):
+def issues_out(published, shelves, as_of):
+    held = set().union(*shelves)
+    latest = max(held, default=NO_ISSUE)
+    return {issue for issue in published if not as_of or issue.due <= as_of or issue <= latest}
+
+
+def check_audit(program, journals, shelves, summarizer, as_of=None):
     """Compares every line of the report, and returns its totals."""
     expected, totals = [], Counter()
     for (name, library), held in shelves.items():
@@ -271,6 +317,9 @@ def check_audit(program, journals, shelves, summarizer):
         volumes, others = by_volume(published), {other: shelves[name, other] for other in LIBRARIES}
         old = summarizer([(issue.series, issue.volume, issue.number()) for issue in sorted(held)])
         listed = set().union(*expand(old, volumes))  # An old statement's ranges may overlap.
+        out = issues_out(published, others.values(), as_of)
+        totals.update(not_out=len(listed - out))
+        listed &= out
         findings = [
             f"  {words[0]}: {range_text(part, volumes)}; {words[1]}"
             for words, issues in groupby(published, lambda issue: advice(issue, listed, held, others))
@@ -288,9 +337,49 @@ def check_audit(program, journals, shelves, summarizer):
         f"Issues listed but not on the shelf: {totals['not_on_shelf']}",
         f"Issues on the shelf but not listed: {totals['not_listed']}",
     ]
-    for line, wanted in zip_longest(run(program, "audit", 1).splitlines(), expected):
+    for line, wanted in zip_longest(run(program, "audit", 1, as_of).splitlines(), expected):
         assert line == wanted, (line, wanted)
     return totals
+
+
+def make_subscriptions(journals):
+    """Writes the file, and returns the first and last months of each library's, by journal."""
+    subscriptions = {}
+    for name in journals:
+        for library in sorted(LIBRARIES + ["Annex"]):
+            starts = [(rng.randint(1899, 1911), rng.randint(1, 12)) for _ in range(rng.choice([0, 1, 2, 5]))]
+            subscriptions[name, library] = [
+                (start, months_later(start, rng.choice([0, 1, 11, 40])) if chance(0.8, "an end") else None)
+                for start in starts
+            ]
+    rows = [f"{library},{name},{month_text(start)},{month_text(end) if end else ''}\n"
+            for (name, library), terms in subscriptions.items() for start, end in terms]
+    rng.shuffle(rows)
+    Path("subscriptions.csv").write_text("library,journal,from,to\n" + "".join(rows))
+    return subscriptions
+
+
+def check_claims(program, journals, shelves):
+    """Compares every row, and returns how many there are for each reason."""
+    expected = [["journal", "library", "issue", "due", "reason", "held_by"]]
+    for (name, library), terms in make_subscriptions(journals).items():
+        pattern, published, _ = journals[name]
+        held = shelves.get((name, library), set())
+        out = issues_out(published, [shelves[name, other] for other in LIBRARIES], AS_OF)
+        for issue in published:
+            if issue in held or not any(start <= issue.due <= (end or issue.due) for start, end in terms):
+                continue
+            is_skipped = any(other > issue for other in held)
+            if is_skipped or months_later(issue.due, pattern.get("claim_after", 2)) <= AS_OF:
+                assert issue in out
+                holders = "; ".join(other for other in LIBRARIES if issue in shelves[name, other])
+                expected.append([name, library, f"{issue.label()}({issue.year})", month_text(issue.due),
+                                 "skipped" if is_skipped else "overdue", holders])
+
+    printed = run(program, "claims", 0, AS_OF, ["subscriptions.csv"])
+    for row, wanted in zip_longest(csv.reader(io.StringIO(printed)), expected):
+        assert row == wanted, (row, wanted)
+    return Counter(row[4] for row in expected[1:])
 
 
 def with_summarizer(program, source):
@@ -306,24 +395,60 @@ def with_summarizer(program, source):
     return copy
 
 
-def main():
-    journals = {f"j{n}": make_journal(f"j{n}", [1, 2, 4, 6, 12, 24, 52], rng.randint(1, 8)) for n in range(300)}
-    journals["daily"] = make_journal("daily", [365], 50)
+def make_shelves(journals, arrived):
+    """`arrived` picks the issues that a library might have, from those that a journal published."""
     shelves = {}
     for name, (_, published, _) in journals.items():
         for library in LIBRARIES:
             share = rng.choice([0, 0.1, 0.6, 0.95, 0.99, 1])
-            shelves[name, library] = {issue for issue in published if rng.random() < share}
+            shelves[name, library] = {issue for issue in arrived(published) if rng.random() < share}
+    return shelves
+
+
+def check_without_a_month(program, careless):
+    journals = {f"j{n}": make_journal(f"j{n}", FREQUENCIES, rng.randint(1, 8)) for n in range(300)}
+    journals["daily"] = make_journal("daily", [365], 50)
+    shelves = make_shelves(journals, lambda published: published)
     write_inputs(journals, shelves)
     assert min(drawn.values()) >= 50, drawn
 
-    program = os.environ["PROGRAM"]
     check_statements(program, journals, shelves)
     assert check_audit(program, journals, shelves, summarize)["not_on_shelf"] > 1000
 
-    careless = with_summarizer(program, Path(careless_summarizer.__file__).read_text())
     totals = check_audit(careless, journals, shelves, careless_summarizer.summarize)
     assert min(totals["not_on_shelf"], totals["not_listed"]) > 1000, totals
+
+
+def arrived_by_now(published):
+    """Each library is a few issues behind the calendar, or ahead of it."""
+    on_time = sum(issue.due <= AS_OF for issue in published)
+    return published[:max(0, on_time + rng.randint(-6, 2))]
+
+
+def check_journals_still_coming_out(program, careless):
+    journals = {f"j{n}": make_journal(f"j{n}", FREQUENCIES, rng.randint(1, 6), chance(0.7, "an open period"))
+                for n in range(300)}
+    shelves = make_shelves(journals, arrived_by_now)
+    write_inputs(journals, shelves)
+
+    check_statements(program, journals, shelves, AS_OF)
+    statements = {run(program, "statements", 0, month) for month in [AS_OF, (1908, 1), (1909, 1), (1950, 12)]}
+    assert len(statements) == 1
+
+    check_audit(program, journals, shelves, summarize, AS_OF)
+    totals = check_audit(careless, journals, shelves, careless_summarizer.summarize, AS_OF)
+    assert min(totals["not_on_shelf"], totals["not_listed"], totals["not_out"]) > 1000, totals
+
+    reasons = check_claims(program, journals, shelves)
+    assert min(reasons["skipped"], reasons["overdue"]) > 1000, reasons
+    assert min(drawn.values()) >= 50, drawn
+
+
+def main():
+    program = os.environ["PROGRAM"]
+    careless = with_summarizer(program, Path(careless_summarizer.__file__).read_text())
+    check_without_a_month(program, careless)
+    check_journals_still_coming_out(program, careless)
 
 
 if __name__ == "__main__":
