@@ -1,6 +1,7 @@
 // Which issues each library should claim from a journal's publisher.
 import ./consortium { Journal, Subscriber }
 import ./months { Month }
+import ./terms { Coverage }
 
 pub type Reason = skipped | overdue
 
@@ -71,11 +72,12 @@ fn claims_of(subscriber: Subscriber, journal: Journal, as_of: Month) -> List<Cla
     if reason_to_claim(journal, library, at, as_of) is not none { result.any(one => one.at == at) }
   }
 
+  subscribed = Coverage.of(subscriber.terms)
   held = journal.held_by(subscriber.library)
   last_held = held.find_last_where(is_held => is_held)
   var claims = List<Claim>()
   for at, issue in journal.published.issues {
-    if held[at] or not subscriber.terms.any(term => term.has(issue.due)) { continue }
+    if held[at] or not subscribed.has(issue.due) { continue }
 
     if last_held is some(last) and at < last {
       claims.push(Claim { library: subscriber.library, at, reason: :skipped })

@@ -13,14 +13,14 @@ def period(first_volume, last_volume, issues, **fields):
             "volumes_per_year": MILLION, "issues_per_volume": issues} | fields
 
 
-def run(command, periods, held, **exceptions):
+def run(command, periods, held, options=(), **exceptions):
     """Central holds each volume and number in `held`. The journal comes after a small one."""
     small = {"id": "small", "title": "Small", "periods": [period(1, 1, 4)]}
     tides = {"id": "tides", "title": "Tides", "periods": periods} | exceptions
     Path("journals.json").write_text(json.dumps([small, tides]))
     rows = "".join(f"Central,tides,,{volume},{number}\n" for volume, number in held)
     Path("holdings.csv").write_text("library,journal,series,volume,number\n" + rows)
-    return subprocess.run([os.environ["PROGRAM"], command, "journals.json", "holdings.csv"],
+    return subprocess.run([os.environ["PROGRAM"], command, "journals.json", "holdings.csv", *options],
                           capture_output=True, text=True, timeout=60)
 
 
@@ -62,6 +62,22 @@ def check_exactly_a_million():
                    never_published=[f"v.{volume}" for volume in range(2, MILLION + 1, 2)])
 
 
+def check_an_open_period():
+    """A thousand years of a thousand numbers are the most that it can plan, and all are claimed."""
+    periods = [{"first_volume": 1, "first_year": 1990, "issues_per_volume": 1000}]
+    Path("subscriptions.csv").write_text("library,journal,from,to\nCentral,tides,1990-01,\n")
+    for command, files in [("statements", []), ("audit", []), ("claims", ["subscriptions.csv"])]:
+        ran = run(command, periods, [(1000, 1000)], [*files, "--as-of", "2989-01"])
+        assert (ran.returncode, ran.stdout) == (2, ""), ran
+        assert ran.stderr.startswith("holdings: journals.json: journal tides: "), ran
+
+        ran = run(command, periods, [(1000, 1000)], [*files, "--as-of", "2988-12"])
+        assert (ran.returncode, ran.stderr) == (0, ""), ran.stderr
+    assert ran.stdout.count(",skipped,\n") == MILLION - 1
+    assert ran.stdout.endswith("tides,Central,v.1000:no.999(2989),2989-12,skipped,\n")
+
+
 if __name__ == "__main__":
     check_too_large()
     check_exactly_a_million()
+    check_an_open_period()

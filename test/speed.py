@@ -19,8 +19,14 @@ def write_inputs(patterns, rows):
     Path("holdings.csv").write_text("library,journal,series,volume,number\n" + "".join(lines))
 
 
+def write_subscriptions(rows):
+    """Each row is a library, a journal, and its first and last months."""
+    Path("subscriptions.csv").write_text("library,journal,from,to\n" + "".join(",".join(row) + "\n" for row in rows))
+
+
 def run(command):
-    ran = subprocess.run([os.environ["PROGRAM"], command, "journals.json", "holdings.csv"],
+    more = ["subscriptions.csv", "--as-of", "9999-12"] if command == "claims" else []
+    ran = subprocess.run([os.environ["PROGRAM"], command, "journals.json", "holdings.csv", *more],
                          capture_output=True, text=True, timeout=30)
     assert (ran.returncode, ran.stderr) == (int(command == "audit"), ""), ran.stderr
     return ran.stdout
@@ -47,6 +53,15 @@ def check_many_issues_that_never_appeared():
     assert run("statements").count(",v.1:no.1000(1850)-v.999(2848)\n") == 2000
 
 
+def check_many_subscriptions():
+    """A library has a subscription for each odd month of 8,000 years, four times over."""
+    write_inputs([pattern("long", 8000, 120)], [])
+    months = [f"{year}-{month:02}" for year in range(1850, 9850) for month in range(1, 13, 2)]
+    write_subscriptions(("Central", "long", month, month) for month in 4 * months)
+
+    assert run("claims").count(",overdue,\n") == 10 * len(months)
+
+
 WEEKLY = {"journals": 1, "libraries": 50, "volumes": 10, "issues": 52}
 DAILY = {"journals": 1, "libraries": 50, "volumes": 41, "issues": 365}
 
@@ -66,9 +81,10 @@ def processor_seconds(holds, journals, libraries, volumes, issues):
     shelves = {"Central": published, "Annex": [(1, 1), (1, 3)]} | {f"Branch {n}": held for n in range(libraries)}
     write_inputs([pattern(name, volumes, issues) for name in names],
                  ((library, name, *issue) for name in names for library in shelves for issue in shelves[library]))
+    write_subscriptions((library, name, "1850-01", "1850-01") for name in names for library in shelves)
 
     seconds = {}
-    for command in ["statements", "audit"]:
+    for command in ["statements", "audit", "claims"]:
         before = resource.getrusage(resource.RUSAGE_CHILDREN)
         run(command)
         after = resource.getrusage(resource.RUSAGE_CHILDREN)
@@ -93,3 +109,4 @@ if __name__ == "__main__":
     check_time_grows_with_the_input()
     check_a_daily_at_many_libraries()
     check_many_issues_that_never_appeared()
+    check_many_subscriptions()
