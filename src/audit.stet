@@ -76,16 +76,39 @@ pub fn listings_of(journal: Journal, as_of: Month?) -> List<Listing> {
   }
 
   is_out = journal.issues_out(as_of)
-  journal.shelves().map(shelf => {
-    statement = old_statement(journal, shelf)
-    promised = List.filled_by(is_out.size, at => statement.listed[at] and is_out[at])
-    Listing {
-      library: shelf.library,
-      old_statement: statement,
-      new_statement: Statement.of_holdings(journal.published, shelf.held),
-      promised,
-    }
-  })
+  journal.shelves().map(shelf => listing_for(journal, shelf, old_statement(journal, shelf), is_out))
+}
+
+fn listing_for(
+  journal: Journal,
+  shelf: Shelf,
+  take statement: Statement,
+  is_out: [Bool],
+) -> Listing {
+  require statement.listed.size == is_out.size
+
+  claim result.library == shelf.library and result.old_statement == statement
+  claim result.new_statement.listed == shelf.held
+  claim notation.parse_statement(result.new_statement.text)
+    == condense(journal.published, shelf.held)
+  claim result.promised == in_both(statement.listed, is_out)
+
+  promised = in_both(statement.listed, is_out)
+  Listing {
+    library: shelf.library,
+    old_statement: statement,
+    new_statement: Statement.of_holdings(journal.published, shelf.held),
+    promised,
+  }
+}
+
+fn in_both(one: [Bool], other: [Bool]) -> List<Bool> {
+  require one.size == other.size
+
+  claim result.size == one.size
+  claim every at, is_in_both in result { is_in_both == (one[at] and other[at]) }
+
+  List.filled_by(one.size, at => one[at] and other[at])
 }
 
 spec fn is_piece_for(piece: Piece, issue: Issue) -> Bool {

@@ -42,20 +42,37 @@ spec fn are_in_order(claims: [Claim]) -> Bool {
 pub spec fn are_all_claims(claims: [Claim], journal: Journal, as_of: Month) -> Bool {
   are_in_order(claims)
     and claims.all(one => reason_to_claim(journal, one.library, one.at, as_of) == one.reason)
-    and every library: Text {
-      every at in 0..journal.published.issues.size {
-        if reason_to_claim(journal, library, at, as_of) is not none {
-          claims.any(one => one.library == library and one.at == at)
-        }
-      }
+    and every library: Text { has_each_claim(claims, journal, library, as_of) }
+}
+
+spec fn has_each_claim(claims: [Claim], journal: Journal, library: Str, as_of: Month) -> Bool {
+  every at in 0..journal.published.issues.size {
+    if reason_to_claim(journal, library, at, as_of) is not none {
+      claims.any(one => one.library == library and one.at == at)
     }
+  }
 }
 
 pub fn claims_for(journal: Journal, as_of: Month) -> List<Claim> {
   claim are_all_claims(result, journal, as_of)
 
   var claims = List<Claim>()
-  for subscriber in journal.subscribers() { claims.append(claims_of(subscriber, journal, as_of)) }
+  subscribers = journal.subscribers()
+  for done, subscriber in subscribers {
+    invariant are_in_order(claims)
+    invariant every one in claims {
+      done > 0
+        and one.library <= subscribers[done - 1].library
+        and reason_to_claim(journal, one.library, one.at, as_of) == one.reason
+    }
+
+    invariant every earlier in subscribers[..done] {
+      has_each_claim(claims, journal, earlier.library, as_of)
+    }
+
+    claims.append(claims_of(subscriber, journal, as_of))
+  }
+
   claims
 }
 
@@ -68,9 +85,7 @@ fn claims_of(subscriber: Subscriber, journal: Journal, as_of: Month) -> List<Cla
     one.library == library and reason_to_claim(journal, library, one.at, as_of) == one.reason
   }
 
-  claim every at in 0..journal.published.issues.size {
-    if reason_to_claim(journal, library, at, as_of) is not none { result.any(one => one.at == at) }
-  }
+  claim has_each_claim(result, journal, library, as_of)
 
   subscribed = Coverage.of(subscriber.terms)
   held = journal.held_by(subscriber.library)

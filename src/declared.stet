@@ -36,6 +36,10 @@ spec fn goes_down_at(months: [Int], at: Int) -> Bool {
   1 <= at < months.size and months[at] < months[at - 1]
 }
 
+spec fn has_gone_down(months: [Int], place: Int) -> Bool {
+  any at in 0..=place { goes_down_at(months, at) }
+}
+
 // There's a month for each number of a year, and they go down at most once.
 spec fn Period.has_good_months(self) -> Bool {
   months = @months else return true
@@ -54,8 +58,7 @@ spec fn Period.due_index(self, volume: Int, place: Int) -> Int {
   january = 12 * (@first_year + (volume - @first_volume) / @volumes_per_year)
   k = (volume - @first_volume) % @volumes_per_year * @issues_per_volume + place - 1
   months = @months else return january + 12 * k / (@issues_per_volume * @volumes_per_year)
-  has_gone_down = any at in 0..=k { goes_down_at(months, at) }
-  january + (if has_gone_down { 12 } else { 0 }) + (months.get(k) else 1) - 1
+  january + (if has_gone_down(months, k) { 12 } else { 0 }) + (months.get(k) else 1) - 1
 }
 
 spec fn Period.has_an_end(self, as_of: Month?) -> Bool {
@@ -65,6 +68,9 @@ spec fn Period.has_an_end(self, as_of: Month?) -> Bool {
 // The last volume that's planned. `plans_through_next_year` says what this is for an open period.
 spec fn Period.end(self, as_of: Month?) -> Int {
   opaque
+
+  claim result >= @first_volume
+
   if @last_volume is some(last) { return last }
   month = as_of else return @first_volume
   @first_volume + max(0, (month.index / 12 + 2 - @first_year) * @volumes_per_year - 1)
@@ -130,7 +136,8 @@ spec fn Pattern.is_open_only_at_the_end(self) -> Bool {
 }
 
 pub spec fn Pattern.is_acceptable(self, as_of: Month?) -> Bool {
-  @has_no_forgotten_volume(as_of)
+  are_in_order(@periods, as_of)
+    and @has_no_forgotten_volume(as_of)
     and @has_needed_first_numbers()
     and @planned_count(as_of) <= 1_000_000
     and @is_open_only_at_the_end()
@@ -195,6 +202,29 @@ pub proof fn plans_whole_volumes(
   require pattern.declares(known, one) and issue.volume == known.volume
 
   claim if pattern.declares(issue, other) { pattern.declares(issue, one) }
+
+  prove any part: Issue { pattern.plans(part, one) and part.volume == issue.volume }
+  prove every part: Issue {
+    if part.volume == issue.volume and pattern.plans(part, other) { pattern.plans(part, one) }
+  } by {
+    plans_the_same_volume(pattern, one, other, part)
+  }
+}
+
+proof fn plans_the_same_volume(pattern: Pattern, one: Month?, other: Month?, issue: Issue) {
+  require are_in_order(pattern.periods, one) and pattern.is_open_only_at_the_end()
+  require any part: Issue { pattern.plans(part, one) and part.volume == issue.volume }
+  require pattern.plans(issue, other)
+
+  claim pattern.plans(issue, one)
+
+  prove every period in pattern.periods {
+    if period.last_volume is not none { period.end(one) == period.end(other) }
+  }
+
+  prove every period in pattern.periods {
+    if period.plans(issue, other) { issue.volume.number <= period.end(one) }
+  }
 }
 
 // One number of one volume, as a borrower would ask for it, whichever cover it's on.

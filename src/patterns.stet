@@ -163,6 +163,7 @@ fn Pattern.planned(self, as_of: Month?) -> Published {
 
   // This comes last, so that a period that's out of place isn't reported as forgotten.
   @check_no_volume_is_skipped(as_of)
+  proof first_numbers_are_given(self, as_of)
   planned
 }
 
@@ -194,7 +195,10 @@ fn Pattern.check_size(self, as_of: Month?) {
     == (@periods.all(period => period.has_an_end(as_of)) and @planned_count(as_of) <= 1_000_000)
 
   var count: i128 = 0
-  for period in @periods {
+  for done, period in @periods {
+    invariant count == @periods[..done].sum(earlier => earlier.planned_count(as_of))
+    invariant count <= 1_000_000
+
     count += (period.last_planned(as_of) - period.first_volume + 1) * period.issues_per_volume
     if count > max_planned_numbers { fail PatternError.too_large(period.last_volume is none) }
   }
@@ -202,6 +206,8 @@ fn Pattern.check_size(self, as_of: Month?) {
 
 // A continuous period that started again from 1 by default would plan numbers that never existed.
 fn Pattern.check_first_numbers(self) {
+  claim succeeds == @has_first_number_after_same_series()
+
   for at in 1..@periods.size {
     period = @periods[at]
     carries_on = period.numbering is :continuous and period.series == @periods[at - 1].series
@@ -209,6 +215,20 @@ fn Pattern.check_first_numbers(self) {
       fail PatternError.no_first_number(period.volume(period.first_volume))
     }
   }
+}
+
+spec fn Pattern.has_first_number_after_same_series(self) -> Bool {
+  every at in 1..@periods.size {
+    if @periods[at].numbering is :continuous and @periods[at].first_number is none {
+      @periods[at].series != @periods[at - 1].series
+    }
+  }
+}
+
+proof fn first_numbers_are_given(pattern: Pattern, as_of: Month?) {
+  require pattern.has_first_number_after_same_series() and are_in_order(pattern.periods, as_of)
+
+  claim pattern.has_needed_first_numbers()
 }
 
 spec fn Period.ends_with(self, volume: Volume, as_of: Month?) -> Bool {
@@ -293,6 +313,14 @@ fn Period.add_issues(self, edit planned: Published, as_of: Month?) {
     prove not places.is_empty()
     for done, place in places {
       invariant done == 0 or every issue in earlier { not volume.precedes(issue.volume) }
+      invariant every cover in places[..done] {
+        planned.issues.any(
+          issue => issue.volume == volume
+            and issue.numbers.first == first_number + cover.first - 1
+            and issue.numbers.last == first_number + cover.last - 1
+        )
+      }
+
       invariant every issue: Issue {
         planned.issues.has(issue)
           == (earlier.has(issue)
@@ -316,6 +344,27 @@ fn Period.add_issues(self, edit planned: Published, as_of: Month?) {
       }
     }
 
+    prove every cover in places {
+      planned.issues.any(
+        issue => issue.volume == volume
+          and issue.numbers.first == first_number + cover.first - 1
+          and issue.numbers.last == first_number + cover.last - 1
+      )
+    }
+
+    prove every cited: Citation {
+      if @has(cited, as_of) and cited.volume.number == number {
+        places.any(cover => cover.first <= cited.number - first_number + 1 <= cover.last)
+      }
+    }
+
+    prove every cited: Citation {
+      if @has(cited, as_of) and cited.volume.number == number {
+        planned.issues.any(issue => cited.is_on(issue))
+      }
+    }
+
+    prove every issue in earlier { planned.issues.has(issue) }
     prove every issue in earlier { not volume.precedes(issue.volume) }
     prove every issue: Issue {
       if @plans(issue, as_of) and issue.volume.number == number {
@@ -385,6 +434,7 @@ fn Period.due(self, volume: Int, place: Int, turn: Size?) -> Month {
   place_in_year = (volume - @first_volume) % @volumes_per_year * @issues_per_volume + place - 1
   months = @months else return Month.of(year, 1 + Int(12 * i128(place_in_year) / @numbers_a_year()))
   is_next_year = turn is some(at) and place_in_year >= at
+  prove is_next_year == has_gone_down(months, place_in_year)
   Month.of(if is_next_year { year + 1 } else { year }, months[place_in_year])
 }
 

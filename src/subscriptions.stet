@@ -3,8 +3,11 @@ part of consortium
 
 data Subscription is csv.Csv { library: Name, journal: Text, from: Month, to: Month? }
 
+// Both months are included. This doesn't use Term.has, so that the proofs check that too.
 spec fn Subscription.is_for(self, journal: Str, library: Str, month: Month) -> Bool {
-  @journal == journal and @library == library and Term { from: @from, to: @to }.has(month)
+  @journal == journal
+    and @library == library
+    and @from.index <= month.index <= (@to else month).index
 }
 
 pub spec fn Journal.is_subscribed(self, library: Str, month: Month) -> Bool {

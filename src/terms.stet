@@ -30,8 +30,19 @@ pub fn Coverage.of(terms: [Term]) -> Coverage {
   }
 
   var kept = List<Term>()
-  for term in terms.sorted_by(term => term.from.index) {
+  sorted = terms.sorted_by(term => term.from.index)
+  for done, term in sorted {
+    invariant done == sorted.size
+      or every other in kept { other.from.index <= sorted[done].from.index }
+    invariant every month: Month {
+      kept.any(other => other.has(month)) == sorted[..done].any(other => other.has(month))
+    }
+
     is_nested = kept.last() is some(previous) and previous.outlasts(term)
+    prove every month: Month {
+      if is_nested and term.has(month) { kept[kept.size - 1].has(month) }
+    }
+
     if not is_nested { kept.push(term) }
   }
 
