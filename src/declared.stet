@@ -203,27 +203,8 @@ pub proof fn plans_whole_volumes(
 
   claim if pattern.declares(issue, other) { pattern.declares(issue, one) }
 
-  prove any part: Issue { pattern.plans(part, one) and part.volume == issue.volume }
   prove every part: Issue {
     if part.volume == issue.volume and pattern.plans(part, other) { pattern.plans(part, one) }
-  } by {
-    plans_the_same_volume(pattern, one, other, part)
-  }
-}
-
-proof fn plans_the_same_volume(pattern: Pattern, one: Month?, other: Month?, issue: Issue) {
-  require are_in_order(pattern.periods, one) and pattern.is_open_only_at_the_end()
-  require any part: Issue { pattern.plans(part, one) and part.volume == issue.volume }
-  require pattern.plans(issue, other)
-
-  claim pattern.plans(issue, one)
-
-  prove every period in pattern.periods {
-    if period.last_volume is not none { period.end(one) == period.end(other) }
-  }
-
-  prove every period in pattern.periods {
-    if period.plans(issue, other) { issue.volume.number <= period.end(one) }
   }
 }
 

@@ -153,8 +153,8 @@ fn Pattern.planned(self, as_of: Month?) -> Published {
 
   var planned = Published()
   for done, period in @periods {
+    // Issues can only be added in order, so the periods that were laid out are in order too.
     invariant are_in_order(@periods[..done], as_of)
-    invariant every earlier in @periods[..done] { earlier.has_good_months() }
     invariant done == 0
       or planned.issues.any(issue => @periods[done - 1].ends_with(issue.volume, as_of))
 
@@ -163,7 +163,6 @@ fn Pattern.planned(self, as_of: Month?) -> Published {
 
   // This comes last, so that a period that's out of place isn't reported as forgotten.
   @check_no_volume_is_skipped(as_of)
-  proof first_numbers_are_given(self, as_of)
   planned
 }
 
@@ -197,7 +196,6 @@ fn Pattern.check_size(self, as_of: Month?) {
   var count: i128 = 0
   for done, period in @periods {
     invariant count == @periods[..done].sum(earlier => earlier.planned_count(as_of))
-    invariant count <= 1_000_000
 
     count += (period.last_planned(as_of) - period.first_volume + 1) * period.issues_per_volume
     if count > max_planned_numbers { fail PatternError.too_large(period.last_volume is none) }
@@ -223,12 +221,6 @@ spec fn Pattern.has_first_number_after_same_series(self) -> Bool {
       @periods[at].series != @periods[at - 1].series
     }
   }
-}
-
-proof fn first_numbers_are_given(pattern: Pattern, as_of: Month?) {
-  require pattern.has_first_number_after_same_series() and are_in_order(pattern.periods, as_of)
-
-  claim pattern.has_needed_first_numbers()
 }
 
 spec fn Period.ends_with(self, volume: Volume, as_of: Month?) -> Bool {
@@ -313,13 +305,6 @@ fn Period.add_issues(self, edit planned: Published, as_of: Month?) {
     prove not places.is_empty()
     for done, place in places {
       invariant done == 0 or every issue in earlier { not volume.precedes(issue.volume) }
-      invariant every cover in places[..done] {
-        planned.issues.any(
-          issue => issue.volume == volume
-            and issue.numbers.first == first_number + cover.first - 1
-            and issue.numbers.last == first_number + cover.last - 1
-        )
-      }
 
       invariant every issue: Issue {
         planned.issues.has(issue)
@@ -480,7 +465,12 @@ fn Period.places(self) -> List<Numbers> {
   }
 
   prove every cover: Numbers { places.has(cover) == @has_cover(cover.first, cover.last) }
+  spec by_place = places
   places.dedup()
+
+  // This names the cover that has each place, which saves a long search.
+  prove every at, cover in by_place { places.has(cover) and cover.first <= at + 1 <= cover.last }
+  prove every place in 1..=@issues_per_volume { places.has(by_place[place - 1]) }
   places
 }
 

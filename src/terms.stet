@@ -39,10 +39,6 @@ pub fn Coverage.of(terms: [Term]) -> Coverage {
     }
 
     is_nested = kept.last() is some(previous) and previous.outlasts(term)
-    prove every month: Month {
-      if is_nested and term.has(month) { kept[kept.size - 1].has(month) }
-    }
-
     if not is_nested { kept.push(term) }
   }
 
