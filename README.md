@@ -1,6 +1,6 @@
 # holdings
 
-Condenses the journal issues that each library holds into a catalog statement, using each journal's declared publishing pattern. It replaces a Python summarizer that assumes twelve issues a year and glosses over small gaps, and it can run that summarizer to report where borrowers were sent to the wrong library.
+Condenses the journal issues that each library holds into a catalog statement, using each journal's declared publishing pattern. It replaces a Python summarizer that assumes twelve issues a year and glosses over small gaps, and it can run that summarizer to report where borrowers were sent to the wrong library. It also lists the issues that each library should claim from a publisher.
 
 ## Running it
 Build it with `stet build`, which needs Python 3.11 and a C compiler. That writes tmp/main, and the folder main.foreign, which has to stay beside it.
@@ -9,7 +9,7 @@ Build it with `stet build`, which needs Python 3.11 and a C compiler. That write
 
 prints each library's new statement and its gaps, as [CSV](sample/statements.csv). A statement looks like `v.1(1990)-v.3(1992), v.4:no.2-7/8(1993), ser.2:v.1(2001)`. A volume with no issue numbers is complete, and each comma is a real gap.
 
-A range of missing issues, in the gaps or in the audit, breaks at whatever is in `never_published`. If no.3-5 never appeared, a library that lacks no.2 and no.6 has the gaps `v.2:no.2(1991), v.2:no.6(1991)`. The exception is a volume whose published issues are all in the range, which is named whole or passed over.
+A range of missing issues, in the gaps or in the audit, breaks at whatever is in `never_published`. If no.3-5 never appeared, a library that lacks no.2 and no.6 has the gaps `v.2:no.2(1991), v.2:no.6(1991)`. The exception is a volume whose published issues are all in the range, which is named whole or passed over. **A range still runs across an undeclared jump in the numbers.** If one period ends a volume's numbers at 4 and the next carries on from 101, a library that lacks those two gets `no.4-101`. To break it there, give no.5-100 a period and list them under `never_published`.
 
     tmp/main audit sample/journals.json sample/holdings.csv
 
@@ -22,45 +22,61 @@ expands the old and the new statements back into issues, and reports each differ
       not on the shelf: ser.2:v.1:no.2(1995); send borrowers to Central
       not on the shelf: ser.2:v.1:no.3(1995); no library holds it
 
-It exits with 1 if the audit found a wrong statement, with 2 for a mistake in the input, and with 3 if the old summarizer failed or output was lost. If Python's process is killed it exits with 101, and if memory runs out, with 102.
+With `--as-of`, the audit's findings, totals and exit code only count the issues that are out. An issue is out if it's due in that month or earlier, or if any library holds it or a later issue of its journal.
+
+    tmp/main claims sample/journals.json sample/holdings.csv sample/subscriptions.csv --as-of 1995-10
+
+prints the issues to claim, as [CSV](sample/claims.csv), each with the libraries that hold it. A library claims an issue that's due within one of its subscriptions and isn't on its shelf. The reason is `skipped` if that library holds a later issue, and otherwise `overdue` once `--as-of` is at least `claim_after` months after the issue was due.
+
+Every command takes `--as-of YYYY-MM`. It's required for `claims`, and whenever a period is open. The clock is never used, and the month never changes a statement or its gaps.
+
+The program exits with 1 if the audit found a wrong statement, with 2 for a mistake in the input, and with 3 if the old summarizer failed or output was lost. If Python's process is killed it exits with 101, and if memory runs out, with 102.
 
 The old summarizer is legacy/summarizer.py, and it runs in a sandbox. **It's written from the spec's description.** To audit a real catalog, put the consortium's code there, and fit the call in src/old_summarizer.py to it. It has to write the notation above, though it may leave out the years.
 
 ## The input
 **Holdings** are CSV, with a row for each issue on a shelf, and the columns `library`, `journal`, `series`, `volume` and `number`. An empty series is the first, and a combined issue's number is written as `7/8`. A row is one line, so no cell can have a line break, and a quote that doesn't close on its line, such as a ditto mark, is refused.
 
-There's no list of libraries. A file is refused if two of its library names differ only in capitals or white space, apart from the spaces around a cell. **Other misspellings aren't caught:** a row for `Centrl` makes a second library, and leaves a false gap at Central.
+**Subscriptions** are CSV too, with the same rules, and the columns `library`, `journal`, `from` and `to`. The last two are months, as YYYY-MM, and both are included. An empty `to` is still running, and one before `from` is refused. A library may have several subscriptions to a journal, even overlapping, and needn't hold anything yet.
 
-**Patterns** are a JSON list, as in [sample/journals.json](sample/journals.json). Every issue has a number in one volume, so there's no way to declare an unnumbered supplement. Declare an issue that spans two volumes in the first of them, and the rest of it as never published. A journal's periods can plan at most 1,000,000 numbers in all, counted before `combined` and `never_published`.
+There's no list of libraries. The input is refused if two library names, in one file or across both, differ only in capitals or white space, apart from the spaces around a cell. **Other misspellings aren't caught:** a row for `Centrl` makes a second library, and leaves a false gap at Central. A subscription for `Centrl` claims issues that Central has.
+
+**Patterns** are a JSON list, as in [sample/journals.json](sample/journals.json). Every issue has a number in one volume, so there's no way to declare an unnumbered supplement. Declare an issue that spans two volumes in the first of them, and the rest of it as never published. A journal's periods can plan at most 1,000,000 numbers in all, counted before `combined` and `never_published`, and including an open period's.
 
 | A journal has | |
 |-|-|
 | `id`, `title` | The holdings name a journal by its id. |
 | `periods` | Runs of volumes that were planned alike, in order. Start a new one at each change of frequency or numbering. A series may start at any volume, but can't skip one. For a real jump, give those volumes a period and list them under `never_published`. |
 | `combined` | Optional. Issues that were combined just once, by first and last number: `["v.4:no.1/3"]`. |
-| `never_published` | Optional. What never appeared: `["v.2:no.3-5", "v.6-v.8"]`. |
+| `never_published` | Optional. What never appeared: `["v.2:no.3-5", "v.6-v.8"]`. Don't list issues that are still to come. |
+| `claim_after` | How many months after it's due an issue is overdue: 0 or more, and 2 by default. |
 
 | A period has | |
 |-|-|
-| `first_volume`, `last_volume`, `first_year` | |
+| `first_volume`, `first_year` | |
+| `last_volume` | A journal's last period may leave it out, and is then open. It plans its first volume, and every volume whose year is at most one after the `--as-of` year. Rows and exceptions beyond those are refused. |
 | `issues_per_volume` | A combined issue counts once for each of its numbers. |
 | `volumes_per_year` | 1 by default. |
 | `series` | 1 by default. Raise it where the volume numbers start again. |
 | `numbering` | `"restarts"` in each volume, which is the default, or `"continuous"`. |
 | `first_number` | The number of the period's first issue. A continuous period has to give it, unless it's the first of its series. Otherwise it's 1 by default. If the numbering restarts, each of the period's volumes starts from it. |
 | `combined` | Optional. The places that are combined in every volume: `["7/8"]` for the seventh and eighth. |
+| `months` | Optional. The month that each of a year's numbers is due in, from 1 to 12. It may repeat a month, and may go down once, as in `[9,12,3,6]`, after which the rest are due in the next year. The years that are shown don't change. |
+
+A period has N numbers a year, which is `issues_per_volume` times `volumes_per_year`. Without `months`, the one at place k in its year, counting from 0, is due in month 1 + 12k/N, rounded down: January, April, July and October for a quarterly. A combined issue is due with its last number.
 
 ## What's proved
 **Patterns**
-- Each pattern in an accepted file gets its own journal. Its published issues, their years and the issues that never appeared are exactly those that its periods, `combined` and `never_published` declare. src/declared.stet says what that means.
+- Each pattern in an accepted file gets its own journal. Its published issues, their years, the months that they're due in and the issues that never appeared are exactly those that its periods, `combined` and `never_published` declare for the `--as-of` month. src/declared.stet says what that means.
 - No number is lost or kept by mistake: each number of a period is on a published issue, unless `never_published` has that number, and then it isn't.
-- In an accepted pattern, every volume between a series' first and last belongs to a period, and a continuous period gives its `first_number` unless it's the first of its series.
+- In an accepted pattern, every volume between a series' first and last belongs to a period, and a continuous period gives its `first_number` unless it's the first of its series. Only its last period can be open, and only if there's a month. Any list of `months` follows the rules above.
+- An open period plans exactly its first volume and those up to the year after `--as-of`. If a pattern is accepted for two months, and a volume has published issues for one of them, the other adds none to it. That the statements and gaps are then the same, word for word, is only tested.
 - A pattern that plans more than 1,000,000 numbers is refused before any of its issues is laid out.
 
 **Shelves**
 - A library's shelf is exactly the issues that its own rows name.
 - A row that can be read, and that doesn't spell a library a second way, is refused exactly when it isn't a published issue of a declared journal. A file is only accepted if each line was read by itself, the CSV library found none malformed, and every row in it was shelved.
-- No two library names in an accepted file become the same once their capitals and white space are set aside. Setting those aside is only tested.
+- No two library names in the accepted holdings and subscriptions become the same once their capitals and white space are set aside. Setting those aside is only tested.
 
 **Statements**
 - A new statement's ranges expand to exactly the issues that the library holds.
@@ -72,15 +88,21 @@ There's no list of libraries. A file is refused if two of its library names diff
 
 **The audit**
 - Each library that holds any of a journal is audited for it once. The old summarizer is given exactly the issues on that library's shelf, and the new statement is that shelf's too.
-- The findings cover exactly the published issues on which the old statement and the shelf disagree. A finding for an issue that isn't on the shelf names every library that holds it, and no other. Like a gap, it passes over nothing in `never_published`, except inside a volume that it has whole.
-- The totals count each wrong statement once, and each of its wrong issues once, under the right fault.
+- The findings cover exactly the issues that are out and on which the old statement and the shelf disagree. A finding for an issue that isn't on the shelf names every library that holds it, and no other. Like a gap, it passes over nothing in `never_published`, except inside a volume that it has whole.
+- The totals count each wrong statement once, and each of its wrong issues once, under the right fault. Only issues that are out count.
+
+**Claims**
+- A library subscribes to a journal for exactly the months that its own rows give. A file of subscriptions is only accepted if each line was read, none was malformed, and every row in it was kept.
+- There's exactly one row for each skipped or overdue issue of a library's subscriptions, with the right reason, and no other row. The rows are in order of journal, library and issue.
+- No claim is for an issue that's on the library's shelf, never appeared or isn't out.
+- `held_by` names every library that holds the issue, and no other.
 
 **Checked on every run:** each new statement, list of gaps and finding's range is read back once it's written, and the program stops unless that gives the very same ranges. That check, and not a proof of the notation, is what carries the rules above over to the printed text.
 
 **Where the proofs stop.** They start from what the JSON and CSV libraries read, and end at the cells that are given to the CSV writer and at the findings and totals that the report is written from. They take an old statement, an exception in a pattern or a row's number to mean whatever src/notation.stet reads it as. They don't say that a run finishes, or that a good file is accepted.
 
-**Only tested:** reading the two files and the notation, that the CSV library finds a row on every line but the header and blank ones, writing an issue's number for the old summarizer, that a carriage return in a cell is refused, which other patterns, headers and names are refused, that every bad row is listed, that a gap or a finding is broken nowhere else, the years that a finding shows, the order of the output and that no range or CSV row is repeated, the report's lines and wording, how main joins the parts, the exit codes, and the Python.
+**Only tested:** reading the files, the months and the notation, that the CSV library finds a row on every line but the header and blank ones, writing an issue's number for the old summarizer, that a carriage return in a cell is refused, which other patterns, headers and names are refused, that every bad row is listed, that a gap or a finding is broken nowhere else, the years that a finding shows, a claim's `issue` and `due` cells, the order of the names in `held_by`, the order of the statements and the audit and that none of their ranges or rows is repeated, the report's lines and wording, how main joins the parts, the exit codes, and the Python.
 
-test/consortium.py compares all that both commands print with a separate model, on 300 made-up journals and 150 volumes of a daily, which use every field of a pattern. It audits them again with a summarizer that leaves issues out, which legacy/summarizer.py never does. test/broken_summarizers.py tries summarizers that fail, test/limits.py tries journals at the limit of size and beyond it, and test/speed.py checks how the time grows with the input.
+test/consortium.py compares all that the commands print with a separate model, on 600 made-up journals and 150 volumes of a daily, which use every field of a pattern. Half of those journals are run with `--as-of` and subscriptions, and most of that half are open. It audits them again with a summarizer that leaves issues out, which legacy/summarizer.py never does. test/broken_summarizers.py tries summarizers that fail, test/limits.py tries journals at the limit of size and beyond it, and test/speed.py checks how the time grows with the input.
 
-On ten million rows, `statements` took 9 seconds and `audit` took 40, most of it in Python, each in about 230 MB. Every issue that a pattern declares is kept in memory, and so is the output. Each finding names all the holders, so with a thousand libraries one journal's report can pass 1 GB.
+On ten million rows, `statements` and `claims` took about 5 seconds and `audit` took 20 to 30, most of it in Python, each in about 215 MB. Every issue that a pattern declares is kept in memory, and so is the output, so ten million claims took 1 GB. Each finding names all the holders, so with a thousand libraries one journal's report can pass 1 GB.
