@@ -1,7 +1,7 @@
 # Notes
 
 ## Open questions
-None.
+- How should the public list show part of a year that has several volumes? The ticket for `--years` writes every whole volume as its year. But if v.3 and v.4 are both for 1991, then `1991` at a library with only v.3 sends readers there for v.4, against rule 1. For now, just such an end keeps its volume, as in `1990-v.3(1991)`.
 
 ## Rules that must always hold
 1. Expanding a new statement gives exactly the issues that the library holds.
@@ -15,6 +15,7 @@ None.
 9. A library claims, just once, every skipped or overdue issue of its subscriptions, and never one that's on its shelf, never appeared or isn't out.
 10. For accepted input, the month never changes a statement or its gaps, so a volume with issues still to come is never shown as complete.
 11. The month comes from `--as-of`, and never from the clock.
+12. With `--years`, each statement and each list of gaps has as many ranges as without it, in the same order, and the rules above hold for it too. Without `--years`, no end is written as a year alone.
 
 ## Other rules
 - A row that isn't a published issue of a declared journal stops the run with no output, since either the row or the pattern is wrong. Every such row is listed, and so is every malformed one. If the header's columns can't be read, only that is reported of its file. `claims` lists the bad rows of both CSV files in one run.
@@ -32,7 +33,11 @@ None.
 - Each period counts the places in a year from its own first issue. So one that starts partway through a year is due from January, unless it gives `months`.
 - Issues needn't fall due in order. `[1,12,6]` is accepted, though June then comes after the next year's January. Each issue goes by its own month, and "later" always means later in the numbering.
 - A skipped issue is claimed even before it's due, and an issue is still claimed after its subscription has ended.
-- Expanding goes by the numbering alone, and ignores years.
+- Expanding goes by the numbering alone, and ignores years, unless an end is a year alone. Such a range has the issues shown with the years from its first end's to its last's, in any series, as far as an end that gives a volume allows.
+- With `--years`, a whole volume's end stays as it is if its year would add a published issue to the range, or drop one. That happens where volumes share a year, or the years go backward. Each end is decided by itself, but a range of one volume is either its year or unchanged.
+- A gap's end also stays if its year would take in more of what never appeared (rule 8). A statement's end doesn't stay for that.
+- A volume that an open period has yet to plan counts toward its year, so that the month doesn't change what `--years` prints (rule 10).
+- Only `statements --years` writes a year alone. One isn't accepted in a pattern or an old statement.
 - The audit doesn't report an old statement for listing an issue that never appeared, or for a break where nothing is missing, since neither sends a borrower to the wrong library.
 - The stand-in in legacy/ takes a volume to be a year of twelve issues, and glosses over a gap of one or two.
 - The audit stops with no report at the first shelf that the old summarizer fails on, and waits for it as long as it takes. `statements` works even if legacy/summarizer.py is broken.
