@@ -1,8 +1,9 @@
 // How statements are written, as in `v.1(1990)-v.3(1992), v.4:no.2-7/8(1993), ser.2:v.1(2001)`.
-// The old summarizer writes the same notation, without the years.
+// The old summarizer writes the same notation, without the years. On the public list, an end can be
+// a year alone, as in `1990-1992, v.4:no.2(1993)-2001`.
 import scan { Scanner }
 import ./issues { Issue, Numbers, Volume, first_series }
-import ./ranges { Endpoint, Range }
+import ./ranges { Endpoint, PublicEnd, PublicRange, Range }
 
 // What's proved of ranges only helps a reader if the text says the same. The notation isn't proved,
 // so the text is read back on every call.
@@ -26,6 +27,30 @@ fn range_text(range: Range) -> Text {
   }
 
   "{endpoint_text(from)}-{endpoint_text(to)}"
+}
+
+// This is read back on every call too.
+pub fn public_text(statement: [PublicRange]) -> Text {
+  claim parse_public(result) == statement
+
+  text = statement.map(public_range_text).join(", ")
+  read_back = parse_public(text) catch _ { panic("a written statement can be read") }
+  if read_back != statement { panic("a written statement reads back as the same ranges") }
+  text
+}
+
+fn public_range_text(range: PublicRange) -> Text {
+  if range.from is :full(from) and range.to is :full(to) { return range_text(Range { from, to }) }
+  if range.from == range.to { return public_end_text(range.from) }
+
+  "{public_end_text(range.from)}-{public_end_text(range.to)}"
+}
+
+fn public_end_text(end: PublicEnd) -> Text {
+  match end {
+    :year(year) => "{year}"
+    :full(endpoint) => endpoint_text(endpoint)
+  }
 }
 
 pub fn endpoint_text(endpoint: Endpoint) -> Text {
@@ -60,6 +85,18 @@ pub fn parse_statement(text: Str) -> List<Range> {
   statement
 }
 
+// This is kept apart from `parse_statement`, since a pattern or an old statement can't have a year
+// alone.
+pub fn parse_public(text: Str) -> List<PublicRange> {
+  if text.is_blank() { return [] }
+
+  var scanner = scan.new(text)
+  var statement: List<PublicRange> = [read_public_range(edit scanner)]
+  while scanner.eat_token(",") { statement.push(read_public_range(edit scanner)) }
+  scanner.expect_end()
+  statement
+}
+
 pub fn parse_numbers(text: Str) -> Numbers {
   var scanner = scan.new(text)
   numbers = read_numbers(edit scanner)
@@ -71,9 +108,12 @@ fn read_range(edit scanner: Scanner) -> Range {
   from = read_endpoint(edit scanner)
   if not scanner.eat_token("-") { return Range { from, to: from } }
 
+  read_rest_of_range(edit scanner, from)
+}
+
+fn read_rest_of_range(edit scanner: Scanner, from: Endpoint) -> Range {
   // In `v.4:no.2-5(1993)`, the two ends share the volume and the year.
-  is_at_digit = scanner.skip_to_token() is some('0'..='9')
-  if is_at_digit and from.numbers is not none and from.year is none {
+  if is_at_digit(edit scanner) and from.numbers is not none and from.year is none {
     numbers = read_numbers(edit scanner)
     year = read_year(edit scanner)
     return Range { from: Endpoint { ..from, year }, to: Endpoint { ..from, numbers, year } }
@@ -81,6 +121,25 @@ fn read_range(edit scanner: Scanner) -> Range {
 
   Range { from, to: read_endpoint(edit scanner) }
 }
+
+fn read_public_range(edit scanner: Scanner) -> PublicRange {
+  from = read_public_end(edit scanner)
+  if not scanner.eat_token("-") { return PublicRange { from, to: from } }
+
+  // After `v.4:no.2-`, a number is an issue's. After `v.4:no.2(1993)-`, it's a year.
+  if from is :full(endpoint) and endpoint.year is none {
+    return PublicRange.in_full(read_rest_of_range(edit scanner, endpoint))
+  }
+
+  PublicRange { from, to: read_public_end(edit scanner) }
+}
+
+fn read_public_end(edit scanner: Scanner) -> PublicEnd {
+  if is_at_digit(edit scanner) { return :year(read_number(edit scanner)) }
+  :full(read_endpoint(edit scanner))
+}
+
+fn is_at_digit(edit scanner: Scanner) -> Bool { scanner.skip_to_token() is some('0'..='9') }
 
 fn read_endpoint(edit scanner: Scanner) -> Endpoint {
   volume = read_volume(edit scanner)

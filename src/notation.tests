@@ -37,3 +37,32 @@ test "any statement reads back the same" (samples: List<(Sample, Sample)>) {
   statement = samples.map(((from, to)) => Range { from: from.endpoint(), to: to.endpoint() })
   expect parse_statement(statement_text(statement)) == statement
 }
+
+test "each form of the public list is written as it's read" {
+  text = each(
+    "",
+    "2001",
+    "1990-1992, 1994",
+    "1990-v.4:no.2(1993)",
+    "v.4:no.2(1993)-1995",
+    "v.4:no.2-7/8(1993)",
+    "v.2(1990)-1992, 2001-ser.2:v.2:no.1(2002)",
+  )
+  expect public_text(parse_public(text)) == text
+}
+
+test "only the public list has a year alone" {
+  text = each("1990", "1990-1992", "1990-v.4:no.2(1993)", "v.4:no.2(1993)-1995")
+  expect parse_statement(text) fails scan.ParseError { .. }
+}
+
+// Each end of a new statement has a year.
+fn Sample.public_end(self) -> PublicEnd {
+  if @year is some(year) { :year(year) } else { :full(Endpoint { ..@endpoint(), year: @volume }) }
+}
+
+test "any public statement reads back the same" (samples: List<(Sample, Sample)>) {
+  statement =
+    samples.map(((from, to)) => PublicRange { from: from.public_end(), to: to.public_end() })
+  expect parse_public(public_text(statement)) == statement
+}

@@ -63,3 +63,30 @@ pub fn expand(statement: [Range], published: Published) -> List<Bool> {
 
   listed
 }
+
+// With `--years`, an end can be a year alone.
+pub type PublicEnd = year(Int) | full(Endpoint)
+
+pub data PublicRange { from: PublicEnd, to: PublicEnd }
+
+pub fn PublicRange.in_full(range: Range) -> PublicRange {
+  PublicRange { from: :full(range.from), to: :full(range.to) }
+}
+
+spec fn PublicEnd.shown_year(self) -> Int? {
+  match self {
+    :year(year) => year
+    :full(endpoint) => endpoint.year
+  }
+}
+
+// A reader who sees a year alone goes by the years, whatever volumes and series they have. An end
+// that gives a volume still stops the range there.
+pub spec fn PublicRange.covers(self, issue: Issue) -> Bool {
+  is_read_by_year = @from is :year(_) or @to is :year(_)
+  is_before = (@from is :full(from) and from.follows(issue))
+    or (is_read_by_year and @from.shown_year() is some(first) and issue.year < first)
+  is_after = (@to is :full(to) and to.precedes(issue))
+    or (is_read_by_year and @to.shown_year() is some(last) and issue.year > last)
+  not is_before and not is_after
+}
