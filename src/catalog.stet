@@ -4,13 +4,14 @@ import ./condense { condense, gaps }
 import ./consortium { Consortium, Journal, Shelf }
 import ./notation
 import ./statement { Statement }
+import ./years { Years }
 
 const header: List<Text> = ["journal", "library", "statement", "gaps"]
 
-pub fn statements_csv(consortium: Consortium) -> Text {
+pub fn statements_csv(consortium: Consortium, by_years: Bool = false) -> Text {
   // Each row after the header is the one for a real shelf.
   claim before csv.Writer.write_row(_, cells) { cells == header or row_for returned cells }
-  claim before row_for(journal, shelf) {
+  claim before row_for(journal, shelf, _) {
     consortium.journals.get(journal.id) is some(declared)
       and identical(journal, declared)
       and journal.has_shelf(shelf)
@@ -36,11 +37,12 @@ pub fn statements_csv(consortium: Consortium) -> Text {
       }
     }
 
+    years = if by_years { some(Years.of(journal.published, journal.unplanned_year)) } else { none }
     shelves = journal.shelves()
     for done, shelf in shelves {
       invariant every earlier in shelves[..done] { has_row(journal.id, earlier.library) }
 
-      writer.write_row(row_for(journal, shelf))
+      writer.write_row(row_for(journal, shelf, years))
     }
   }
 
@@ -53,10 +55,19 @@ spec fn has_row(journal: Str, library: Str) -> Bool {
   }
 }
 
-fn row_for(journal: Journal, shelf: Shelf) -> List<Text> {
+// `years` is only given for `--years`.
+fn row_for(journal: Journal, shelf: Shelf, years: Years?) -> List<Text> {
   claim result.size == 4 and result[0] == journal.id and result[1] == shelf.library
-  claim notation.parse_statement(result[2]) == condense(journal.published, shelf.held)
-  claim notation.parse_statement(result[3]) == gaps(journal.published, shelf.held)
+  claim if years is none {
+    notation.parse_statement(result[2]) == condense(journal.published, shelf.held)
+      and notation.parse_statement(result[3]) == gaps(journal.published, shelf.held)
+  }
+
+  if years is some(known) {
+    held = known.shorten_all(condense(journal.published, shelf.held), journal.published, :held)
+    lacked = known.shorten_all(gaps(journal.published, shelf.held), journal.published, :missing)
+    return [journal.id, shelf.library, notation.public_text(held), notation.public_text(lacked)]
+  }
 
   statement = Statement.of_holdings(journal.published, shelf.held)
   missing = notation.statement_text(gaps(journal.published, shelf.held))

@@ -19,6 +19,7 @@ pub type Journal {
   pub readonly title: Text,
   pub readonly claim_after: Wait,
   pub readonly published: Published,
+  pub readonly unplanned_year: Int?,  // of the first volume that an open period has yet to plan
   held_by_library: Map<Text, List<Bool>> = Map(),
   terms_by_library: Map<Text, List<Term>> = Map(),
 }
@@ -153,6 +154,7 @@ pub fn Consortium.from_patterns(patterns_json: Str, as_of: Month? = none) -> Con
       title: pattern.title,
       claim_after: pattern.claim_after,
       published,
+      unplanned_year: pattern.unplanned_year(as_of),
     }
   }
 

@@ -1,4 +1,4 @@
-// holdings statements JOURNALS HOLDINGS [--as-of YYYY-MM]
+// holdings statements JOURNALS HOLDINGS [--as-of YYYY-MM] [--years]
 // holdings audit JOURNALS HOLDINGS [--as-of YYYY-MM]
 // holdings claims JOURNALS HOLDINGS SUBSCRIPTIONS --as-of YYYY-MM
 import cli
@@ -12,9 +12,16 @@ import ./report { Report }
 
 // Condenses the journal issues that libraries hold into catalog statements.
 type Command =
-  | statements(Inputs)   // print each library's new statement and gaps, as CSV
-  | audit(Inputs)        // report where the old statements sent borrowers to the wrong library
+  | statements(StatementInputs)  // print each library's new statement and gaps, as CSV
+  | audit(Inputs)  // report where the old statements sent borrowers to the wrong library
   | claims(ClaimInputs)  // print the issues that each library should claim, as CSV
+
+data StatementInputs {
+  journals: cli.File,  // the publishing patterns, in JSON
+  holdings: cli.File,  // the issues on the shelves, in CSV
+  as_of: Month?,       // the month to answer for, which is needed if a period is open
+  years: Bool,         // show whole volumes by their years, for the public list
+}
 
 data Inputs {
   journals: cli.File,  // the publishing patterns, in JSON
@@ -30,6 +37,10 @@ data ClaimInputs {
 }
 
 Command is cli.Cli
+
+StatementInputs is cli.Cli {
+  journals as "JOURNALS", holdings as "HOLDINGS", as_of as "--as-of YYYY-MM"
+}
 
 Inputs is cli.Cli {
   journals as "JOURNALS", holdings as "HOLDINGS", as_of as "--as-of YYYY-MM"
@@ -101,8 +112,8 @@ fn print(text: Str) {
 
 fn run(command: Command) -> Exit {
   match command {
-    :statements(inputs) => {
-      print(catalog.statements_csv(inputs.load()))
+    :statements(StatementInputs { journals, holdings, as_of, years }) => {
+      print(catalog.statements_csv(Inputs { journals, holdings, as_of }.load(), by_years: years))
       :done
     }
     :audit(inputs) => {

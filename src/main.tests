@@ -124,7 +124,7 @@ fn expect_refusal(journals: Str, holdings: Str, problems: [Text]) {
   with_tool(() => {
     write_file("journals", journals)
     write_file("held", holdings)
-    for command in ["statements", "audit"] {
+    for command in ["statements", "statements --years", "audit"] {
       expect run_command("{command} journals held") == CommandResult { exit_code: 2, stderr }
     }
   })
@@ -343,6 +343,107 @@ test "--as-of has to be a month" with scenarios {
   })
 }
 
+fn expect_years(journals: Str, rows: Str, expected: [Text], options: Str = "") {
+  stdout = "journal,library,statement,gaps\n" + expected.map(row => "tides,{row}\n").join("")
+  expect_run("statements", journals, header + rows, "--years {options}", CommandResult { stdout })
+}
+
+fn volumes_of(library: Str, volumes: [Int], numbers: Str) -> Text {
+  volumes.map(volume => rows_of(library, volume, numbers)).join("")
+}
+
+const half_yearly =
+  `"first_volume": 1, "last_volume": 6, "first_year": 1990, "issues_per_volume": 2`
+
+test "--years shows whole volumes by their years" with scenarios {
+  rows = volumes_of("Central", [1, 2, 3], "1 2") + rows_of("Marine", 2, "1 2")
+  expect_years(tides([half_yearly]), rows, ["Central,1990-1992,", "Marine,1991,"])
+}
+
+test "--years leaves an end with issue numbers as it is without the option" with scenarios {
+  period = `"first_volume": 1, "last_volume": 7, "first_year": 1990, "issues_per_volume": 4`
+  journals = tides([period + `, "combined": ["3/4"]`])
+  rows = volumes_of("Central", [1, 2, 5, 7], "1 2 3/4")
+    + rows_of("Central", 6, "1 3/4")
+    + volumes_of("Marine", [1, 3], "2 3/4")
+    + rows_of("Marine", 4, "1 2 3/4")
+  expect_years(journals, rows, [
+    `Central,"1990-1991, 1994-v.6:no.1(1995), v.6:no.3/4(1995)-1996","1992-1993, v.6:no.2(1995)"`,
+    `Marine,"v.1:no.2-3/4(1990), v.3:no.2(1992)-1993",1991-v.3:no.1(1992)`,
+  ])
+
+  stdout = """
+    journal,library,statement,gaps
+    tides,Central,"v.1(1990)-v.2(1991), v.5(1994)-v.6:no.1(1995), v.6:no.3/4(1995)-v.7(1996)","v.3(1992)-v.4(1993), v.6:no.2(1995)"
+    tides,Marine,"v.1:no.2-3/4(1990), v.3:no.2(1992)-v.4(1993)",v.2(1991)-v.3:no.1(1992)
+
+    """
+  expect_run("statements", journals, header + rows, "", CommandResult { stdout })
+}
+
+test "--years leaves out a whole volume's series, and keeps the breaks in a gap" with scenarios {
+  periods: List<Text> = [
+    `"first_volume": 1, "last_volume": 5, "first_year": 1990, "issues_per_volume": 2`,
+    `"first_volume": 1, "last_volume": 2, "first_year": 2001, "issues_per_volume": 2, "series": 2`,
+  ]
+
+  rows = volumes_of("Central", [1, 5], "1 2")
+    + "Central,tides,2,1,1\nCentral,tides,2,1,2\n"
+    + volumes_of("Law", [2, 4], "1 2")
+    + "Marine,tides,2,1,1\nMarine,tides,2,1,2\nMarine,tides,2,2,1\n"
+  expect_years(tides(periods, never_published: `"v.3"`), rows, [
+    `Central,"1990, 1994-2001","1991, 1993"`,
+    "Law,1991-1993,",
+    "Marine,2001-ser.2:v.2:no.1(2002),",
+  ])
+}
+
+const two_a_year = `, "volumes_per_year": 2`
+
+test "--years writes a year once, if both ends become that year" with scenarios {
+  rows = volumes_of("Central", [1, 2, 3, 4, 5, 6], "1 2") + volumes_of("Marine", [3, 4], "1 2")
+  expect_years(tides([half_yearly + two_a_year]), rows, ["Central,1990-1992,", "Marine,1991,"])
+}
+
+test "--years doesn't show a year that's half held as held, or as missing" with scenarios {
+  rows = volumes_of("Central", [1, 2, 3, 5, 6], "1 2")
+  expect_years(tides([half_yearly + two_a_year]), rows, [
+    `Central,"1990-v.3(1991), 1992",v.4(1991)`,
+  ])
+}
+
+test "--years works with an open period" with scenarios {
+  rows = volumes_of("Central", [1, 2], "1 2 3 4") + rows_of("Central", 3, "1 2 3")
+  expect_years(tides([current]), rows, ["Central,2024-v.3:no.3(2026),"], "--as-of 2026-08")
+}
+
+test "--years is the same in a month that has yet to plan the rest of a year" with scenarios {
+  options = "--as-of {each("2000-01", "2022-12", "2023-01", "2040-06")}"
+  rows = rows_of("Central", 1, "1 2 3 4")
+  expect_years(tides([current]), rows, ["Central,2024,"], options)
+  expect_years(tides([current + two_a_year]), rows, ["Central,v.1(2024),"], options)
+
+  // The new series will have a volume for 2026 too.
+  periods = [quarterly.replace("1990", "2026"), current + `, "series": 2`]
+  expect_years(tides(periods), rows, ["Central,v.1(2026),"], options)
+}
+
+test "the commands for staff refuse --years" with scenarios {
+  with_tool(() => {
+    write_file("subscribed", "library,journal,from,to\n")
+    command = each("audit journals held", "claims journals held subscribed --as-of 2026-08")
+    stderr = "holdings: unknown option --years (see --help)\n"
+    expect run_command("{command} --years") == CommandResult { exit_code: 2, stderr }
+  })
+}
+
+test "--years takes no value" with scenarios {
+  with_tool(() => {
+    ran = run_command("statements journals held {each("--years=1990", "--years 1990")}")
+    expect ran.exit_code == 2 and ran.stdout == ""
+  })
+}
+
 const claims_header = "journal,library,issue,due,reason,held_by\n"
 
 fn expect_claims(
@@ -492,6 +593,7 @@ test "damaged input is read or refused, with no panic" (
   var loaded = Consortium.from_patterns(patterns) catch _ { return }
   loaded.add_holdings(rows) catch _ { return }
   _ = catalog.statements_csv(loaded)
+  _ = catalog.statements_csv(loaded, by_years: true)
 }
 
 fn damaged(text: Str, position: u16, character: Ascii) -> Text {

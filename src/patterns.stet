@@ -130,6 +130,19 @@ pub fn Pattern.published(self, as_of: Month? = none) -> Published {
   without(merged, never_published)
 }
 
+// Returns the year of the first volume that an open period has yet to plan, or none if none is
+// open.
+pub fn Pattern.unplanned_year(self, as_of: Month?) -> Int? {
+  period = try @periods.last()
+  if period.last_volume is not none { return none }
+
+  last = period.last_planned(as_of) catch _ {
+    panic("an open period is only accepted with a month")
+  }
+
+  period.first_year + Int((last + 1 - period.first_volume) / period.volumes_per_year)
+}
+
 // Returns the issues of the periods, before any exception.
 fn Pattern.planned(self, as_of: Month?) -> Published {
   claim if succeeds {

@@ -62,7 +62,16 @@ pub fn Years.of(published: Published, unplanned: Int?) -> Years {
   }
 }
 
-pub fn Years.shorten(self, range: Range, published: Published, kind: Kind) -> PublicRange {
+pub fn Years.shorten_all(
+  self,
+  ranges: [Range],
+  published: Published,
+  kind: Kind,
+) -> List<PublicRange> {
+  ranges.map(range => @shorten(range, published, kind))
+}
+
+fn Years.shorten(self, range: Range, published: Published, kind: Kind) -> PublicRange {
   Range { from, to } = range
   (some(first), some(last)) = (from.year, to.year) else panic("a new range shows its years")
 

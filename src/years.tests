@@ -36,8 +36,8 @@ fn shown(drawing: Str, unplanned: Int? = none) -> (Text, Text) {
   }
 
   years = Years.of(published, unplanned)
-  statement = condense(published, held).map(range => years.shorten(range, published, :held))
-  missing = gaps(published, held).map(range => years.shorten(range, published, :missing))
+  statement = years.shorten_all(condense(published, held), published, :held)
+  missing = years.shorten_all(gaps(published, held), published, :missing)
   (notation.public_text(statement), notation.public_text(missing))
 }
 
