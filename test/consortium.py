@@ -106,6 +106,8 @@ def make_period(previous, frequency, volume_count):
         number = previous.last + 1
     if chance(0.3, "a new series"):
         series, volume = series + 1, 1
+        if chance(0.3, "a series that goes back to earlier years"):
+            year -= rng.randint(1, 10)
     elif chance(0.3, "a change partway through a volume"):
         volume, number, year = volume - 1, previous.last + rng.choice([1, 9]), year - rng.choice([0, 1])
     elif chance(0.2, "numbers from 0"):
@@ -242,9 +244,9 @@ def statement_text(published, volumes, chosen):
     return ", ".join(range_text(issues, volumes) for issues in runs(published, chosen))
 
 
-def run(program, command, exit_code, as_of=None, files=()):
+def run(program, command, exit_code, as_of=None, more=()):
     options = ["--as-of", month_text(as_of)] if as_of else []
-    ran = subprocess.run([program, command, "journals.json", "holdings.csv", *files, *options],
+    ran = subprocess.run([program, command, "journals.json", "holdings.csv", *more, *options],
                          capture_output=True, text=True)
     assert (ran.returncode, ran.stderr) == (exit_code, ""), ran.stderr
     return ran.stdout
@@ -289,6 +291,65 @@ def check_statements(program, journals, shelves, as_of=None):
     for row in rows:
         _, published, never = journals[row["journal"]]
         check_statement(row, published, by_volume(published), never, shelves[row["journal"], row["library"]])
+
+
+def still_to_come(pattern, planned):
+    """Returns an issue for each volume that an open period will plan in a much later month."""
+    period = pattern["periods"][-1]
+    if period.get("last_volume") is not None:
+        return []
+    years = [year for year in range(period["first_year"], 2000) for _ in range(period.get("volumes_per_year", 1))]
+    issues = [Issue(period.get("series", 1), volume, 1, 1, year, None)
+              for volume, year in enumerate(years, period["first_volume"])]
+    return [issue for issue in issues if issue[:2] > max(planned)[:2]]
+
+
+def public_forms(text):
+    """Yields the ticket's way to write a range, then those that keep a volume, and then the range itself."""
+    ends = text.split("-")
+    years = [re.sub(r"^(?:ser\.\d+:)?v\.\d+\((\d+)\)$", r"\1", end) for end in ends]
+    yield years[0] if years[0] == years[-1] else "-".join(years)
+    if len(ends) == 2:
+        yield f"{years[0]}-{ends[1]}"
+        yield f"{ends[0]}-{years[1]}"
+    yield text
+
+
+def expand_public(text, volumes):
+    """Returns the issues that a reader takes a range to have, once it may have a year alone."""
+    ends = text.split("-")
+    if not any(re.fullmatch(r"\d+", end) for end in ends):
+        return set(expand(text, volumes)[0])
+    first, last = (int(re.search(r"(\d+)\)?$", end)[1]) for end in (ends[0], ends[-1]))
+    bounds = ["v.0" if ends[0].isdigit() else ends[0], "ser.99:v.0" if ends[-1].isdigit() else ends[-1]]
+    return {issue for issue in expand("-".join(bounds), volumes)[0] if first <= issue.year <= last}
+
+
+def public_range(text, volumes, never, totals):
+    """Returns the shortest form that has the same issues, and no more of those in `never`."""
+    forms = list(public_forms(text))
+    if forms[0] == text:
+        return text
+    issues, absent = expand_public(text, volumes), expand_public(text, never)
+    form = next(form for form in forms
+                if expand_public(form, volumes) == issues and expand_public(form, never) <= absent)
+    totals["as the ticket says" if form == forms[0] else "unchanged" if form == text else "one end kept"] += 1
+    return form
+
+
+def check_years(program, journals, as_of=None):
+    """Compares --years with the statements that check_statements has passed, range by range."""
+    plain, public = (list(csv.reader(io.StringIO(run(program, "statements", 0, as_of, more))))
+                     for more in ([], ["--years"]))
+    assert public[0] == plain[0] and [row[:2] for row in public] == [row[:2] for row in plain]
+    totals = Counter()
+    for (name, _, statement, gaps), row in zip(plain[1:], public[1:]):
+        pattern, published, never = journals[name]
+        volumes = by_volume(published + still_to_come(pattern, published + never))
+        expected = [", ".join(public_range(text, volumes, avoided, totals) for text in filter(None, cell.split(", ")))
+                    for cell, avoided in [(statement, {}), (gaps, by_volume(never))]]
+        assert row[2:] == expected, (row, expected)
+    assert len(totals) == 3 and min(totals.values()) >= 50, totals
 
 
 def advice(issue, listed, held, shelves_by_library):
@@ -413,6 +474,7 @@ def check_without_a_month(program, careless):
     assert min(drawn.values()) >= 50, drawn
 
     check_statements(program, journals, shelves)
+    check_years(program, journals)
     assert check_audit(program, journals, shelves, summarize)["not_on_shelf"] > 1000
 
     totals = check_audit(careless, journals, shelves, careless_summarizer.summarize)
@@ -432,8 +494,10 @@ def check_journals_still_coming_out(program, careless):
     write_inputs(journals, shelves)
 
     check_statements(program, journals, shelves, AS_OF)
-    statements = {run(program, "statements", 0, month) for month in [AS_OF, (1908, 1), (1909, 1), (1950, 12)]}
-    assert len(statements) == 1
+    check_years(program, journals, AS_OF)
+    for more in [[], ["--years"]]:
+        months = [AS_OF, (1908, 1), (1909, 1), (1950, 12)]
+        assert len({run(program, "statements", 0, month, more) for month in months}) == 1
 
     check_audit(program, journals, shelves, summarize, AS_OF)
     totals = check_audit(careless, journals, shelves, careless_summarizer.summarize, AS_OF)

@@ -62,6 +62,20 @@ def check_exactly_a_million():
                    never_published=[f"v.{volume}" for volume in range(2, MILLION + 1, 2)])
 
 
+def check_years():
+    """A million volumes have half a million gaps, in one year or in a year each."""
+    never_published = [f"v.{volume}" for volume in range(2, MILLION + 1, 2)]
+    missing = range(3, MILLION - 1, 2)
+    for volumes_per_year, statement, gaps in [
+        (MILLION, f"v.1(1990), v.{MILLION - 1}(1990)", (f"v.{volume}(1990)" for volume in missing)),
+        (1, f"1990, {1988 + MILLION}", (f"{1989 + volume}" for volume in missing)),
+    ]:
+        ran = run("statements", [period(1, MILLION, 1, volumes_per_year=volumes_per_year)],
+                  [(1, 1), (MILLION - 1, 1)], ["--years"], never_published=never_published)
+        assert (ran.returncode, ran.stderr) == (0, ""), ran.stderr
+        assert ran.stdout.endswith(f'Central,"{statement}","{", ".join(gaps)}"\n'), ran.stdout[:200]
+
+
 def check_an_open_period():
     """A thousand years of a thousand numbers are the most that it can plan, and all are claimed."""
     periods = [{"first_volume": 1, "first_year": 1990, "issues_per_volume": 1000}]
@@ -80,4 +94,5 @@ def check_an_open_period():
 if __name__ == "__main__":
     check_too_large()
     check_exactly_a_million()
+    check_years()
     check_an_open_period()
