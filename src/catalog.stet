@@ -11,10 +11,11 @@ const header: List<Text> = ["journal", "library", "statement", "gaps"]
 pub fn statements_csv(consortium: Consortium, by_years: Bool = false) -> Text {
   // Each row after the header is the one for a real shelf.
   claim before csv.Writer.write_row(_, cells) { cells == header or row_for returned cells }
-  claim before row_for(journal, shelf, _) {
+  claim before row_for(journal, shelf, years) {
     consortium.journals.get(journal.id) is some(declared)
       and identical(journal, declared)
       and journal.has_shelf(shelf)
+      and (years is not none) == by_years
   }
 
   // Each library that holds any of a journal has a row for it.
@@ -57,10 +58,36 @@ spec fn has_row(journal: Str, library: Str) -> Bool {
 
 // `years` is only given for `--years`.
 fn row_for(journal: Journal, shelf: Shelf, years: Years?) -> List<Text> {
+  proved require if years is some(known) {
+    known.are_of(journal.published) and known.unplanned == journal.unplanned_year
+  }
+
   claim result.size == 4 and result[0] == journal.id and result[1] == shelf.library
   claim if years is none {
     notation.parse_statement(result[2]) == condense(journal.published, shelf.held)
       and notation.parse_statement(result[3]) == gaps(journal.published, shelf.held)
+  }
+
+  claim if years is some(known) {
+    known.are_shortened(
+      notation.parse_public(result[2]),
+      condense(journal.published, shelf.held),
+      journal.published,
+      :held,
+    )
+      and known.are_shortened(
+        notation.parse_public(result[3]),
+        gaps(journal.published, shelf.held),
+        journal.published,
+        :missing,
+      )
+  }
+
+  // **Exact.** By its years too, a statement has every issue that's held, and no other.
+  claim if years is not none {
+    every at, issue in journal.published.issues {
+      notation.parse_public(result[2]).any(range => range.covers(issue)) == shelf.held[at]
+    }
   }
 
   if years is some(known) {

@@ -42,6 +42,7 @@ pub spec fn Journal.is_out(self, at: Int, as_of: Month?) -> Bool {
 spec fn Journal.follows(self, pattern: Pattern, as_of: Month?) -> Bool {
   @title == pattern.title
     and @claim_after == pattern.claim_after
+    and pattern.stops_before(@unplanned_year, as_of)
     and every issue: Issue {
       @published.issues.has(issue) == pattern.declares(issue, as_of)
     }
@@ -86,6 +87,7 @@ pub type Consortium {
         and journal.title == was.title
         and journal.claim_after == was.claim_after
         and journal.published == was.published
+        and journal.unplanned_year == was.unplanned_year
     }
   }
 

@@ -84,6 +84,16 @@ pub proof fn plans_through_next_year(period: Period, as_of: Month, volume: Int) 
   claim (volume <= period.end(as_of)) == (volume == period.first_volume or year <= as_of.year() + 1)
 }
 
+// `year` is that of the volume after the last that's planned, or none unless the last period is
+// open.
+pub spec fn Pattern.stops_before(self, year: Int?, as_of: Month?) -> Bool {
+  period = @periods.last() else return year is none
+  if period.last_volume is not none { return year is none }
+  year is some(next)
+    and next
+      == period.first_year + (period.end(as_of) + 1 - period.first_volume) / period.volumes_per_year
+}
+
 spec fn Period.plans(self, issue: Issue, as_of: Month?) -> Bool {
   before = @number_before(issue.volume.number)
   issue.volume.series == @series

@@ -133,6 +133,8 @@ pub fn Pattern.published(self, as_of: Month? = none) -> Published {
 // Returns the year of the first volume that an open period has yet to plan, or none if none is
 // open.
 pub fn Pattern.unplanned_year(self, as_of: Month?) -> Int? {
+  claim @stops_before(result, as_of)
+
   period = try @periods.last()
   if period.last_volume is not none { return none }
 

@@ -62,16 +62,82 @@ pub fn Years.of(published: Published, unplanned: Int?) -> Years {
   }
 }
 
+// **No false year.** A reader finds the same issues in the public range as in the full one, and
+// finds no more of what never appeared in a gap. No year alone reaches a volume that's yet to be
+// planned.
+spec fn Years.says_the_same(
+  self,
+  public: PublicRange,
+  range: Range,
+  published: Published,
+  kind: Kind,
+) -> Bool {
+  (every issue in published.issues { public.covers(issue) == range.covers(issue) })
+    and (kind is :held or every absent in published.never_published {
+      range.covers(absent) or not public.covers(absent)
+    })
+    and not (public.to is :year(last) and @unplanned is some(year) and year <= last)
+}
+
+// The ticket's way to write an end: a whole volume is its year, and any other end stays.
+spec fn by_year(end: Endpoint) -> PublicEnd {
+  if end.numbers is none and end.year is some(year) { :year(year) } else { :full(end) }
+}
+
+// Each end is written by its year, unless that wouldn't say the same.
+pub spec fn Years.is_shortened(
+  self,
+  public: PublicRange,
+  range: Range,
+  published: Published,
+  kind: Kind,
+) -> Bool {
+  (from, to) = (by_year(range.from), by_year(range.to))
+  @says_the_same(public, range, published, kind)
+    and (public.from == from or public.from == :full(range.from))
+    and (public.to == to or public.to == :full(range.to))
+    and (public == PublicRange { from, to }
+      or not @says_the_same(PublicRange { from, to }, range, published, kind))
+    and (range.from == range.to
+      or public.from == from
+      or not @says_the_same(PublicRange { ..public, from }, range, published, kind))
+    and (range.from == range.to
+      or public.to == to
+      or not @says_the_same(PublicRange { ..public, to }, range, published, kind))
+}
+
+// There are as many public ranges as full ones, in the same order.
+pub spec fn Years.are_shortened(
+  self,
+  public: [PublicRange],
+  ranges: [Range],
+  published: Published,
+  kind: Kind,
+) -> Bool {
+  public.size == ranges.size
+    and every at, range in ranges { @is_shortened(public[at], range, published, kind) }
+}
+
 pub fn Years.shorten_all(
   self,
   ranges: [Range],
   published: Published,
   kind: Kind,
 ) -> List<PublicRange> {
+  proved require @are_of(published)
+  proved require every range in ranges { published.issues.any(issue => range.covers(issue)) }
+
+  claim @are_shortened(result, ranges, published, kind)
+
   ranges.map(range => @shorten(range, published, kind))
 }
 
 fn Years.shorten(self, range: Range, published: Published, kind: Kind) -> PublicRange {
+  proved require @are_of(published)
+  proved require published.issues.any(issue => range.covers(issue))
+
+  claim @is_shortened(result, range, published, kind)
+
   Range { from, to } = range
   (some(first), some(last)) = (from.year, to.year) else panic("a new range shows its years")
 
