@@ -11,6 +11,12 @@ prints each library's new statement and its gaps, as [CSV](sample/statements.csv
 
 A range of missing issues, in the gaps or in the audit, breaks at whatever is in `never_published`. If no.3-5 never appeared, a library that lacks no.2 and no.6 has the gaps `v.2:no.2(1991), v.2:no.6(1991)`. The exception is a volume whose published issues are all in the range, which is named whole or passed over. **A range still runs across an undeclared jump in the numbers.** If one period ends a volume's numbers at 4 and the next carries on from 101, a library that lacks those two gets `no.4-101`. To break it there, give no.5-100 a period and list them under `never_published`.
 
+    tmp/main statements sample/journals.json sample/holdings.csv --years
+
+prints the [same rows](sample/years.csv) for the public list. In the statements and the gaps, an end that's a whole volume is written as its year alone, and an end with issue numbers stays as it is. So `v.2(1991)-v.4(1993)` becomes `1991-1993`, and `v.1(1990)-ser.2:v.1:no.2(1995)` becomes `1990-ser.2:v.1:no.2(1995)`. If both ends become the same year, it's written once. `audit` and `claims` refuse the option.
+
+**An end keeps its volume where the year alone would mislead,** since a year stands for all of that year's issues. With two volumes a year, a library that has v.1 to v.3 but not v.4 gets `1990-v.3(1991)`, and one with just v.3 gets `v.3(1991)`. The same goes for series whose years overlap or go backward, for a year whose other volumes an open period has yet to plan, and for a gap whose year would take in another volume that never appeared.
+
     tmp/main audit sample/journals.json sample/holdings.csv
 
 expands the old and the new statements back into issues, and reports each difference. The [report](sample/audit.txt) begins:
@@ -86,6 +92,11 @@ A period has N numbers a year, which is `issues_per_volume` times `volumes_per_y
 - A volume that a range names without issue numbers, or passes over, has all of its published issues on the shelf.
 - Each library that holds any of a journal gets a row, and each row has the statement and the gaps of that library's own shelf.
 
+**With `--years`**
+- Each statement and each list of gaps has as many ranges as without it, in the same order, and each range has exactly the same published issues. So a statement still expands to exactly what the library holds. `PublicRange.covers` in src/ranges.stet says how a year alone is read.
+- A gap takes in no more of what never appeared than it does without the option, and no range ends with a year alone that's as late as the first volume that an open period has yet to plan.
+- An end with issue numbers is unchanged. A whole volume's end is its year, unless that would break one of those rules. That a year is written just once, and that a single volume is never half shortened, is only tested.
+
 **The audit**
 - Each library that holds any of a journal is audited for it once. The old summarizer is given exactly the issues on that library's shelf, and the new statement is that shelf's too.
 - The findings cover exactly the issues that are out and on which the old statement and the shelf disagree. A finding for an issue that isn't on the shelf names every library that holds it, and no other. Like a gap, it passes over nothing in `never_published`, except inside a volume that it has whole.
@@ -97,12 +108,12 @@ A period has N numbers a year, which is `issues_per_volume` times `volumes_per_y
 - No claim is for an issue that's on the library's shelf, never appeared or isn't out.
 - `held_by` names every library that holds the issue, and no other.
 
-**Checked on every run:** each new statement, list of gaps and finding's range is read back once it's written, and the program stops unless that gives the very same ranges. That check, and not a proof of the notation, is what carries the rules above over to the printed text.
+**Checked on every run:** each new statement and list of gaps, with or without `--years`, and each finding's range is read back once it's written, and the program stops unless that gives the very same ranges. That check, and not a proof of the notation, is what carries the rules above over to the printed text.
 
 **Where the proofs stop.** They start from what the JSON and CSV libraries read, and end at the cells that are given to the CSV writer and at the findings and totals that the report is written from. They take an old statement, an exception in a pattern or a row's number to mean whatever src/notation.stet reads it as. They don't say that a run finishes, or that a good file is accepted.
 
 **Only tested:** reading the files, the months and the notation, that the CSV library finds a row on every line but the header and blank ones, writing an issue's number for the old summarizer, that a carriage return in a cell is refused, which other patterns, headers and names are refused, that every bad row is listed, that a gap or a finding is broken nowhere else, the years that a finding shows, a claim's `issue` and `due` cells, the order of the names in `held_by`, the order of the statements and the audit and that none of their ranges or rows is repeated, the report's lines and wording, how main joins the parts, the exit codes, and the Python.
 
-test/consortium.py compares all that the commands print with a separate model, on 600 made-up journals and 150 volumes of a daily, which use every field of a pattern. Half of those journals are run with `--as-of` and subscriptions, and most of that half are open. It audits them again with a summarizer that leaves issues out, which legacy/summarizer.py never does. test/broken_summarizers.py tries summarizers that fail, test/limits.py tries journals at the limit of size and beyond it, and test/speed.py checks how the time grows with the input.
+test/consortium.py compares all that the commands print with a separate model, on 600 made-up journals and 150 volumes of a daily, which use every field of a pattern. Half of those journals are run with `--as-of` and subscriptions, and most of that half are open. All are run with `--years` too. It audits them again with a summarizer that leaves issues out, which legacy/summarizer.py never does. test/broken_summarizers.py tries summarizers that fail, test/limits.py tries journals at the limit of size and beyond it, and test/speed.py checks how the time grows with the input.
 
-On ten million rows, `statements` and `claims` took about 5 seconds and `audit` took 20 to 30, most of it in Python, each in about 215 MB. Every issue that a pattern declares is kept in memory, and so is the output, so ten million claims took 1 GB. Each finding names all the holders, so with a thousand libraries one journal's report can pass 1 GB.
+On ten million rows, `statements` and `claims` took about 5 seconds and `audit` took 20 to 30, most of it in Python, each in about 215 MB. `--years` made no difference there, and nearly doubled the time on a journal of a million volumes. Every issue that a pattern declares is kept in memory, and so is the output, so ten million claims took 1 GB. Each finding names all the holders, so with a thousand libraries one journal's report can pass 1 GB.

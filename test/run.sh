@@ -6,6 +6,9 @@ sample=$(dirname "$0")/../sample
 "$PROGRAM" statements "$sample/journals.json" "$sample/holdings.csv" > statements.csv
 diff "$sample/statements.csv" statements.csv
 
+"$PROGRAM" statements "$sample/journals.json" "$sample/holdings.csv" --years > years.csv
+diff "$sample/years.csv" years.csv
+
 "$PROGRAM" claims "$sample/journals.json" "$sample/holdings.csv" "$sample/subscriptions.csv" \
   --as-of 1995-10 > claims.csv
 diff "$sample/claims.csv" claims.csv
