@@ -72,16 +72,18 @@ There's no list of libraries. The input is refused if two library names, in one 
 A period has N numbers a year, which is `issues_per_volume` times `volumes_per_year`. Without `months`, the one at place k in its year, counting from 0, is due in month 1 + 12k/N, rounded down: January, April, July and October for a quarterly. A combined issue is due with its last number.
 
 ## What's proved
+Here an issue is "published" if its journal's pattern says so. Nothing proves that a pattern is true of the real journal, so a wrong year or a forgotten series can give a false statement.
+
 **Patterns**
 - Each pattern in an accepted file gets its own journal. Its published issues, their years, the months that they're due in and the issues that never appeared are exactly those that its periods, `combined` and `never_published` declare for the `--as-of` month. src/declared.stet says what that means.
 - No number is lost or kept by mistake: each number of a period is on a published issue, unless `never_published` has that number, and then it isn't.
-- In an accepted pattern, every volume between a series' first and last belongs to a period, and a continuous period gives its `first_number` unless it's the first of its series. Only its last period can be open, and only if there's a month. Any list of `months` follows the rules above.
-- An open period plans exactly its first volume and those up to the year after `--as-of`. If a pattern is accepted for two months, and a volume has published issues for one of them, the other adds none to it. That the statements and gaps are then the same, word for word, is only tested.
+- In an accepted pattern, every volume between a series' first and last belongs to a period, and a continuous period gives its `first_number` unless it's the first of its series. Only its last period can be open, and only with `--as-of`. Any list of `months` follows the rules above.
+- An open period plans exactly its first volume and those up to the year after `--as-of`. Changing `--as-of` never adds an issue to a volume that already has some. That it leaves the statements and gaps the same, word for word, is only tested.
 - A pattern that plans more than 1,000,000 numbers is refused before any of its issues is laid out.
 
 **Shelves**
 - A library's shelf is exactly the issues that its own rows name.
-- A row that can be read, and that doesn't spell a library a second way, is refused exactly when it isn't a published issue of a declared journal. A file is only accepted if each line was read by itself, the CSV library found none malformed, and every row in it was shelved.
+- A file of holdings is only accepted if each line was read by itself, none was malformed, and every row is a published issue of a declared journal and was shelved. Looking up a row never misses a published issue, but that nothing else refuses a good row is only tested.
 - No two library names in the accepted holdings and subscriptions become the same once their capitals and white space are set aside. Setting those aside is only tested.
 
 **Statements**
@@ -89,13 +91,15 @@ A period has N numbers a year, which is `issues_per_volume` times `volumes_per_y
 - Two held issues with no published issue between them are in one range. The gaps cover exactly the published issues that are missing between the first one held and the last, and no gap is empty.
 - No gap passes over anything in `never_published`, except inside a volume that has published issues, all of them in that gap.
 - Each range of a statement or of its gaps starts and ends with a published issue, and shows that issue's year.
-- A volume that a range names without issue numbers, or passes over, has all of its published issues on the shelf.
+- A volume that a statement names without issue numbers, or passes over, has all of its published issues on the shelf. That a complete volume is always written without issue numbers is only tested.
 - Each library that holds any of a journal gets a row, and each row has the statement and the gaps of that library's own shelf.
 
 **With `--years`**
-- Each statement and each list of gaps has as many ranges as without it, in the same order, and each range has exactly the same published issues. So a statement still expands to exactly what the library holds. `PublicRange.covers` in src/ranges.stet says how a year alone is read.
-- A gap takes in no more of what never appeared than it does without the option, and no range ends with a year alone that's as late as the first volume that an open period has yet to plan.
-- An end with issue numbers is unchanged. A whole volume's end is its year, unless that would break one of those rules. That a year is written just once, and that a single volume is never half shortened, is only tested.
+- Each statement and each list of gaps has as many ranges as without it, in the same order, and each range has exactly the same published issues. So a statement still expands to exactly what the library holds. A year alone is taken to mean every issue that's shown with that year, in any series, even one that's due in the next year.
+- A gap takes in no more of what never appeared than it does without the option.
+- No range ends with a year alone while an open period has yet to plan a volume for that year or an earlier one.
+- An end with issue numbers is unchanged. An end without them is its year, unless that would break one of those rules.
+- It's only tested that a year is written once, and not as `1991-1991`, and that a single volume within one year is either that year or unchanged. A volume that spans two years can have just one end shortened, as in `1994-v.5(1995)`.
 
 **The audit**
 - Each library that holds any of a journal is audited for it once. The old summarizer is given exactly the issues on that library's shelf, and the new statement is that shelf's too.
@@ -104,15 +108,21 @@ A period has N numbers a year, which is `issues_per_volume` times `volumes_per_y
 
 **Claims**
 - A library subscribes to a journal for exactly the months that its own rows give. A file of subscriptions is only accepted if each line was read, none was malformed, and every row in it was kept.
-- There's exactly one row for each skipped or overdue issue of a library's subscriptions, with the right reason, and no other row. The rows are in order of journal, library and issue.
+- There's exactly one row for each skipped or overdue issue of a library's subscriptions, with the right reason, and no other row. The rows are in the order of the journals' file, and then of library and issue. Writing the `issue` and `due` cells is only tested.
 - No claim is for an issue that's on the library's shelf, never appeared or isn't out.
 - `held_by` names every library that holds the issue, and no other.
 
 **Checked on every run:** each new statement and list of gaps, with or without `--years`, and each finding's range is read back once it's written, and the program stops unless that gives the very same ranges. That check, and not a proof of the notation, is what carries the rules above over to the printed text.
 
-**Where the proofs stop.** They start from what the JSON and CSV libraries read, and end at the cells that are given to the CSV writer and at the findings and totals that the report is written from. They take an old statement, an exception in a pattern or a row's number to mean whatever src/notation.stet reads it as. They don't say that a run finishes, or that a good file is accepted.
+**Where the proofs stop.** They start from what the JSON and CSV libraries read, and end at the cells that are given to the CSV writer and at the findings and totals that the report is written from. They take a statement, old or new, an exception in a pattern or a row's number to mean whatever src/notation.stet reads it as. They don't say that a run finishes, or that a good file is accepted.
 
-**Only tested:** reading the files, the months and the notation, that the CSV library finds a row on every line but the header and blank ones, writing an issue's number for the old summarizer, that a carriage return in a cell is refused, which other patterns, headers and names are refused, that every bad row is listed, that a gap or a finding is broken nowhere else, the years that a finding shows, a claim's `issue` and `due` cells, the order of the names in `held_by`, the order of the statements and the audit and that none of their ranges or rows is repeated, the report's lines and wording, how main joins the parts, the exit codes, and the Python.
+**Also only tested**
+- Input: reading the files, the months and the notation, and that every line but the header and blank ones gives a row.
+- Refusals: that a carriage return in a cell is refused, which other patterns, headers and names are, and that every bad row is listed.
+- Ranges: that a gap or a finding is broken only where the rules say, and the years that a finding shows.
+- Order: of the statements, the audit and the names in `held_by`, and that no range, or row of the statements, is repeated.
+- The audit: writing an issue's number for the old summarizer, the Python, and the report's lines and wording.
+- The command: its options, how it joins the parts, and its exit codes.
 
 test/consortium.py compares all that the commands print with a separate model, on 600 made-up journals and 150 volumes of a daily, which use every field of a pattern. Half of those journals are run with `--as-of` and subscriptions, and most of that half are open. All are run with `--years` too. It audits them again with a summarizer that leaves issues out, which legacy/summarizer.py never does. test/broken_summarizers.py tries summarizers that fail, test/limits.py tries journals at the limit of size and beyond it, and test/speed.py checks how the time grows with the input.
 
