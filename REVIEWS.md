@@ -23,3 +23,50 @@ Each of these was seen in the built program.
 8. **Claims can be for issues that aren't due.** A row for v.2:no.4 of a quarterly from 2026, a slip for v.1, is accepted in February 2026. It makes six `skipped` claims, due as late as July 2027. And a period that starts partway through a year is due from January unless it gives `months`, so its first issue is `overdue` in March. NOTES.md has both rules.
 9. **A subscriptions file that's cut off after its last comma is accepted,** and that subscription is then still running. A last line needs no line ending, so nothing shows the cut.
 10. **A gap runs across an undeclared jump in the numbers,** as in `v.1:no.4-101(1990)` for two missing issues. README.md says so, and how to avoid it.
+
+## 2027-01-08, at 5b1ae2f
+**Three small bugs,** all in how a failed run is reported. No statement, gap, finding or claim was false for the pattern and the rows that were given. This review looked where the one above didn't.
+
+### Bugs, worst first
+**A. One byte that isn't UTF-8 hides every bad row, even those of the other file, and no line is named.**
+
+    printf 'library,journal,series,volume,number\nCentral,estuary,,9,1\n' > h.csv
+    printf 'library,journal,from,to\nBiblioth\350que,estuary,1990-01,\n' > s.csv
+    tmp/main claims sample/journals.json h.csv s.csv --as-of 1995-10
+
+- Right answer: exit 2, listing line 2 of h.csv and line 2 of s.csv. NOTES.md says that every bad or malformed row is listed, and that `claims` lists those of both files in one run. The ticket for `claims` (eb11633) has each refusal name "the option, journal or line to mend". A spreadsheet that's saved in Windows-1252 writes `è` this way.
+- The program exits with 2, and says only `s.csv: it isn't UTF-8 text`. It lists the bad row of h.csv once s.csv is converted. One such byte in an ignored `note` column of the holdings gets the same bare message, and hides that file's own bad rows.
+
+**B. A field that's given twice is refused without its journal's name.** Run `statements` with this as the patterns:
+
+    [{"id": "tides", "title": "Tides",
+      "periods": [{"first_volume": 1, "last_volume": 2, "first_year": 1990, "issues_per_volume": 4}],
+      "never_published": ["v.1:no.2"], "never_published": ["v.2:no.3"]}]
+
+- Right answer: a refusal that names `journal tides`, as for an unknown or mistyped field. NOTES.md says "A field that can't be read stops the reading there, and its journal is named", and that ticket asks the same.
+- The program exits with 2, and says `"[0].never_published": appears twice`. That has no id and no line, so in a long file someone has to count the journals from 0.
+- A repeat in one journal also takes the name off a mistake in another. If `tides` has `"claim_after": "x"`, and a later journal has `title` twice, the message is just `"[0].claim_after": must be a whole number`.
+
+**C. Some exceptions in the old summarizer are a panic.** This can't happen with the stand-in. Put the following in legacy/summarizer.py, build, and audit the sample:
+
+    import asyncio
+    def summarize(pieces): raise asyncio.CancelledError
+
+- Right answer: exit 3, with `estuary at Central: the old summarizer failed: …`. README.md gives 3 for a summarizer that failed, and 101 for a process that was killed.
+- The program prints `stopped: Panic at std/foreign.stet:193` and two stack traces, names no journal or library, and exits with 101. `raise GeneratorExit` exits with 101 too.
+
+### What was tried
+- `claims` and `audit --as-of` on 6,000 random journals against a separate model, in every month of the year. They had open periods, `months`, numbers from 0, volumes split between periods, journals that never appeared and the largest `claim_after`. All 23,791 claims, and the advice on all 5,618 wrongly stated issues, agreed.
+- Replacing the old summarizer and building again, as README.md says to. Summarizers that print, read their input, recurse, keep a database or a thread, take 70 s or write other notations, and stopping an audit that hangs, which left no process behind.
+- An empty or misleading environment, another summarizer.py in the current folder, a moved program, 40 audits at once, files in the wrong order, and the program's output as its input.
+- Headers with stray marks or 16,384 extra columns, odd spellings of a volume or a month, line numbers after blank and broken lines, and two million bad rows sent to a slow reader. None of those rows was dropped.
+- All three commands on a million shelves, and on a daily at 500 libraries with 8 million rows.
+
+### For the owner to decide
+Each of these was seen in the built program. The numbers carry on from the list above.
+
+11. **Only legacy/summarizer.py goes into the build.** README.md doesn't say that the real code's other files have to be listed in requirements.txt. A missing module stops the audit with 3. But a summarizer that reads a settings file beside it, if there is one, ran on its defaults, and the audit reported on statements that it doesn't really write. Compare some `old:` lines with the catalog when the real code goes in.
+12. **A series doesn't carry over a comma.** `"never_published": ["ser.2:v.2, v.3"]` is accepted, and drops v.3 of series 1. Unless some library has a row for that volume, a library without it gets a statement that runs across it, and a gap for ser.2:v.3. An old statement is read the same way. The notation is consistent, but README.md doesn't warn of it.
+13. **The audit's time goes by the number of shelves too,** which README.md's figures don't show. A million shelves of six issues took 37 s in one run and 206 s in a like one, against 17 s on a single core. It followed how slowly this virtual machine passed messages between processes, so it isn't counted as a bug. The 20,000 journals of the slower run took 3.3 GB in every command.
+14. **"In order of their names" is by character code:** `Branch 10; Branch 2; Zoology; annex; École`. Is that the order that staff expect?
+15. **Names go into the CSV as they are.** A library named `Law; Annex` reads as two under `held_by`, and one named `=1+1` is written unescaped, which a spreadsheet can take for a formula.
