@@ -558,6 +558,68 @@ test "claims need --as-of, even if no period is open" with scenarios {
   })
 }
 
+fn expect_bad_pattern(journals: Str, rows: Str, problem: Str) {
+  expect_refusal(journals, header + rows, ["journals: {problem}"])
+  stderr = "holdings: journals: {problem}\n"
+  expect_claims(journals, rows, "", "2026-04", CommandResult { exit_code: 2, stderr })
+}
+
+// A series that has one issue a year, from v.1.
+fn annual(series: Int, first_year: Int, last_volume: Int) -> Text {
+  "\"series\": {series}, \"first_volume\": 1, \"last_volume\": {last_volume}, "
+    + "\"first_year\": {first_year}, \"issues_per_volume\": 1"
+}
+
+// Central's rows for some volumes of such a series.
+fn annual_rows(series: Int, volumes: [Int]) -> Text {
+  volumes.map(volume => "Central,tides,{series},{volume},1\n").join("")
+}
+
+// Joins two files of patterns, and renames the second one's journal.
+fn with_reefs(first: Str, second: Str) -> Text {
+  "{first.trim_suffix("]")}, {second.trim_prefix("[").replace("tides", "reefs")}"
+}
+
+const two_series: List<Text> = [annual(1, 1990, 4), annual(2, 2000, 4)]
+
+test "a volume that follows a later series isn't taken for one of the first" with scenarios {
+  expect_bad_pattern(
+    tides(two_series, never_published: `"ser.2:v.2, v.3"`),
+    annual_rows(1, [1, 2, 4]) + annual_rows(2, [1, 4]),
+    `journal tides: can't read "ser.2:v.2, v.3": `
+      + "v.3 comes after ser.2, so it has to name its series, even if that's ser.1",
+  )
+}
+
+test "an entry can name each volume's series, and is read by itself" with scenarios {
+  journals = with_reefs(
+    tides(two_series, never_published: `"ser.2:v.2, ser.2:v.3"`),
+    tides(two_series, never_published: `"ser.2:v.2, ser.1:v.2", "v.3"`),
+  )
+  rows = annual_rows(1, [1, 2, 4])
+    + annual_rows(2, [1, 4])
+    + (annual_rows(1, [1, 4]) + annual_rows(2, [1, 4])).replace("tides", "reefs")
+  stdout = """
+    journal,library,statement,gaps
+    tides,Central,"v.1(1990)-v.2(1991), v.4(1993)-ser.2:v.4(2003)",v.3(1992)
+    reefs,Central,"v.1(1990)-ser.2:v.1(2000), ser.2:v.4(2003)",ser.2:v.3(2002)
+
+    """
+  expect_run("statements", journals, header + rows, "", CommandResult { stdout })
+}
+
+test "an old statement that leaves out a later series stops the audit" with scenarios {
+  OldSummarizer.summarize.answer_next("ser.2:v.1-v.2")
+  with_tool(() => {
+    write_file("journals", tides(two_series))
+    write_file("held", header + annual_rows(2, [1]))
+    ran = run_command("audit journals held")
+    expect ran.exit_code == 3 and ran.stdout == ""
+    expect ran.stderr.starts_with("holdings: tides at Central: the old statement can't be read")
+    expect ran.stderr.contains("v.2 comes after ser.2, so it has to name its series")
+  })
+}
+
 test "a missing file is reported" with scenarios {
   with_tool(() => {
     expect run_command("statements journals x")
