@@ -38,6 +38,42 @@ test "any statement reads back the same" (samples: List<(Sample, Sample)>) {
   expect parse_statement(statement_text(statement)) == statement
 }
 
+// A volume as someone types it, with or without its series.
+data Typed { series: Small?, volume: Small, rest: Rest }
+
+table Rest | text: Str {
+  nothing  | ""
+  year     | "(1990)"
+  number   | ":no.3"
+  combined | ":no.3/4(1990)"
+}
+
+fn Typed.text(self) -> Text {
+  series = if @series is some(named) { "ser.{named}:" } else { "" }
+  "{series}v.{@volume}{@rest.text}"
+}
+
+test "a volume is read in the series that it names, and refused if that's in doubt" (
+  typed: List<(Typed, Typed?)>,
+) {
+  var ranges = List<Text>(), ends = List<Typed>()
+  for (from, to) in typed {
+    ranges.push(if to is some(end) { "{from.text()}-{end.text()}" } else { from.text() })
+    ends += [from, to else from]
+  }
+
+  text = ranges.join(", ")
+  for at, end in ends {
+    if end.series is none and ends[..at].any(earlier => (earlier.series else 1) > 1) {
+      expect parse_statement(text) fails scan.ParseError { .. }
+      return
+    }
+  }
+
+  expect parse_statement(text).flat_map(range => [range.from.volume, range.to.volume])
+    == ends.map(end => Volume { series: end.series else 1, number: end.volume })
+}
+
 test "each form of the public list is written as it's read" {
   text = each(
     "",
