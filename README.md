@@ -38,7 +38,7 @@ Every command takes `--as-of YYYY-MM`. It's required for `claims`, and whenever 
 
 The program exits with 1 if the audit found a wrong statement, with 2 for a mistake in the input, and with 3 if the old summarizer failed or output was lost. If Python's process is killed it exits with 101, and if memory runs out, with 102.
 
-The old summarizer is legacy/summarizer.py, and it runs in a sandbox. **It's written from the spec's description.** To audit a real catalog, put the consortium's code there, and fit the call in src/old_summarizer.py to it. It has to write the notation above, though it may leave out the years.
+The old summarizer is legacy/summarizer.py, and it runs in a sandbox. **It's written from the spec's description.** To audit a real catalog, put the consortium's code there, and fit the call in src/old_summarizer.py to it. It has to write the notation above, though it may leave out the years, and any that it gives are ignored. Once a statement has named a series above the first, each later volume has to name its own, so `ser.2:v.1-v.2` can't be read, and stops the audit with 3.
 
 ## The input
 **Holdings** are CSV, with a row for each issue on a shelf, and the columns `library`, `journal`, `series`, `volume` and `number`. An empty series is the first, and a combined issue's number is written as `7/8`. A row is one line, so no cell can have a line break, and a quote that doesn't close on its line, such as a ditto mark, is refused.
@@ -56,6 +56,8 @@ There's no list of libraries. The input is refused if two library names, in one 
 | `combined` | Optional. Issues that were combined just once, by first and last number: `["v.4:no.1/3"]`. |
 | `never_published` | Optional. What never appeared: `["v.2:no.3-5", "v.6-v.8"]`. Don't list issues that are still to come. |
 | `claim_after` | How many months after it's due an issue is overdue: 0 or more, and 2 by default. |
+
+Each entry of `combined` and `never_published` is read by itself, and a volume with no series is in the first. **Once an entry has named a series above the first, each later volume in it has to name its own,** even if that's `ser.1:`. So `"ser.2:v.2, v.3"` is refused: write `"ser.2:v.2, ser.2:v.3"` or `"ser.2:v.2, ser.1:v.3"`. `"ser.2:v.2:no.3-5"` has just one volume, and is good.
 
 | A period has | |
 |-|-|

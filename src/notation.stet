@@ -1,6 +1,10 @@
 // How statements are written, as in `v.1(1990)-v.3(1992), v.4:no.2-7/8(1993), ser.2:v.1(2001)`.
 // The old summarizer writes the same notation, without the years. On the public list, an end can be
 // a year alone, as in `1990-1992, v.4:no.2(1993)-2001`.
+//
+// A volume with no series is in the first. But a reader would take the v.3 of `ser.2:v.2, v.3` to
+// be in series 2, so once a text has named a later series, each volume has to name its own. For
+// that, the writers and the readers keep the `highest` series so far.
 import scan { Scanner }
 import ./issues { Issue, Numbers, Volume, first_series }
 import ./ranges { Endpoint, PublicEnd, PublicRange, Range }
@@ -10,46 +14,57 @@ import ./ranges { Endpoint, PublicEnd, PublicRange, Range }
 pub fn statement_text(statement: [Range]) -> Text {
   claim parse_statement(result) == statement
 
-  text = statement.map(range_text).join(", ")
+  var highest = first_series
+  text = statement.map(range => range_text(range, edit highest)).join(", ")
   read_back = parse_statement(text) catch _ { panic("a written statement can be read") }
   if read_back != statement { panic("a written statement reads back as the same ranges") }
   text
 }
 
-fn range_text(range: Range) -> Text {
+fn range_text(range: Range, edit highest: Int) -> Text {
   Range { from, to } = range
-  if from == to { return endpoint_text(from) }
+  if from == to { return end_text(from, edit highest) }
 
   shares_volume = from.volume == to.volume and from.year == to.year
   if shares_volume and from.numbers is some(first) and to.numbers is some(last) {
-    numbers = "{numbers_text(first)}-{numbers_text(last)}"
-    return "{volume_text(from.volume)}:no.{numbers}{year_text(from.year)}"
+    volume = end_text(Endpoint { volume: from.volume }, edit highest)
+    return "{volume}:no.{numbers_text(first)}-{numbers_text(last)}{year_text(from.year)}"
   }
 
-  "{endpoint_text(from)}-{endpoint_text(to)}"
+  "{end_text(from, edit highest)}-{end_text(to, edit highest)}"
+}
+
+fn end_text(end: Endpoint, edit highest: Int) -> Text {
+  highest = max(highest, end.volume.series)
+  goes_back = end.volume.series == first_series and highest > first_series
+  if goes_back { "ser.{first_series}:{endpoint_text(end)}" } else { endpoint_text(end) }
 }
 
 // This is read back on every call too.
 pub fn public_text(statement: [PublicRange]) -> Text {
   claim parse_public(result) == statement
 
-  text = statement.map(public_range_text).join(", ")
+  var highest = first_series
+  text = statement.map(range => public_range_text(range, edit highest)).join(", ")
   read_back = parse_public(text) catch _ { panic("a written statement can be read") }
   if read_back != statement { panic("a written statement reads back as the same ranges") }
   text
 }
 
-fn public_range_text(range: PublicRange) -> Text {
-  if range.from is :full(from) and range.to is :full(to) { return range_text(Range { from, to }) }
-  if range.from == range.to { return public_end_text(range.from) }
+fn public_range_text(range: PublicRange, edit highest: Int) -> Text {
+  if range.from is :full(from) and range.to is :full(to) {
+    return range_text(Range { from, to }, edit highest)
+  }
 
-  "{public_end_text(range.from)}-{public_end_text(range.to)}"
+  if range.from == range.to { return public_end_text(range.from, edit highest) }
+
+  "{public_end_text(range.from, edit highest)}-{public_end_text(range.to, edit highest)}"
 }
 
-fn public_end_text(end: PublicEnd) -> Text {
+fn public_end_text(end: PublicEnd, edit highest: Int) -> Text {
   match end {
     :year(year) => "{year}"
-    :full(endpoint) => endpoint_text(endpoint)
+    :full(endpoint) => end_text(endpoint, edit highest)
   }
 }
 
@@ -78,9 +93,9 @@ fn year_text(year: Int?) -> Text {
 pub fn parse_statement(text: Str) -> List<Range> {
   if text.is_blank() { return [] }
 
-  var scanner = scan.new(text)
-  var statement: List<Range> = [read_range(edit scanner)]
-  while scanner.eat_token(",") { statement.push(read_range(edit scanner)) }
+  var scanner = scan.new(text), highest = first_series
+  var statement: List<Range> = [read_range(edit scanner, edit highest)]
+  while scanner.eat_token(",") { statement.push(read_range(edit scanner, edit highest)) }
   scanner.expect_end()
   statement
 }
@@ -90,9 +105,12 @@ pub fn parse_statement(text: Str) -> List<Range> {
 pub fn parse_public(text: Str) -> List<PublicRange> {
   if text.is_blank() { return [] }
 
-  var scanner = scan.new(text)
-  var statement: List<PublicRange> = [read_public_range(edit scanner)]
-  while scanner.eat_token(",") { statement.push(read_public_range(edit scanner)) }
+  var scanner = scan.new(text), highest = first_series
+  var statement: List<PublicRange> = [read_public_range(edit scanner, edit highest)]
+  while scanner.eat_token(",") {
+    statement.push(read_public_range(edit scanner, edit highest))
+  }
+
   scanner.expect_end()
   statement
 }
@@ -104,14 +122,14 @@ pub fn parse_numbers(text: Str) -> Numbers {
   numbers
 }
 
-fn read_range(edit scanner: Scanner) -> Range {
-  from = read_endpoint(edit scanner)
+fn read_range(edit scanner: Scanner, edit highest: Int) -> Range {
+  from = read_endpoint(edit scanner, edit highest)
   if not scanner.eat_token("-") { return Range { from, to: from } }
 
-  read_rest_of_range(edit scanner, from)
+  read_rest_of_range(edit scanner, edit highest, from)
 }
 
-fn read_rest_of_range(edit scanner: Scanner, from: Endpoint) -> Range {
+fn read_rest_of_range(edit scanner: Scanner, edit highest: Int, from: Endpoint) -> Range {
   // In `v.4:no.2-5(1993)`, the two ends share the volume and the year.
   if is_at_digit(edit scanner) and from.numbers is not none and from.year is none {
     numbers = read_numbers(edit scanner)
@@ -119,43 +137,52 @@ fn read_rest_of_range(edit scanner: Scanner, from: Endpoint) -> Range {
     return Range { from: Endpoint { ..from, year }, to: Endpoint { ..from, numbers, year } }
   }
 
-  Range { from, to: read_endpoint(edit scanner) }
+  Range { from, to: read_endpoint(edit scanner, edit highest) }
 }
 
-fn read_public_range(edit scanner: Scanner) -> PublicRange {
-  from = read_public_end(edit scanner)
+fn read_public_range(edit scanner: Scanner, edit highest: Int) -> PublicRange {
+  from = read_public_end(edit scanner, edit highest)
   if not scanner.eat_token("-") { return PublicRange { from, to: from } }
 
   // After `v.4:no.2-`, a number is an issue's. After `v.4:no.2(1993)-`, it's a year.
   if from is :full(endpoint) and endpoint.year is none {
-    return PublicRange.in_full(read_rest_of_range(edit scanner, endpoint))
+    return PublicRange.in_full(read_rest_of_range(edit scanner, edit highest, endpoint))
   }
 
-  PublicRange { from, to: read_public_end(edit scanner) }
+  PublicRange { from, to: read_public_end(edit scanner, edit highest) }
 }
 
-fn read_public_end(edit scanner: Scanner) -> PublicEnd {
+fn read_public_end(edit scanner: Scanner, edit highest: Int) -> PublicEnd {
   if is_at_digit(edit scanner) { return :year(read_number(edit scanner)) }
-  :full(read_endpoint(edit scanner))
+  :full(read_endpoint(edit scanner, edit highest))
 }
 
 fn is_at_digit(edit scanner: Scanner) -> Bool { scanner.skip_to_token() is some('0'..='9') }
 
-fn read_endpoint(edit scanner: Scanner) -> Endpoint {
-  volume = read_volume(edit scanner)
+fn read_endpoint(edit scanner: Scanner, edit highest: Int) -> Endpoint {
+  volume = read_volume(edit scanner, edit highest)
   numbers = if scanner.eat_token(":no.") { some(read_numbers(edit scanner)) } else { none }
   Endpoint { volume, numbers, year: read_year(edit scanner) }
 }
 
-fn read_volume(edit scanner: Scanner) -> Volume {
+fn read_volume(edit scanner: Scanner, edit highest: Int) -> Volume {
   var series = first_series
-  if scanner.eat_token("ser.") {
+  names_series = scanner.eat_token("ser.")
+  if names_series {
     series = read_number(edit scanner)
     scanner.expect_token(":")
   }
 
   scanner.expect_token("v.")
-  Volume { series, number: read_number(edit scanner) }
+  number = read_number(edit scanner)
+  if not names_series and highest > first_series {
+    fail scanner.error(
+      "v.{number} comes after ser.{highest}, so it has to name its series, even if that's ser.1"
+    )
+  }
+
+  highest = max(highest, series)
+  Volume { series, number }
 }
 
 fn read_numbers(edit scanner: Scanner) -> Numbers {

@@ -7,6 +7,7 @@ test "each form is written as it's read" {
     "v.4:no.2-7/8(1993)",
     "v.4:no.2(1993)-v.4:no.9(1994)",
     "v.9(1998)-ser.2:v.1(2001), ser.2:v.3:no.1(2003)",
+    "v.1, ser.2:v.2:no.3-5, ser.1:v.3-ser.1:v.4",
   )
   expect statement_text(parse_statement(text)) == text
 }

@@ -150,6 +150,15 @@ def combine_some(planned):
     return rng.sample(entries, len(entries)), merged
 
 
+def one_entry(ranges):
+    """Joins ranges, with those of the first series last. After a later one, each volume names its own."""
+    ranges = sorted(ranges, key=lambda text: "ser." not in text)
+    before, later_series, after = ", ".join(ranges).partition("ser.")
+    after, named = re.subn(r"(?<!:)v\.", "ser.1:v.", after)
+    drawn["the first series after a later one"] += named
+    return before + later_series + after
+
+
 def drop_some(planned):
     """Returns a journal's `never_published`, whose entries may overlap, and the issues left."""
     entries, dropped, volumes = [], set(), list(by_volume(planned).values())
@@ -170,7 +179,7 @@ def drop_some(planned):
             entries.append(f"{issue.label()}-{end}")
             dropped.update(run)
     rng.shuffle(entries)
-    entries = [", ".join(ranges) for ranges in pieces(entries, 0.1, "several ranges in one entry")]
+    entries = [one_entry(ranges) for ranges in pieces(entries, 0.1, "several ranges in one entry")]
     return entries, [issue for issue in planned if issue not in dropped]
 
 
