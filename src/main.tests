@@ -620,6 +620,32 @@ test "an old statement that leaves out a later series stops the audit" with scen
   })
 }
 
+test "a forgotten series is refused, and its years aren't claimed" with scenarios {
+  expect_bad_pattern(
+    tides([annual(1, 1990, 2), annual(3, 2010, 2)]),
+    annual_rows(1, [1, 2]) + annual_rows(3, [1, 2]),
+    "journal tides: the periods skip series 2; "
+      + "add a period for what's skipped, and list it under never_published if it never appeared",
+  )
+}
+
+test "a journal may start at any series, and declare one that never appeared" with scenarios {
+  journals = with_reefs(
+    tides([annual(1, 1990, 2), annual(2, 2000, 2), annual(3, 2010, 2)]),
+    tides([annual(2, 1990, 2), annual(3, 2000, 1), annual(4, 2010, 2)], `"ser.3:v.1"`),
+  )
+  rows = annual_rows(1, [1, 2])
+    + annual_rows(3, [1, 2])
+    + (annual_rows(2, [1, 2]) + annual_rows(4, [1, 2])).replace("tides", "reefs")
+  stdout = """
+    journal,library,statement,gaps
+    tides,Central,"1990-1991, 2010-2011",2000-2001
+    reefs,Central,1990-2011,
+
+    """
+  expect_run("statements", journals, header + rows, "--years", CommandResult { stdout })
+}
+
 test "a missing file is reported" with scenarios {
   with_tool(() => {
     expect run_command("statements journals x")
