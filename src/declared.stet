@@ -132,6 +132,15 @@ spec fn Pattern.has_no_forgotten_volume(self, as_of: Month?) -> Bool {
   }
 }
 
+// Every series between the first and the last has a period, for the same reason.
+spec fn Pattern.has_no_forgotten_series(self) -> Bool {
+  every low in @periods {
+    every high in @periods {
+      every series in low.series..=high.series { @periods.any(period => period.series == series) }
+    }
+  }
+}
+
 // Only the first period of a series can be continuous and leave its first number unsaid.
 spec fn Pattern.has_needed_first_numbers(self) -> Bool {
   every at, period in @periods {
@@ -148,6 +157,7 @@ spec fn Pattern.is_open_only_at_the_end(self) -> Bool {
 pub spec fn Pattern.is_acceptable(self, as_of: Month?) -> Bool {
   are_in_order(@periods, as_of)
     and @has_no_forgotten_volume(as_of)
+    and @has_no_forgotten_series()
     and @has_needed_first_numbers()
     and @planned_count(as_of) <= 1_000_000
     and @is_open_only_at_the_end()
