@@ -10,7 +10,7 @@
 4. The audit reports every issue that's out and that an old statement got wrong, and no other. Without `--as-of`, every published issue is out.
 5. The audit never sends a borrower to a library that doesn't hold the issue.
 6. Every line of an accepted holdings file, apart from the header and blank lines, puts its issue on a shelf.
-7. In an accepted pattern, every volume between a series' first and last belongs to a period.
+7. In an accepted pattern, every series between the first and the last has a period, and every volume between a series' first and last belongs to one.
 8. The gaps cover exactly the published issues that are missing between the first held and the last. Their ranges pass over nothing in `never_published`, except inside a volume that's wholly missing.
 9. A library claims, just once, every skipped or overdue issue of its subscriptions, and never one that's on its shelf, never appeared or isn't out.
 10. For accepted input, the month never changes a statement or its gaps, so a volume with issues still to come is never shown as complete.

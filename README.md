@@ -52,7 +52,7 @@ There's no list of libraries. The input is refused if two library names, in one 
 | A journal has | |
 |-|-|
 | `id`, `title` | The holdings name a journal by its id. |
-| `periods` | Runs of volumes that were planned alike, in order. Start a new one at each change of frequency or numbering. A series may start at any volume, but can't skip one. For a real jump, give those volumes a period and list them under `never_published`. |
+| `periods` | Runs of volumes that were planned alike, in order. Start a new one at each change of frequency or numbering. A journal may start at any series, and a series at any volume, but neither can skip one. For a real jump, or a series that never appeared, give those volumes a period and list them under `never_published`. |
 | `combined` | Optional. Issues that were combined just once, by first and last number: `["v.4:no.1/3"]`. |
 | `never_published` | Optional. What never appeared: `["v.2:no.3-5", "v.6-v.8"]`. Don't list issues that are still to come. |
 | `claim_after` | How many months after it's due an issue is overdue: 0 or more, and 2 by default. |
@@ -74,12 +74,12 @@ Each entry of `combined` and `never_published` is read by itself, and a volume w
 A period has N numbers a year, which is `issues_per_volume` times `volumes_per_year`. Without `months`, the one at place k in its year, counting from 0, is due in month 1 + 12k/N, rounded down: January, April, July and October for a quarterly. A combined issue is due with its last number.
 
 ## What's proved
-Here an issue is "published" if its journal's pattern says so. Nothing proves that a pattern is true of the real journal, so a wrong year or a forgotten series can give a false statement.
+Here an issue is "published" if its journal's pattern says so. Nothing proves that a pattern is true of the real journal, so a wrong year in a period can give a false statement.
 
 **Patterns**
 - Each pattern in an accepted file gets its own journal. Its published issues, their years, the months that they're due in and the issues that never appeared are exactly those that its periods, `combined` and `never_published` declare for the `--as-of` month. src/declared.stet says what that means.
 - No number is lost or kept by mistake: each number of a period is on a published issue, unless `never_published` has that number, and then it isn't.
-- In an accepted pattern, every volume between a series' first and last belongs to a period, and a continuous period gives its `first_number` unless it's the first of its series. Only its last period can be open, and only with `--as-of`. Any list of `months` follows the rules above.
+- In an accepted pattern, every series between the first and the last has a period, every volume between a series' first and last belongs to one, and a continuous period gives its `first_number` unless it's the first of its series. Only its last period can be open, and only with `--as-of`. Any list of `months` follows the rules above.
 - An open period plans exactly its first volume and those up to the year after `--as-of`. Changing `--as-of` never adds an issue to a volume that already has some. That it leaves the statements and gaps the same, word for word, is only tested.
 - A pattern that plans more than 1,000,000 numbers is refused before any of its issues is laid out.
 

@@ -52,6 +52,7 @@ pub type PatternError =
   | combined_twice(entry: Text)
   | out_of_order(OutOfOrder)
   | skipped(volumes: Range)
+  | skipped_series(first: Int, last: Int)
   | no_first_number(from: Volume)
   | bad_months(from: Volume, rule: Text)
   | open_before_last(from: Volume)
@@ -67,8 +68,9 @@ pub fn PatternError.message(self) -> Text {
     :out_of_order(OutOfOrder { issue, previous }) =>
       "{notation.issue_text(issue)} can't follow {notation.issue_text(previous)}; "
         + "list the periods in order, with a new series where the volumes start again"
-    :skipped(volumes) => "the periods skip {notation.statement_text([volumes])}; "
-      + "add a period for what's skipped, and list it under never_published if it never appeared"
+    :skipped(volumes) => skip_message(notation.statement_text([volumes]))
+    :skipped_series(first, last) =>
+      skip_message(if first == last { "series {first}" } else { "series {first} to {last}" })
     :no_first_number(from) => "the period from {notation.volume_text(from)} needs a first_number, "
       + "since it's continuous and isn't the first of its series"
     :bad_months(from, rule) => "the months of the period from {notation.volume_text(from)} {rule}"
@@ -81,6 +83,11 @@ pub fn PatternError.message(self) -> Text {
         + (if is_open { "--as-of, first_year, volumes_per_year" } else { "last_volume" })
         + " or issues_per_volume"
   }
+}
+
+fn skip_message(skipped: Str) -> Text {
+  "the periods skip {skipped}; "
+    + "add a period for what's skipped, and list it under never_published if it never appeared"
 }
 
 // `as_of` only says how far an open period goes.
@@ -176,8 +183,9 @@ fn Pattern.planned(self, as_of: Month?) -> Published {
     period.add_issues(edit planned, as_of)
   }
 
-  // This comes last, so that a period that's out of place isn't reported as forgotten.
+  // These come last, so that a period that's out of place isn't reported as forgotten.
   @check_no_volume_is_skipped(as_of)
+  @check_no_series_is_skipped()
   planned
 }
 
@@ -268,6 +276,22 @@ fn Pattern.check_no_volume_is_skipped(self, as_of: Month?) {
         from: Endpoint { volume: period.volume(next) },
         to: Endpoint { volume: period.volume(period.first_volume - 1) },
       })
+    }
+  }
+}
+
+fn Pattern.check_no_series_is_skipped(self) {
+  proved require every later in 0..@periods.size {
+    every earlier in 0..later { @periods[earlier].series <= @periods[later].series }
+  }
+
+  claim succeeds == @has_no_forgotten_series()
+
+  for at in 1..@periods.size {
+    (next, series) = (@periods[at - 1].series + 1, @periods[at].series)
+    if series > next {
+      prove not @periods.any(other => other.series == next)
+      fail PatternError.skipped_series(next, series - 1)
     }
   }
 }

@@ -54,6 +54,17 @@ test "a period that's out of place isn't taken for a forgotten one" {
   )
 }
 
+fn in_series(series: [Count]) -> Pattern {
+  pattern(series.map(one => Period { ..quarterly(1, 1), series: one }))
+}
+
+test "the periods can start at any series, but can't skip one" {
+  expect numbers(in_series([7, 8])) == "1 2 3 4 | 1 2 3 4"
+  expect numbers(in_series([1, 3, 2])) fails :out_of_order(_)
+  expect numbers(in_series([2, 3, 1 << 56])) fails error
+    and error.message().starts_with("the periods skip series 4 to {(1 << 56) - 1}; ")
+}
+
 test "a jump can be declared, and a series may start at any volume" {
   periods = [
     quarterly(3, 3),
