@@ -68,6 +68,11 @@ test "an issue that came early is still reported if it isn't listed" {
     == [("v.1:no.2(1990)", 1, :not_listed)]
 }
 
+test "an old statement's years are ignored" {
+  OldSummarizer.summarize.answer_next("v.1:no.1-2(1066)")
+  expect audit_first([("A", "1 2")]) == []
+}
+
 test "an old statement that can't be read isn't passed over" {
   OldSummarizer.summarize.answer_next("most of 1990")
   expect audit_first([("A", "1")]) fails NoOldStatement { journal: "j", library: "A", .. }

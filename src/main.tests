@@ -646,6 +646,50 @@ test "a journal may start at any series, and declare one that never appeared" wi
   expect_run("statements", journals, header + rows, "--years", CommandResult { stdout })
 }
 
+test "a wrong year in never_published is refused, and hides no gap" with scenarios {
+  expect_bad_pattern(
+    tides([annual(1, 1990, 4)], never_published: `"v.2(1992)"`),
+    annual_rows(1, [1, 4]),
+    `journal tides: "v.2(1992)" has v.2 in 1992, but the periods put it in 1991; `
+      + "mend the volume or the year",
+  )
+}
+
+fn with_combined(journals: Str, entries: Str) -> Text {
+  journals.replace(`"periods"`, "\"combined\": [{entries}], \"periods\"")
+}
+
+test "a wrong year in combined is refused" with scenarios {
+  period = `"first_volume": 1, "last_volume": 4, "first_year": 1990, "issues_per_volume": 4`
+  expect_bad_pattern(
+    with_combined(tides([period]), `"v.2:no.3/4(1992)"`),
+    rows_of("Central", 2, "3"),
+    `journal tides: "v.2:no.3/4(1992)" has v.2 in 1992, but the periods put it in 1991; `
+      + "mend the volume or the year",
+  )
+}
+
+test "an exception can have any year that the periods give to its volume" with scenarios {
+  two = `, "issues_per_volume": 2`
+  periods: List<Text> = [
+    `"first_volume": 1, "last_volume": 4, "first_year": 1990` + two + two_a_year,
+    `"first_volume": 5, "last_volume": 5, "first_year": 1992, "issues_per_volume": 1`,
+    `"first_volume": 5, "last_volume": 5, "first_year": 1993, "first_number": 2` + two,
+    `"first_volume": 6, "last_volume": 6, "first_year": 1994` + two,
+  ]
+
+  journals = tides(periods, never_published: `"v.2(1990)-v.3(1991)", "v.5(1993)"`)
+  rows = rows_of("Central", 1, "1 2") + rows_of("Central", 4, "1/2") + rows_of("Central", 6, "1")
+  stdout = "journal,library,statement,gaps\ntides,Central,v.1(1990)-v.6:no.1(1994),\n"
+  expect_run(
+    "statements",
+    with_combined(journals, `"v.4:no.1/2(1991)"`),
+    header + rows,
+    "",
+    CommandResult { stdout },
+  )
+}
+
 test "a missing file is reported" with scenarios {
   with_tool(() => {
     expect run_command("statements journals x")
