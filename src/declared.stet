@@ -168,6 +168,28 @@ spec fn ranges_in(entry: Str) -> List<Range> {
   notation.parse_statement(entry) catch _ { [] }
 }
 
+// The year is the one that's shown with the volume, whatever months its issues are due in.
+spec fn Period.dates(self, volume: Volume, year: Int, as_of: Month?) -> Bool {
+  volume.series == @series
+    and @first_volume <= volume.number <= @end(as_of)
+    and year == @first_year + (volume.number - @first_volume) / @volumes_per_year
+}
+
+spec fn Pattern.agrees_with(self, end: Endpoint, as_of: Month?) -> Bool {
+  year = end.year else return true
+  @periods.any(period => period.dates(end.volume, year, as_of))
+}
+
+// Each year in `combined` and `never_published` is one that a period gives to its volume. Any other
+// could be the right year of the wrong volume.
+pub spec fn Pattern.has_only_planned_years(self, as_of: Month?) -> Bool {
+  every entry in @combined + @never_published {
+    every range in ranges_in(entry) {
+      @agrees_with(range.from, as_of) and @agrees_with(range.to, as_of)
+    }
+  }
+}
+
 spec fn is_named_in(entries: [Text], issue: Issue) -> Bool {
   entries.any(entry => ranges_in(entry).any(range => range.covers(issue)))
 }

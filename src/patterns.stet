@@ -112,7 +112,7 @@ pub fn Pattern.published(self, as_of: Month? = none) -> Published {
     every issue: Issue { result.never_published.has(issue) == @cancels(issue, as_of) }
   }
 
-  claim if succeeds { @is_acceptable(as_of) }
+  claim if succeeds { @is_acceptable(as_of) and @has_only_planned_years(as_of) }
 
   // No issue is laid out for a pattern that's too large.
   claim before Period.add_issues(_, _, _) { @planned_count(as_of) <= 1_000_000 }

@@ -127,6 +127,39 @@ test "a combined issue is one run of whole issues" {
   expect with_double_issues(combined: ["1/2"]) fails :unreadable(_, _)
 }
 
+// v.1 and v.2 are for 1990, though v.2 is due in 1991. v.3 begins in 1991 and ends in 1993.
+const uneven: List<Period> = [
+  Period { ..quarterly(1, 3), issues_per_volume: 2, volumes_per_year: 2, months: [9, 12, 3, 6] },
+  Period { ..quarterly(3, 3), issues_per_volume: 1, first_number: 3, first_year: 1993 },
+  Period { ..quarterly(1, 1), series: 2, first_year: 1992 },
+]
+
+test "a year is accepted just if the periods give it to its volume, wherever it's written" {
+  (volume, years) =
+    each(("v.1", "1990"), ("v.2", "1990"), ("v.3", "1991 1993"), ("ser.2:v.1", "1992"))
+  year = "{each(1989..=1994)}"
+  (combined, never_published) = each(
+    ("V:no.1/2(Y)", ""),
+    ("", "V(Y)"),
+    ("", "V:no.1(Y)"),
+    ("", "V:no.1-2(Y)"),
+    ("", "V(Y)-ser.2:v.1(1992)"),
+    ("", "v.1(1990)-V(Y)"),
+    ("", "v.1:no.1, V(Y)"),
+    ("v.3:no.1/3", "V(Y)"),
+  )
+
+  entries = [combined, never_published].map(entry => entry.replace("V", volume).replace("Y", year))
+  declared = pattern(uneven, entries[..1].filter(entry => entry != ""), entries[1..])
+  if years.contains(year) {
+    _ = declared.published()
+  } else {
+    expect declared.published() fails error
+      and error.message()
+        .contains("has {volume} in {year}, but the periods put it in {years.replace(" ", " or ")};")
+  }
+}
+
 fn due_months(declared: Pattern) -> Text {
   declared.published().issues.map(issue => "{issue.due}").join(" ")
 }
