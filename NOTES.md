@@ -16,6 +16,7 @@
 10. For accepted input, the month never changes a statement or its gaps, so a volume with issues still to come is never shown as complete.
 11. The month comes from `--as-of`, and never from the clock.
 12. With `--years`, each statement and each list of gaps has as many ranges as without it, in the same order, and the rules above hold for it too. Without `--years`, no end is written as a year alone.
+13. Every year in an accepted `never_published` or `combined` is one that the periods give to its volume.
 
 ## Other rules
 - A row that isn't a published issue of a declared journal stops the run with no output, since either the row or the pattern is wrong. Every such row is listed, and so is every malformed one. If the header's columns can't be read, only that is reported of its file. `claims` lists the bad rows of both CSV files in one run.

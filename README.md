@@ -59,6 +59,8 @@ There's no list of libraries. The input is refused if two library names, in one 
 
 Each entry of `combined` and `never_published` is read by itself, and a volume with no series is in the first. **Once an entry has named a series above the first, each later volume in it has to name its own,** even if that's `ser.1:`. So `"ser.2:v.2, v.3"` is refused: write `"ser.2:v.2, ser.2:v.3"` or `"ser.2:v.2, ser.1:v.3"`. `"ser.2:v.2:no.3-5"` has just one volume, and is good.
 
+Years are optional in those entries, but **a year has to be one that the periods give to its volume.** If v.2 is for 1991, `"v.2(1992)"` is refused, since it may be a slip for v.3. If a volume's periods have different years, any of them will do, for any of its issues. `months` doesn't change a volume's year.
+
 | A period has | |
 |-|-|
 | `first_volume`, `first_year` | |
@@ -80,6 +82,7 @@ Here an issue is "published" if its journal's pattern says so. Nothing proves th
 - Each pattern in an accepted file gets its own journal. Its published issues, their years, the months that they're due in and the issues that never appeared are exactly those that its periods, `combined` and `never_published` declare for the `--as-of` month. src/declared.stet says what that means.
 - No number is lost or kept by mistake: each number of a period is on a published issue, unless `never_published` has that number, and then it isn't.
 - In an accepted pattern, every series between the first and the last has a period, every volume between a series' first and last belongs to one, and a continuous period gives its `first_number` unless it's the first of its series. Only its last period can be open, and only with `--as-of`. Any list of `months` follows the rules above.
+- Every year in an accepted `combined` or `never_published` is one that the periods give to its volume. That no such year is refused is only tested.
 - An open period plans exactly its first volume and those up to the year after `--as-of`. Changing `--as-of` never adds an issue to a volume that already has some. That it leaves the statements and gaps the same, word for word, is only tested.
 - A pattern that plans more than 1,000,000 numbers is refused before any of its issues is laid out.
 

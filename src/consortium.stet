@@ -116,7 +116,9 @@ pub fn Consortium.from_patterns(patterns_json: Str, as_of: Month? = none) -> Con
 
   claim if succeeds {
     every json.decode_strict<List<Pattern>> returned declared {
-      every pattern in declared { pattern.is_acceptable(as_of) and pattern.has_only_planned_years(as_of) }
+      every pattern in declared {
+        pattern.is_acceptable(as_of) and pattern.has_only_planned_years(as_of)
+      }
     }
   }
 
@@ -142,8 +144,9 @@ pub fn Consortium.from_patterns(patterns_json: Str, as_of: Month? = none) -> Con
       }
     }
 
-    invariant not problems.is_empty()
-      or every earlier in declared[..done] { earlier.is_acceptable(as_of) and earlier.has_only_planned_years(as_of) }
+    invariant not problems.is_empty() or every earlier in declared[..done] {
+      earlier.is_acceptable(as_of) and earlier.has_only_planned_years(as_of)
+    }
 
     if journals.has(pattern.id) { problems.push("journal {pattern.id}: it's declared twice") }
     published = pattern.published(as_of) catch e {

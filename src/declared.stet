@@ -180,14 +180,16 @@ spec fn Pattern.agrees_with(self, end: Endpoint, as_of: Month?) -> Bool {
   @periods.any(period => period.dates(end.volume, year, as_of))
 }
 
+spec fn Pattern.agrees_with_entry(self, entry: Str, as_of: Month?) -> Bool {
+  every range in ranges_in(entry) {
+    @agrees_with(range.from, as_of) and @agrees_with(range.to, as_of)
+  }
+}
+
 // Each year in `combined` and `never_published` is one that a period gives to its volume. Any other
 // could be the right year of the wrong volume.
 pub spec fn Pattern.has_only_planned_years(self, as_of: Month?) -> Bool {
-  every entry in @combined + @never_published {
-    every range in ranges_in(entry) {
-      @agrees_with(range.from, as_of) and @agrees_with(range.to, as_of)
-    }
-  }
+  every entry in @combined + @never_published { @agrees_with_entry(entry, as_of) }
 }
 
 spec fn is_named_in(entries: [Text], issue: Issue) -> Bool {

@@ -690,6 +690,37 @@ test "an exception can have any year that the periods give to its volume" with s
   )
 }
 
+// Puts these bytes in the place of each §.
+fn with_bytes(text: Str, bytes: [u8]) -> List<u8> { text.bytes.replace("§", bytes) }
+
+const grave_e: List<u8> = [0xe8]  // This is è in Windows-1252.
+const not_utf8 = "it isn't UTF-8 text; save the file as UTF-8"
+
+test "a line that isn't UTF-8 is listed, and doesn't hide the other file's bad rows"
+    with scenarios {
+  with_tool(() => {
+    write_file("journals", tides([quarterly]))
+    write_file("held", header + rows_of("Central", 9, "1"))
+    subscriptions = "library,journal,from,to\nBiblioth§que,tides,1990-01,\n"
+    write_file("subscribed", with_bytes(subscriptions, grave_e))
+    stderr = "holdings: held: line 2: v.9:no.1 isn't a published issue of tides\n"
+      + "holdings: subscribed: line 2: {not_utf8}\n"
+    expect run_command("claims journals held subscribed --as-of 1995-10")
+      == CommandResult { exit_code: 2, stderr }
+  })
+}
+
+test "the first line of the patterns that isn't UTF-8 is named" with scenarios {
+  (blank, ending) = (each("", "\n", "\n\n"), each("\n", "\r\n"))
+  journals = blank + tides([quarterly]).replace(`"title": "Tides",`, "\n\"title\": \"Mar§es\",\n§")
+  with_tool(() => {
+    write_file("journals", with_bytes(journals.replace("\n", ending), grave_e))
+    stderr = "holdings: journals: line {blank.size + 2}: {not_utf8}\n"
+    expect run_command("{each("statements", "audit")} journals held")
+      == CommandResult { exit_code: 2, stderr }
+  })
+}
+
 test "a missing file is reported" with scenarios {
   with_tool(() => {
     expect run_command("statements journals x")

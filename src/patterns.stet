@@ -50,6 +50,7 @@ pub type PatternError =
   | not_combined(entry: Text)
   | not_planned(entry: Text)
   | combined_twice(entry: Text)
+  | wrong_year(entry: Text, volume: Volume, year: Int, planned: List<Int>)
   | out_of_order(OutOfOrder)
   | skipped(volumes: Range)
   | skipped_series(first: Int, last: Int)
@@ -65,6 +66,10 @@ pub fn PatternError.message(self) -> Text {
     :not_combined(entry) => "\"{entry}\" isn't one combined issue"
     :not_planned(entry) => "\"{entry}\" doesn't match whole issues of the periods"
     :combined_twice(entry) => "\"{entry}\" overlaps another combined issue"
+    :wrong_year(entry, volume, year, planned) =>
+      "\"{entry}\" has {notation.volume_text(volume)} in {year}, "
+        + "but the periods put it in {planned.map(one => "{one}").join(" or ")}; "
+        + "mend the volume or the year"
     :out_of_order(OutOfOrder { issue, previous }) =>
       "{notation.issue_text(issue)} can't follow {notation.issue_text(previous)}; "
         + "list the periods in order, with a new series where the volumes start again"
@@ -120,6 +125,7 @@ pub fn Pattern.published(self, as_of: Month? = none) -> Published {
   planned = @planned(as_of)
   merged = with_combined(planned, @combined)
   never_published = named_ranges(@never_published, merged)
+  @check_years(as_of)
   prove every cited: Citation {
     if @periods.any(period => period.has(cited, as_of)) {
       merged.issues.any(issue => cited.is_on(issue))
@@ -296,7 +302,71 @@ fn Pattern.check_no_series_is_skipped(self) {
   }
 }
 
+// A wrong year may be that of the volume that was meant. This goes by the periods, since an issue
+// that's combined across two of them keeps only its first part's year.
+fn Pattern.check_years(self, as_of: Month?) {
+  claim if succeeds { @has_only_planned_years(as_of) }
+
+  var dated = Set<(Volume, Int)>()  // This is only filled in if some entry has a year.
+  entries = @combined + @never_published
+  for done, entry in entries {
+    invariant @dates_all(dated, as_of)
+    invariant every earlier in entries[..done] { @agrees_with_entry(earlier, as_of) }
+
+    ends = dated_ends(entry)
+    if dated.is_empty() and not ends.is_empty() { dated = @dated_volumes(as_of) }
+    if ends.first_where(end => not dated.has(end)) is some((volume, year)) {
+      planned = dated.keys().filter(pair => pair.0 == volume).map(pair => pair.1)
+      fail PatternError.wrong_year(entry, volume, year, planned)
+    }
+  }
+}
+
+spec fn Pattern.dates_all(self, dated: Set<(Volume, Int)>, as_of: Month?) -> Bool {
+  every pair in dated { @periods.any(period => period.dates(pair.0, pair.1, as_of)) }
+}
+
+// Returns the volume and the year of each end that has a year.
+fn dated_ends(entry: Str) -> List<(Volume, Int)> {
+  claim if succeeds {
+    every range in ranges_in(entry) {
+      (if range.from.year is some(year) { result.has((range.from.volume, year)) })
+        and (if range.to.year is some(year) { result.has((range.to.volume, year)) })
+    }
+  }
+
+  var ends = List<(Volume, Int)>()
+  for range in parse_entry(entry) {
+    if range.from.year is some(year) { ends.push((range.from.volume, year)) }
+    if range.to.year is some(year) { ends.push((range.to.volume, year)) }
+  }
+
+  ends
+}
+
+// Returns each planned volume with each year that a period gives it.
+fn Pattern.dated_volumes(self, as_of: Month?) -> Set<(Volume, Int)> {
+  claim if succeeds { @dates_all(result, as_of) }
+
+  var dated = Set<(Volume, Int)>()
+  for period in @periods {
+    invariant @dates_all(dated, as_of)
+
+    for number in period.first_volume..=Int(period.last_planned(as_of)) {
+      invariant @dates_all(dated, as_of)
+
+      dated.add((period.volume(number), period.year_of(number)))
+    }
+  }
+
+  dated
+}
+
 fn Period.volume(self, number: Int) -> Volume { Volume { series: @series, number } }
+
+fn Period.year_of(self, volume: Int) -> Int {
+  @first_year + (volume - @first_volume) / @volumes_per_year
+}
 
 fn Period.add_issues(self, edit planned: Published, as_of: Month?) {
   claim if succeeds {
@@ -339,7 +409,7 @@ fn Period.add_issues(self, edit planned: Published, as_of: Month?) {
     }
 
     volume = @volume(number)
-    year = @first_year + (number - @first_volume) / @volumes_per_year
+    year = @year_of(number)
     spec earlier = planned.issues
     prove not places.is_empty()
     for done, place in places {
@@ -454,7 +524,7 @@ fn Period.due(self, volume: Int, place: Int, turn: Size?) -> Month {
 
   claim result.index == @due_index(volume, place)
 
-  year = @first_year + (volume - @first_volume) / @volumes_per_year
+  year = @year_of(volume)
   place_in_year = (volume - @first_volume) % @volumes_per_year * @issues_per_volume + place - 1
   months = @months else return Month.of(year, 1 + Int(12 * i128(place_in_year) / @numbers_a_year()))
   is_next_year = turn is some(at) and place_in_year >= at

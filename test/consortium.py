@@ -183,6 +183,19 @@ def drop_some(planned):
     return entries, [issue for issue in planned if issue not in dropped]
 
 
+def with_years(entries, planned):
+    """Gives every other entry a year at each end, which may be any that the end's volume has."""
+    volumes = by_volume(planned)
+
+    def dated(end):
+        issues = volumes[int(end[1] or 1), int(end[2])]
+        drawn["a year of a volume that has two"] += issues[0].year != issues[-1].year
+        return f"{end[0]}({issues[end.end() % len(issues)].year})"
+
+    ends = re.compile(r"(?:ser\.(\d+):)?v\.(\d+)(?::no\.[\d/]+(?:-[\d/]+)?)?")
+    return [ends.sub(dated, entry) if at % 2 else entry for at, entry in enumerate(entries)]
+
+
 def make_journal(name, frequencies, volumes_per_period, is_open=False):
     """Returns a pattern, the issues that were published and those that never appeared."""
     periods, planned = [], []
@@ -191,13 +204,13 @@ def make_journal(name, frequencies, volumes_per_period, is_open=False):
         period, issues = make_period(previous, rng.choice(frequencies), volume_count)
         periods.append(period)
         planned += issues
-    combined, planned = combine_some(planned)
-    never_published, published = drop_some(planned)
-    pattern = {"id": name, "title": f"The {name}", "periods": periods, "combined": combined,
-               "never_published": never_published}
+    combined, merged = combine_some(planned)
+    never_published, published = drop_some(merged)
+    pattern = {"id": name, "title": f"The {name}", "periods": periods, "combined": with_years(combined, planned),
+               "never_published": with_years(never_published, planned)}
     if chance(0.5, "a journal's own claim_after"):
         pattern["claim_after"] = rng.choice([0, 1, 3, 14])
-    return pattern, published, sorted(set(planned) - set(published))
+    return pattern, published, sorted(set(merged) - set(published))
 
 
 def expand(statement, volumes):

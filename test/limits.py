@@ -62,6 +62,19 @@ def check_exactly_a_million():
                    never_published=[f"v.{volume}" for volume in range(2, MILLION + 1, 2)])
 
 
+def check_dated_exceptions():
+    """Half a million entries have a year, each in its own volume, or all in one of many periods."""
+    never_published = [f"v.{volume}({1989 + volume})" for volume in range(2, MILLION + 1, 2)]
+    periods = [period(1, MILLION, 1, volumes_per_year=1)]
+    check_accepted(periods, [(1, 1), (5, 1)], "v.3(1992)", never_published=never_published)
+    check_refused(periods, never_published=never_published + [f"v.{MILLION}(1990)"])
+
+    periods = [period(1, 1, 10, first_number=10 * n + 1, first_year=1990 + n) for n in range(MILLION // 10)]
+    never_published = [f"v.1:no.{number}({1989 + len(periods)})" for number in range(2, MILLION + 1, 2)]
+    check_accepted(periods, [(1, 1), (1, 9)], '"v.1:no.3(1990), v.1:no.5(1990), v.1:no.7(1990)"',
+                   never_published=never_published)
+
+
 def check_years():
     """A million volumes have half a million gaps, in one year or in a year each."""
     never_published = [f"v.{volume}" for volume in range(2, MILLION + 1, 2)]
@@ -94,5 +107,6 @@ def check_an_open_period():
 if __name__ == "__main__":
     check_too_large()
     check_exactly_a_million()
+    check_dated_exceptions()
     check_years()
     check_an_open_period()
