@@ -710,6 +710,73 @@ test "a line that isn't UTF-8 is listed, and doesn't hide the other file's bad r
   })
 }
 
+// A line that serves for either CSV file. § stands for some bytes that aren't UTF-8.
+table Line       | text: Str                               | problem: Str {
+  good           | "Bibliothèque,tides,,1,1,1990-01,,worn" | ""
+  blank          | ""                                      | ""
+  undeclared     | "Central,tydes,,1,1,1990-01,,"          | `journal "tydes" has no pattern`
+  ditto          | `Central,tides,,1,1,1990-01,,"`         | "a quote isn't closed on this line"
+  in_name        | "Biblioth§que,tides,,1,1,1990-01,,"     | not_utf8
+  at_start       | "§,tides,,1,1,1990-01,,"                | not_utf8
+  in_note        | "Central,tides,,1,1,1990-01,,§"         | not_utf8
+  in_quotes      | `Central,tides,,1,1,1990-01,,"§"`       | not_utf8
+  in_open_quote  | `Central,tides,,1,1,1990-01,,"§`        | not_utf8
+  after_a_return | "Central,tides,,1,1,1990-01,,\r§"       | not_utf8
+  alone          | "§"                                     | not_utf8
+}
+
+// These are a letter and a space in Windows-1252, a character that's cut off, an overlong comma,
+// half of a surrogate pair, and the mark that UTF-16 starts with.
+const stray_bytes: List<List<u8>> = [
+  grave_e,
+  [0xa0],
+  [0xe2, 0x82],
+  [0xc0, 0xac],
+  [0xed, 0xa0, 0x80],
+  [0xff, 0xfe],
+]
+
+data Sheet { starts_blank: Bool, has_bad_header: Bool, lines: List<Line>, has_returns: Bool }
+
+// Writes the file, and returns what has to be said of it.
+fn Sheet.write(self, name: Str, stray: [u8]) -> Text {
+  var lines: List<Text> = if @starts_blank { [""] } else { [] }
+  note = if @has_bad_header { "r§f" } else { "réf" }
+  lines.push("library,journal,series,volume,number,from,to,{note}")
+  bad_header = "holdings: {name}: line {lines.size}: {not_utf8}\n"
+  var bad_rows = ""
+  for line in @lines {
+    lines.push(line.text)
+    if line.problem != "" {
+      bad_rows.add("holdings: {name}: line {lines.size}: {line.problem}\n")
+    }
+  }
+
+  write_file(name, with_bytes(lines.join(if @has_returns { "\r\n" } else { "\n" }), stray))
+  if @has_bad_header { bad_header } else { bad_rows }
+}
+
+test "exactly the bad lines of both files are listed, whatever bytes they have" (
+  holdings: Sheet,
+  subscriptions: Sheet,
+  pick: u8,
+) with scenarios {
+  stray = stray_bytes[Int(pick) % stray_bytes.size]
+  with_tool(() => {
+    write_file("journals", tides([quarterly]))
+    of_holdings = holdings.write("held", stray)
+    of_both = of_holdings + subscriptions.write("subscribed", stray)
+    for (command, stderr) in [
+      ("statements journals held", of_holdings),
+      ("claims journals held subscribed --as-of 1995-10", of_both),
+    ] {
+      ran = run_command(command)
+      expect ran.stderr == stderr
+      expect if stderr == "" { ran.exit_code == 0 } else { ran.exit_code == 2 and ran.stdout == "" }
+    }
+  })
+}
+
 test "the first line of the patterns that isn't UTF-8 is named" with scenarios {
   (blank, ending) = (each("", "\n", "\n\n"), each("\n", "\r\n"))
   journals = blank + tides([quarterly]).replace(`"title": "Tides",`, "\n\"title\": \"Mar§es\",\n§")
