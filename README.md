@@ -41,6 +41,8 @@ The program exits with 1 if the audit found a wrong statement, with 2 for a mist
 The old summarizer is legacy/summarizer.py, and it runs in a sandbox. **It's written from the spec's description.** To audit a real catalog, put the consortium's code there, and fit the call in src/old_summarizer.py to it. It has to write the notation above, though it may leave out the years, and any that it gives are ignored. Once a statement has named a series above the first, each later volume has to name its own, so `ser.2:v.1-v.2` can't be read, and stops the audit with 3.
 
 ## The input
+All three files have to be UTF-8, and no other encoding is guessed at. In a CSV file, each line that isn't UTF-8 is listed along with the other bad rows, even if the byte is in an ignored column. If the header is such a line, only that is reported of its file. In the patterns, the first such line is named.
+
 **Holdings** are CSV, with a row for each issue on a shelf, and the columns `library`, `journal`, `series`, `volume` and `number`. An empty series is the first, and a combined issue's number is written as `7/8`. A row is one line, so no cell can have a line break, and a quote that doesn't close on its line, such as a ditto mark, is refused.
 
 **Subscriptions** are CSV too, with the same rules, and the columns `library`, `journal`, `from` and `to`. The last two are months, as YYYY-MM, and both are included. An empty `to` is still running, and one before `from` is refused. A library may have several subscriptions to a journal, even overlapping, and needn't hold anything yet.
@@ -123,7 +125,7 @@ Here an issue is "published" if its journal's pattern says so. Nothing proves th
 
 **Also only tested**
 - Input: reading the files, the months and the notation, and that every line but the header and blank ones gives a row.
-- Refusals: that a carriage return in a cell is refused, which other patterns, headers and names are, and that every bad row is listed.
+- Refusals: that a carriage return in a cell or a line that isn't UTF-8 is refused, which other patterns, headers and names are, and that every bad row is listed.
 - Ranges: that a gap or a finding is broken only where the rules say, and the years that a finding shows.
 - Order: of the statements, the audit and the names in `held_by`, and that no range, or row of the statements, is repeated.
 - The audit: writing an issue's number for the old summarizer, the Python, and the report's lines and wording.

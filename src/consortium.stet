@@ -101,7 +101,7 @@ pub spec fn Consortium.has_one_spelling_each(self) -> Bool {
 // Every mistake that was found in a file, so that they can all be mended at once.
 pub data BadInput { problems: List<Text> }
 
-pub fn Consortium.from_patterns(patterns_json: Str, as_of: Month? = none) -> Consortium {
+pub fn Consortium.from_patterns(patterns_json: [u8], as_of: Month? = none) -> Consortium {
   claim if succeeds { result.rows.is_empty() and result.subscriptions.is_empty() }
   claim if succeeds { result.has_one_spelling_each() }
 
@@ -120,6 +120,11 @@ pub fn Consortium.from_patterns(patterns_json: Str, as_of: Month? = none) -> Con
         pattern.is_acceptable(as_of) and pattern.has_only_planned_years(as_of)
       }
     }
+  }
+
+  if patterns_json.find_invalid_utf8() is some(at) {
+    line = 1 + patterns_json[..at].count(byte => byte == '\n')
+    fail BadInput { problems: [syntax_problem(line, :invalid_utf8)] }
   }
 
   declared = json.decode_strict<List<Pattern>>(patterns_json) catch e {
@@ -169,11 +174,11 @@ pub fn Consortium.from_patterns(patterns_json: Str, as_of: Month? = none) -> Con
 
 // A field that can't be read is refused along with its journal's name. The error's path is then
 // such as [0].periods[1].last_volume.
-fn json_problem(error: json.Error, patterns_json: Str) -> Text {
+fn json_problem(error: json.Error, patterns_json: [u8]) -> Text {
   if id_at(error.path, patterns_json) is some(id) { "journal {id}: {error}" } else { "{error}" }
 }
 
-fn id_at(path: Str, patterns_json: Str) -> Text? {
+fn id_at(path: Str, patterns_json: [u8]) -> Text? {
   position = try path.trim_prefix("[").cut(']').0.to_int()
   patterns = json.parse(patterns_json) catch _ { return none }
   Text(try patterns.root().item(position).at("id").as_text())
@@ -194,7 +199,7 @@ data BadRow { reason: Text }
 
 fn no_pattern(journal: Str) -> BadRow { BadRow { reason: "journal \"{journal}\" has no pattern" } }
 
-pub fn Consortium.add_holdings(edit self, holdings_csv: Str) {
+pub fn Consortium.add_holdings(edit self, holdings_csv: [u8]) {
   proved require @has_one_spelling_each()
 
   // No row is passed over: each line goes to the reader, and each row is shelved as it was read.
@@ -281,15 +286,17 @@ fn row_reader() -> csv.LineReader {
 
 // A row is one line. CSV lets a quoted cell have line breaks, but then two stray quotes would
 // swallow the rows between them.
-fn read_line(edit rows: csv.LineReader, line: Str) -> csv.LineResult {
-  outcome = rows.add_line("{line}\n")
-  if rows.end() is :invalid(kind) { return :invalid(kind) }
-  if line.trim_suffix("\r").has('\r') { return :invalid(:bare_cr) }
+fn read_line(edit rows: csv.LineReader, line: [u8]) -> csv.LineResult {
+  outcome = rows.add_line(concat([line, "\n"]))
+  ending = rows.end()
+  text = line.utf8() else return :invalid(:invalid_utf8)
+  if ending is :invalid(kind) { return :invalid(kind) }
+  if text.trim_suffix("\r").has('\r') { return :invalid(:bare_cr) }
   outcome
 }
 
 // Each column that's read has to be there just once. The others may have any names.
-fn check_header(file: Str, columns: [Text]) {
+fn check_header(file: [u8], columns: [Text]) {
   header = header_of(file)
   var problems = List<Text>()
   for column in columns {
@@ -304,11 +311,12 @@ fn check_header(file: Str, columns: [Text]) {
 }
 
 // Returns the cells of the first line that isn't blank.
-fn header_of(file: Str) -> List<Text> {
+fn header_of(file: [u8]) -> List<Text> {
   var line_number = 0
   for line in file.split('\n') {
     line_number += 1
-    rows = csv.rows("{line}\n", ',') catch e {
+    text = line.utf8() else fail BadInput { problems: [syntax_problem(line_number, :invalid_utf8)] }
+    rows = csv.rows("{text}\n", ',') catch e {
       fail BadInput { problems: [syntax_problem(line_number, e.kind)] }
     }
 
@@ -319,10 +327,10 @@ fn header_of(file: Str) -> List<Text> {
 }
 
 fn syntax_problem(line: Int, kind: csv.ErrorKind) -> Text {
-  reason = if kind is :unclosed_quote {
-    "a quote isn't closed on this line"
-  } else {
-    "{kind.message()}"
+  reason = match kind {
+    :unclosed_quote => "a quote isn't closed on this line"
+    :invalid_utf8 => "it isn't UTF-8 text; save the file as UTF-8"
+    else => "{kind.message()}"
   }
 
   "line {line}: {reason}"

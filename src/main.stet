@@ -62,8 +62,8 @@ table Exit    | code: u8 {
 
 data Failure { exit: Exit, messages: List<Text> }
 
-fn read_text(file: cli.File) -> Text {
-  io.read_text(file.path()) catch e {
+fn read_bytes(file: cli.File) -> List<u8> {
+  io.read(file.path()) catch e {
     fail Failure { exit: :bad_input, messages: ["{e.unquoted()}"] }
   }
 }
@@ -73,14 +73,14 @@ fn refusal(file: cli.File, input: BadInput) -> Failure {
 }
 
 fn load_patterns(file: cli.File, as_of: Month?) -> Consortium {
-  Consortium.from_patterns(read_text(file), as_of) catch BadInput(input) {
+  Consortium.from_patterns(read_bytes(file), as_of) catch BadInput(input) {
     fail refusal(file, input)
   }
 }
 
 fn Inputs.load(self) -> Consortium {
   var consortium = load_patterns(@journals, @as_of)
-  consortium.add_holdings(read_text(@holdings)) catch BadInput(input) {
+  consortium.add_holdings(read_bytes(@holdings)) catch BadInput(input) {
     fail refusal(@holdings, input)
   }
 
@@ -92,11 +92,11 @@ fn ClaimInputs.load(self) -> Consortium {
   claim if succeeds { result.has_one_spelling_each() }
 
   var consortium = load_patterns(@journals, @as_of), messages = List<Text>()
-  consortium.add_holdings(read_text(@holdings)) catch BadInput(input) {
+  consortium.add_holdings(read_bytes(@holdings)) catch BadInput(input) {
     messages += refusal(@holdings, input).messages
   }
 
-  consortium.add_subscriptions(read_text(@subscriptions)) catch BadInput(input) {
+  consortium.add_subscriptions(read_bytes(@subscriptions)) catch BadInput(input) {
     messages += refusal(@subscriptions, input).messages
   }
 

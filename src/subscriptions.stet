@@ -14,11 +14,11 @@ pub spec fn Journal.is_subscribed(self, library: Str, month: Month) -> Bool {
   @terms_by_library.get(library) is some(terms) and terms.any(term => term.has(month))
 }
 
-pub fn Consortium.add_subscriptions(edit self, subscriptions_csv: Str) {
+pub fn Consortium.add_subscriptions(edit self, subscriptions_csv: [u8]) {
   // No row is passed over: each line goes to the reader, and each row is kept as it was read.
   spec lines = subscriptions_csv.split('\n').remaining()
   claim if succeeds { read_line.calls.size == lines.size }
-  claim before read_line(_, line) { lines.get(read_line.calls.size) == line.bytes }
+  claim before read_line(_, line) { lines.get(read_line.calls.size) == line }
   claim if succeeds { read_line never returned :invalid(_) }
   claim if succeeds {
     read_line.calls.count(call => call.result is :row)
