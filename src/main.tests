@@ -788,6 +788,23 @@ test "the first line of the patterns that isn't UTF-8 is named" with scenarios {
   })
 }
 
+test "a field that's given twice names its journal" with scenarios {
+  journals = tides([quarterly], never_published: `"v.1:no.2"], "never_published": ["v.1:no.3"`)
+  expect_bad_pattern(
+    journals,
+    rows_of("Central", 1, "1"),
+    `journal tides: "[0].never_published": appears twice`,
+  )
+}
+
+test "a repeat in a later journal doesn't take the name off a mistake" with scenarios {
+  journals = with_reefs(
+    tides([quarterly]).replace(`"title"`, `"claim_after": "x", "title"`),
+    tides([quarterly]).replace(`"title"`, `"title": "Reefs", "title"`),
+  )
+  expect_bad_pattern(journals, "", `journal tides: "[0].claim_after": must be a whole number`)
+}
+
 test "a missing file is reported" with scenarios {
   with_tool(() => {
     expect run_command("statements journals x")
