@@ -277,6 +277,40 @@ test "a field that can't be read names its journal" {
     and problem.starts_with("journal waves: ")
 }
 
+// Each slip is a field that's typed in just before another.
+table Slip              | before: Str    | typed: Text {
+  mistyped              | `"periods"`    | `"claim_after": "x"`
+  unknown               | `"periods"`    | `"notes": ""`
+  nested_deeply         | `"periods"`    | `"combined": ` + "[".repeat(200) + "]".repeat(200)
+  title_twice           | `"periods"`    | `"title": "Again"`
+  id_twice              | `"periods"`    | `"id": "other"`
+  id_twice_and_mistyped | `"periods"`    | `"id": 7`
+  unknown_twice         | `"periods"`    | `"notes": "", "notes": ""`
+  twice_in_a_value      | `"periods"`    | `"claim_after": {"a": 1, "a": 2}`
+  twice_in_a_period     | `"first_year"` | `"first_volume": 1`
+  twice_before_the_id   | `"id"`         | `"claim_after": 1, "claim_after": 1`
+}
+
+test "the first journal that can't be read is named, whatever the later ones have" (
+  slips: List<Slip?>,
+) {
+  var patterns = List<Text>()
+  for at, slip in slips {
+    pattern = tides.replace("tides", "j{at}")
+    patterns.push(
+      if slip is some(one) {
+        pattern.replace(one.before, "{one.typed}, {one.before}")
+      } else {
+        pattern
+      }
+    )
+  }
+
+  first = slips.find_where(slip => slip is not none) else return
+  expect Consortium.from_patterns("[{patterns.join(", ")}]") fails BadInput { problems: [problem] }
+    and problem.starts_with("journal j{first}: ")
+}
+
 const subscriptions_header = "library,journal,from,to\n"
 
 // East holds an issue, on line 2 of the holdings.
