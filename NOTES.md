@@ -22,7 +22,7 @@
 - A row that isn't a published issue of a declared journal stops the run with no output, since either the row or the pattern is wrong. Every such row is listed, and so is every malformed one. If the header's columns can't be read, only that is reported of its file. `claims` lists the bad rows of both CSV files in one run.
 - A line that isn't UTF-8 is listed once, for that alone, whatever else is wrong with it. A patterns file that isn't UTF-8 gets no other message.
 - A carriage return inside a cell is a line break too, and is refused.
-- Each journal with a mistake in its pattern is listed, with just the first mistake that's found. A field that can't be read stops the reading there, and its journal is named.
+- Each journal with a mistake in its pattern is listed, with just the first mistake that's found. A field that can't be read, or that's given twice, stops the reading there, and its journal is named. A journal with two ids is named by the first. A file that isn't JSON names no journal.
 - An exception that isn't in a journal's periods, or that splits a combined issue, is refused.
 - A series counts as named at either end of a range, and `ser.1:` doesn't lift the rule: `ser.2:v.1-v.2` and `ser.2:v.1, ser.1:v.2, v.3` are both refused.
 - A combined issue is one piece. A row or an old statement that has one of its numbers has all of it.

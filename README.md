@@ -51,6 +51,8 @@ There's no list of libraries. The input is refused if two library names, in one 
 
 **Patterns** are a JSON list, as in [sample/journals.json](sample/journals.json). Every issue has a number in one volume, so there's no way to declare an unnumbered supplement. Declare an issue that spans two volumes in the first of them, and the rest of it as never published. A journal's periods can plan at most 1,000,000 numbers in all, counted before `combined` and `never_published`, and including an open period's.
 
+A field that's unknown, of the wrong type or given twice is refused with its journal's name, even inside a period.
+
 | A journal has | |
 |-|-|
 | `id`, `title` | The holdings name a journal by its id. |
@@ -124,8 +126,8 @@ Here an issue is "published" if its journal's pattern says so. Nothing proves th
 **Where the proofs stop.** They start from what the JSON and CSV libraries read, and end at the cells that are given to the CSV writer and at the findings and totals that the report is written from. They take a statement, old or new, an exception in a pattern or a row's number to mean whatever src/notation.stet reads it as. They don't say that a run finishes, or that a good file is accepted.
 
 **Also only tested**
-- Input: reading the files, the months and the notation, and that every line but the header and blank ones gives a row.
-- Refusals: that a carriage return in a cell or a line that isn't UTF-8 is refused, which other patterns, headers and names are, and that every bad row is listed.
+- Input: reading the files, the months and the notation, including that a volume after a later series has to name its own, and that every line but the header and blank ones gives a row.
+- Refusals: that a carriage return in a cell or a line that isn't UTF-8 is refused, which other patterns, headers and names are, that every bad row is listed, and that a refusal names its journal.
 - Ranges: that a gap or a finding is broken only where the rules say, and the years that a finding shows.
 - Order: of the statements, the audit and the names in `held_by`, and that no range, or row of the statements, is repeated.
 - The audit: writing an issue's number for the old summarizer, the Python, and the report's lines and wording.

@@ -178,10 +178,14 @@ fn json_problem(error: json.Error, patterns_json: [u8]) -> Text {
   if id_at(error.path, patterns_json) is some(id) { "journal {id}: {error}" } else { "{error}" }
 }
 
+// This takes any JSON, so that no mistake hides the name. Of two ids, it gives the first.
 fn id_at(path: Str, patterns_json: [u8]) -> Text? {
   position = try path.trim_prefix("[").cut(']').0.to_int()
-  patterns = json.parse(patterns_json) catch _ { return none }
-  Text(try patterns.root().item(position).at("id").as_text())
+  options = json.Options { allow_duplicates: true, keep_deeper_raw: true }
+  patterns = json.parse_with(patterns_json, options) catch _ { return none }
+  fields = patterns.root().item(position).entries() catch _ { return none }
+  id = try fields.first_where(field => field.name == "id")
+  Text(try id.value.as_text())
 }
 
 data Row is csv.Csv { library: Name, journal: Text, series: Count?, volume: Size, number: Text }
