@@ -1,7 +1,7 @@
 # Notes
 
 ## Open questions
-- How should the public list show part of a year that has several volumes? The ticket for `--years` writes every whole volume as its year. But if v.3 and v.4 are both for 1991, then `1991` at a library with only v.3 sends readers there for v.4, against rule 1. For now, just such an end keeps its volume, as in `1990-v.3(1991)`.
+None.
 
 ## Rules that must always hold
 1. Expanding a new statement gives exactly the issues that the library holds.
