@@ -128,6 +128,9 @@ pub fn Years.shorten_all(
   proved require every range in ranges { published.issues.any(issue => range.covers(issue)) }
 
   claim @are_shortened(result, ranges, published, kind)
+  claim every issue in published.issues {
+    result.any(range => range.covers(issue)) == ranges.any(range => range.covers(issue))
+  }
 
   ranges.map(range => @shorten(range, published, kind))
 }
