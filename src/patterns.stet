@@ -295,10 +295,7 @@ fn Pattern.check_no_series_is_skipped(self) {
 
   for at in 1..@periods.size {
     (next, series) = (@periods[at - 1].series + 1, @periods[at].series)
-    if series > next {
-      prove not @periods.any(other => other.series == next)
-      fail PatternError.skipped_series(next, series - 1)
-    }
+    if series > next { fail PatternError.skipped_series(next, series - 1) }
   }
 }
 
@@ -353,8 +350,6 @@ fn Pattern.dated_volumes(self, as_of: Month?) -> Set<(Volume, Int)> {
     invariant @dates_all(dated, as_of)
 
     for number in period.first_volume..=Int(period.last_planned(as_of)) {
-      invariant @dates_all(dated, as_of)
-
       dated.add((period.volume(number), period.year_of(number)))
     }
   }
