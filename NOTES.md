@@ -24,7 +24,7 @@ None.
 - A carriage return inside a cell is a line break too, and is refused.
 - Each journal with a mistake in its pattern is listed, with just the first mistake that's found. A field that can't be read, or that's given twice, stops the reading there, and its journal is named. A journal with two ids is named by the first. A file that isn't JSON names no journal.
 - An exception that isn't in a journal's periods, or that splits a combined issue, is refused.
-- A series counts as named at either end of a range, and `ser.1:` doesn't lift the rule: `ser.2:v.1-v.2` and `ser.2:v.1, ser.1:v.2, v.3` are both refused.
+- After a series above the first, a volume has to name its own even at the end of the same range, and even once `ser.1:` has been named: `ser.2:v.1-v.2` and `ser.2:v.1, ser.1:v.2, v.3` are both refused.
 - A combined issue is one piece. A row or an old statement that has one of its numbers has all of it.
 - An issue that's combined across two periods of a volume has the year of its first part, and is due with its last.
 - A combined issue has every number from its first to its last, even across a jump in the numbering.
