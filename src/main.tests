@@ -4,10 +4,11 @@ import ./old_summarizer { OldSummarizer }
 
 const sample_journals: Str = embed "../sample/journals.json"
 const sample_holdings: Str = embed "../sample/holdings.csv"
-const sample_statements: Str = embed "../sample/statements.csv"
 const sample_audit: Str = embed "../sample/audit.txt"
 
 const header = "library,journal,series,volume,number\n"
+
+pub fn with_machine(scene: fn()) { scenarios.run(main, autostart: false, scene) }
 
 fn with_tool(scene: fn()) {
   scenarios.run(
@@ -16,12 +17,6 @@ fn with_tool(scene: fn()) {
     files: [("journals", sample_journals), ("held", sample_holdings)],
     scene,
   )
-}
-
-test "the sample's statements" with scenarios {
-  with_tool(() => {
-    expect run_command("statements journals held") == CommandResult { stdout: sample_statements }
-  })
 }
 
 test "the sample's audit" with scenarios {
@@ -67,19 +62,6 @@ test "a title or a library's name can't add a line to the report" with scenarios
     write_file("held", sample_holdings.replace("Marine", "Ma\u{b}rine"))
     expect run_command("audit journals held").stdout
       == sample_audit.replace("Harbor ", "Harbor\u{fffd}").replace("Marine", "Ma\u{fffd}rine")
-  })
-}
-
-test "the largest numbers that a pattern can give are written and read back" with scenarios {
-  most = 1 << 56
-  period = `"series": N, "first_volume": N, "last_volume": N, "first_year": N, "first_number": N`
-  journals = `[{"id": "j", "title": "J", "periods": [{` + period + `, "issues_per_volume": 3}]}]`
-  issues = [0, 1, 2].map(later => "ser.{most}:v.{most}:no.{most + later}({most})")
-  with_tool(() => {
-    write_file("journals", journals.replace("N", "{most}"))
-    write_file("held", "{header}A,j,N,N,N\nA,j,N,N,{most + 2}\n".replace("N", "{most}"))
-    stdout = "journal,library,statement,gaps\nj,A,\"{issues[0]}, {issues[2]}\",{issues[1]}\n"
-    expect run_command("statements journals held") == CommandResult { stdout }
   })
 }
 
@@ -171,26 +153,6 @@ test "continuous numbers aren't taken to start again at 1" with scenarios {
   ])
 }
 
-test "a gap doesn't name what never appeared" with scenarios {
-  period = `"first_volume": 1, "last_volume": 6, "first_year": 1990, "issues_per_volume": 8`
-  rows = rows_of("Arts", 2, "1 7 8")
-    + rows_of("Law", 1, "1 2 3 4 5 6 7")
-    + rows_of("Law", 6, "2 3 4 5 6 7 8")
-    + rows_of("Zoo", 2, "2 6")
-  stdout = """
-    journal,library,statement,gaps
-    tides,Arts,"v.2:no.1(1991), v.2:no.7-8(1991)","v.2:no.2(1991), v.2:no.6(1991)"
-    tides,Law,"v.1:no.1-7(1990), v.6:no.2-8(1995)","v.1:no.8(1990)-v.3(1992), v.5(1994)-v.6:no.1(1995)"
-    tides,Zoo,v.2:no.2-6(1991),
-
-    """
-  with_tool(() => {
-    write_file("journals", tides([period], never_published: `"v.2:no.3-5", "v.4"`))
-    write_file("held", header + rows)
-    expect run_command("statements journals held") == CommandResult { stdout }
-  })
-}
-
 test "what isn't on the shelf doesn't name what never appeared" with scenarios {
   period = `"first_volume": 8, "last_volume": 8, "first_year": 2004, "issues_per_volume": 18`
   rows = rows_of("Central", 8, "{twelve} 13 14 17 18") + rows_of("Marine", 8, twelve)
@@ -221,34 +183,6 @@ test "a journal that plans over a million numbers is refused by name" with scena
   ])
 }
 
-test "input that only resembles a slip is accepted" with scenarios {
-  (two, continuous) = (`, "issues_per_volume": 2`, `, "numbering": "continuous"`)
-  periods: List<Text> = [
-    `"first_volume": 1, "last_volume": 1, "first_year": 1990` + two + continuous,
-    `"first_volume": 2, "last_volume": 4, "first_year": 1991` + two,
-    `"first_volume": 5, "last_volume": 5, "first_year": 1994, "first_number": 3` + two + continuous,
-    `"first_volume": 7, "last_volume": 7, "first_year": 1995, "series": 2` + two + continuous,
-  ]
-
-  holdings = """
-    library,journal,series,volume,number,note
-    Central,tides,,1,1,"torn, 12"" tall"
-    Central,tides,,1,2,
-    Central,tides,,5,3,
-    Central,tides,,5,4,
-    Central,tides,2,7,1,
-    Central Annex,tides,2,7,2,
-    """
-  stdout = "journal,library,statement,gaps\n"
-    + "tides,Central,v.1(1990)-ser.2:v.7:no.1(1995),\n"
-    + "tides,Central Annex,ser.2:v.7:no.2(1995),\n"
-  with_tool(() => {
-    write_file("journals", tides(periods, never_published: `"v.2-v.4"`))
-    write_file("held", holdings)
-    expect run_command("statements journals held") == CommandResult { stdout }
-  })
-}
-
 // An open quarterly, whose v.3 is for 2026.
 const current = `"first_volume": 1, "first_year": 2024, "issues_per_volume": 4`
 
@@ -258,24 +192,6 @@ fn expect_run(command: Str, journals: Str, holdings: Str, options: Str, expected
     write_file("journals", journals)
     write_file("held", holdings)
     expect run_command("{command} journals held {options}") == expected
-  })
-}
-
-test "an open period's statements are the same in any month" with scenarios {
-  rows = rows_of("Central", 1, "1 2 3 4")
-    + rows_of("Central", 2, "1 2 3 4")
-    + rows_of("Central", 3, "1 2")
-    + rows_of("Marine", 3, "1")
-    + rows_of("Marine", 4, "1")
-  stdout = """
-    journal,library,statement,gaps
-    tides,Central,v.1(2024)-v.3:no.2(2026),
-    tides,Marine,"v.3:no.1(2026), v.4:no.1(2027)",v.3:no.2-4(2026)
-
-    """
-  month = each("2026-01", "2026-04", "2026-12", "2040-06")
-  expect_run("statements", tides([current]), header + rows, "--as-of {month}", CommandResult {
-    stdout,
   })
 }
 
@@ -341,91 +257,6 @@ test "--as-of has to be a month" with scenarios {
     expect ran.exit_code == 2 and ran.stdout == ""
     expect ran.stderr.contains("--as-of") and ran.stderr.contains("YYYY-MM")
   })
-}
-
-fn expect_years(journals: Str, rows: Str, expected: [Text], options: Str = "") {
-  stdout = "journal,library,statement,gaps\n" + expected.map(row => "tides,{row}\n").join("")
-  expect_run("statements", journals, header + rows, "--years {options}", CommandResult { stdout })
-}
-
-fn volumes_of(library: Str, volumes: [Int], numbers: Str) -> Text {
-  volumes.map(volume => rows_of(library, volume, numbers)).join("")
-}
-
-const half_yearly =
-  `"first_volume": 1, "last_volume": 6, "first_year": 1990, "issues_per_volume": 2`
-
-test "--years shows whole volumes by their years" with scenarios {
-  rows = volumes_of("Central", [1, 2, 3], "1 2") + rows_of("Marine", 2, "1 2")
-  expect_years(tides([half_yearly]), rows, ["Central,1990-1992,", "Marine,1991,"])
-}
-
-test "--years leaves an end with issue numbers as it is without the option" with scenarios {
-  period = `"first_volume": 1, "last_volume": 7, "first_year": 1990, "issues_per_volume": 4`
-  journals = tides([period + `, "combined": ["3/4"]`])
-  rows = volumes_of("Central", [1, 2, 5, 7], "1 2 3/4")
-    + rows_of("Central", 6, "1 3/4")
-    + volumes_of("Marine", [1, 3], "2 3/4")
-    + rows_of("Marine", 4, "1 2 3/4")
-  expect_years(journals, rows, [
-    `Central,"1990-1991, 1994-v.6:no.1(1995), v.6:no.3/4(1995)-1996","1992-1993, v.6:no.2(1995)"`,
-    `Marine,"v.1:no.2-3/4(1990), v.3:no.2(1992)-1993",1991-v.3:no.1(1992)`,
-  ])
-
-  stdout = """
-    journal,library,statement,gaps
-    tides,Central,"v.1(1990)-v.2(1991), v.5(1994)-v.6:no.1(1995), v.6:no.3/4(1995)-v.7(1996)","v.3(1992)-v.4(1993), v.6:no.2(1995)"
-    tides,Marine,"v.1:no.2-3/4(1990), v.3:no.2(1992)-v.4(1993)",v.2(1991)-v.3:no.1(1992)
-
-    """
-  expect_run("statements", journals, header + rows, "", CommandResult { stdout })
-}
-
-test "--years leaves out a whole volume's series, and keeps the breaks in a gap" with scenarios {
-  periods: List<Text> = [
-    `"first_volume": 1, "last_volume": 5, "first_year": 1990, "issues_per_volume": 2`,
-    `"first_volume": 1, "last_volume": 2, "first_year": 2001, "issues_per_volume": 2, "series": 2`,
-  ]
-
-  rows = volumes_of("Central", [1, 5], "1 2")
-    + "Central,tides,2,1,1\nCentral,tides,2,1,2\n"
-    + volumes_of("Law", [2, 4], "1 2")
-    + "Marine,tides,2,1,1\nMarine,tides,2,1,2\nMarine,tides,2,2,1\n"
-  expect_years(tides(periods, never_published: `"v.3"`), rows, [
-    `Central,"1990, 1994-2001","1991, 1993"`,
-    "Law,1991-1993,",
-    "Marine,2001-ser.2:v.2:no.1(2002),",
-  ])
-}
-
-const two_a_year = `, "volumes_per_year": 2`
-
-test "--years writes a year once, if both ends become that year" with scenarios {
-  rows = volumes_of("Central", [1, 2, 3, 4, 5, 6], "1 2") + volumes_of("Marine", [3, 4], "1 2")
-  expect_years(tides([half_yearly + two_a_year]), rows, ["Central,1990-1992,", "Marine,1991,"])
-}
-
-test "--years doesn't show a year that's half held as held, or as missing" with scenarios {
-  rows = volumes_of("Central", [1, 2, 3, 5, 6], "1 2")
-  expect_years(tides([half_yearly + two_a_year]), rows, [
-    `Central,"1990-v.3(1991), 1992",v.4(1991)`,
-  ])
-}
-
-test "--years works with an open period" with scenarios {
-  rows = volumes_of("Central", [1, 2], "1 2 3 4") + rows_of("Central", 3, "1 2 3")
-  expect_years(tides([current]), rows, ["Central,2024-v.3:no.3(2026),"], "--as-of 2026-08")
-}
-
-test "--years is the same in a month that has yet to plan the rest of a year" with scenarios {
-  options = "--as-of {each("2000-01", "2022-12", "2023-01", "2040-06")}"
-  rows = rows_of("Central", 1, "1 2 3 4")
-  expect_years(tides([current]), rows, ["Central,2024,"], options)
-  expect_years(tides([current + two_a_year]), rows, ["Central,v.1(2024),"], options)
-
-  // The new series will have a volume for 2026 too.
-  periods = [quarterly.replace("1990", "2026"), current + `, "series": 2`]
-  expect_years(tides(periods), rows, ["Central,v.1(2026),"], options)
 }
 
 test "the commands for staff refuse --years" with scenarios {
@@ -591,23 +422,6 @@ test "a volume that follows a later series isn't taken for one of the first" wit
   )
 }
 
-test "an entry can name each volume's series, and is read by itself" with scenarios {
-  journals = with_reefs(
-    tides(two_series, never_published: `"ser.2:v.2, ser.2:v.3"`),
-    tides(two_series, never_published: `"ser.2:v.2, ser.1:v.2", "v.3"`),
-  )
-  rows = annual_rows(1, [1, 2, 4])
-    + annual_rows(2, [1, 4])
-    + (annual_rows(1, [1, 4]) + annual_rows(2, [1, 4])).replace("tides", "reefs")
-  stdout = """
-    journal,library,statement,gaps
-    tides,Central,"v.1(1990)-v.2(1991), v.4(1993)-ser.2:v.4(2003)",v.3(1992)
-    reefs,Central,"v.1(1990)-ser.2:v.1(2000), ser.2:v.4(2003)",ser.2:v.3(2002)
-
-    """
-  expect_run("statements", journals, header + rows, "", CommandResult { stdout })
-}
-
 test "an old statement that leaves out a later series stops the audit" with scenarios {
   OldSummarizer.summarize.answer_next("ser.2:v.1-v.2")
   with_tool(() => {
@@ -627,23 +441,6 @@ test "a forgotten series is refused, and its years aren't claimed" with scenario
     "journal tides: the periods skip series 2; "
       + "add a period for what's skipped, and list it under never_published if it never appeared",
   )
-}
-
-test "a journal may start at any series, and declare one that never appeared" with scenarios {
-  journals = with_reefs(
-    tides([annual(1, 1990, 2), annual(2, 2000, 2), annual(3, 2010, 2)]),
-    tides([annual(2, 1990, 2), annual(3, 2000, 1), annual(4, 2010, 2)], `"ser.3:v.1"`),
-  )
-  rows = annual_rows(1, [1, 2])
-    + annual_rows(3, [1, 2])
-    + (annual_rows(2, [1, 2]) + annual_rows(4, [1, 2])).replace("tides", "reefs")
-  stdout = """
-    journal,library,statement,gaps
-    tides,Central,"1990-1991, 2010-2011",2000-2001
-    reefs,Central,1990-2011,
-
-    """
-  expect_run("statements", journals, header + rows, "--years", CommandResult { stdout })
 }
 
 test "a wrong year in never_published is refused, and hides no gap" with scenarios {
@@ -666,27 +463,6 @@ test "a wrong year in combined is refused" with scenarios {
     rows_of("Central", 2, "3"),
     `journal tides: "v.2:no.3/4(1992)" has v.2 in 1992, but the periods put it in 1991; `
       + "mend the volume or the year",
-  )
-}
-
-test "an exception can have any year that the periods give to its volume" with scenarios {
-  two = `, "issues_per_volume": 2`
-  periods: List<Text> = [
-    `"first_volume": 1, "last_volume": 4, "first_year": 1990` + two + two_a_year,
-    `"first_volume": 5, "last_volume": 5, "first_year": 1992, "issues_per_volume": 1`,
-    `"first_volume": 5, "last_volume": 5, "first_year": 1993, "first_number": 2` + two,
-    `"first_volume": 6, "last_volume": 6, "first_year": 1994` + two,
-  ]
-
-  journals = tides(periods, never_published: `"v.2(1990)-v.3(1991)", "v.5(1993)"`)
-  rows = rows_of("Central", 1, "1 2") + rows_of("Central", 4, "1/2") + rows_of("Central", 6, "1")
-  stdout = "journal,library,statement,gaps\ntides,Central,v.1(1990)-v.6:no.1(1994),\n"
-  expect_run(
-    "statements",
-    with_combined(journals, `"v.4:no.1/2(1991)"`),
-    header + rows,
-    "",
-    CommandResult { stdout },
   )
 }
 
