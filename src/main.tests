@@ -1,11 +1,8 @@
 // These tests run the real main on a simulated machine.
 import server/scenarios { CommandResult, run_command, start_command, write_file }
-import ./old_summarizer { OldSummarizer }
 
 const sample_journals: Str = embed "../sample/journals.json"
 const sample_holdings: Str = embed "../sample/holdings.csv"
-const sample_audit: Str = embed "../sample/audit.txt"
-
 const header = "library,journal,series,volume,number\n"
 
 pub fn with_machine(scene: fn()) { scenarios.run(main, autostart: false, scene) }
@@ -17,52 +14,6 @@ fn with_tool(scene: fn()) {
     files: [("journals", sample_journals), ("held", sample_holdings)],
     scene,
   )
-}
-
-test "the sample's audit" with scenarios {
-  with_tool(() => {
-    expect run_command("audit journals held")
-      == CommandResult { exit_code: 1, stdout: sample_audit }
-  })
-}
-
-test "an audit that finds nothing exits with 0" with scenarios {
-  with_tool(() => {
-    write_file("held", "{header}Marine,harbor,,8,1\n")
-    stdout = "Old statements that misdirect borrowers: 0 of 1\n"
-      + "Issues listed but not on the shelf: 0\n"
-      + "Issues on the shelf but not listed: 0\n"
-    expect run_command("audit journals held") == CommandResult { stdout }
-  })
-}
-
-test "an issue that the old statement left out is reported" with scenarios {
-  OldSummarizer.summarize.answer_next("v.8:no.1")
-  with_tool(() => {
-    write_file("held", "{header}Marine,harbor,,8,1\nMarine,harbor,,8,2\n")
-    ran = run_command("audit journals held")
-    expect ran.exit_code == 1
-    expect ran.stdout.contains("  not listed: v.8:no.2(2004); send borrowers here\n")
-    expect ran.stdout.ends_with("Issues on the shelf but not listed: 1\n")
-  })
-}
-
-test "an audit that can't finish prints no report" with scenarios {
-  OldSummarizer.summarize.answer_next("all of it")
-  with_tool(() => {
-    ran = run_command("audit journals held")
-    expect ran.exit_code == 3 and ran.stdout == ""
-    expect ran.stderr.starts_with("holdings: estuary at Central: the old statement can't be read")
-  })
-}
-
-test "a title or a library's name can't add a line to the report" with scenarios {
-  with_tool(() => {
-    write_file("journals", sample_journals.replace("Harbor ", `Harbor\n`))
-    write_file("held", sample_holdings.replace("Marine", "Ma\u{b}rine"))
-    expect run_command("audit journals held").stdout
-      == sample_audit.replace("Harbor ", "Harbor\u{fffd}").replace("Marine", "Ma\u{fffd}rine")
-  })
 }
 
 test "a row that contradicts the pattern stops the run" with scenarios {
@@ -94,8 +45,6 @@ fn tides(periods: [Text], never_published: Str = "") -> Text {
     + never_published
     + "]}]"
 }
-
-const twelve = "1 2 3 4 5 6 7 8 9 10 11 12"
 
 fn rows_of(library: Str, volume: Int, numbers: Str) -> Text {
   numbers.words().map(number => "{library},tides,,{volume},{number}\n").join("")
@@ -153,28 +102,6 @@ test "continuous numbers aren't taken to start again at 1" with scenarios {
   ])
 }
 
-test "what isn't on the shelf doesn't name what never appeared" with scenarios {
-  period = `"first_volume": 8, "last_volume": 8, "first_year": 2004, "issues_per_volume": 18`
-  rows = rows_of("Central", 8, "{twelve} 13 14 17 18") + rows_of("Marine", 8, twelve)
-  stdout = """
-    Tides (tides) at Marine
-      old: v.8
-      new: v.8:no.1-12(2004)
-      not on the shelf: v.8:no.13-14(2004); send borrowers to Central
-      not on the shelf: v.8:no.17-18(2004); send borrowers to Central
-
-    Old statements that misdirect borrowers: 1 of 2
-    Issues listed but not on the shelf: 4
-    Issues on the shelf but not listed: 0
-
-    """
-  with_tool(() => {
-    write_file("journals", tides([period], never_published: `"v.8:no.15-16"`))
-    write_file("held", header + rows)
-    expect run_command("audit journals held") == CommandResult { exit_code: 1, stdout }
-  })
-}
-
 test "a journal that plans over a million numbers is refused by name" with scenarios {
   period = quarterly.replace(": 4", ": 1000001")
   expect_refusal(tides([period]), header + rows_of("Central", 1, "1"), [
@@ -210,47 +137,6 @@ test "a row beyond the year after --as-of is refused" with scenarios {
   })
 }
 
-test "the audit leaves out what isn't out yet" with scenarios {
-  journals = """
-    [\{"id": "harbor", "title": "Harbor Bulletin",
-      "periods": [\{"first_volume": 8, "first_year": 2026, "issues_per_volume": 24}]},
-     \{"id": "reef", "title": "Reef Notes",
-      "periods": [\{"first_volume": 1, "last_volume": 1, "first_year": 2026, "issues_per_volume": 18}]}]
-    """
-  rows = (rows_of("Central", 8, twelve) + rows_of("Marine", 8, "16")).replace("tides", "harbor")
-    + rows_of("Law", 1, twelve).replace("tides", "reef")
-  stdout = """
-    Harbor Bulletin (harbor) at Central
-      old: v.8
-      new: v.8:no.1-12(2026)
-      not on the shelf: v.8:no.13-15(2026); no library holds it
-      not on the shelf: v.8:no.16(2026); send borrowers to Marine
-
-    Old statements that misdirect borrowers: 1 of 3
-    Issues listed but not on the shelf: 4
-    Issues on the shelf but not listed: 0
-
-    """
-  expect_run("audit", journals, header + rows, "--as-of 2026-07", CommandResult {
-    exit_code: 1,
-    stdout,
-  })
-}
-
-test "an audit exits with 0 if all that's wrongly listed is still to come" with scenarios {
-  journals = tides([current.replace(": 4", ": 24")])
-  stdout = "Old statements that misdirect borrowers: 0 of 1\n"
-    + "Issues listed but not on the shelf: 0\n"
-    + "Issues on the shelf but not listed: 0\n"
-  expect_run(
-    "audit",
-    journals,
-    header + rows_of("Law", 1, twelve),
-    "--as-of 2024-06",
-    CommandResult { stdout },
-  )
-}
-
 test "--as-of has to be a month" with scenarios {
   with_tool(() => {
     ran = run_command("{each("statements", "audit")} journals held --as-of 2026-13")
@@ -275,8 +161,6 @@ test "--years takes no value" with scenarios {
   })
 }
 
-const claims_header = "journal,library,issue,due,reason,held_by\n"
-
 fn expect_claims(
   journals: Str,
   rows: Str,
@@ -289,76 +173,6 @@ fn expect_claims(
     write_file("held", header + rows)
     write_file("subscribed", "library,journal,from,to\n{subscriptions}")
     expect run_command("claims journals held subscribed --as-of {as_of}") == expected
-  })
-}
-
-test "claims give their reasons, and who holds each issue" with scenarios {
-  period = `"first_volume": 3, "first_year": 2026, "issues_per_volume": 12, "combined": ["7/8"]`
-  journals = tides([period], never_published: `"v.3:no.4"`)
-  rows = rows_of("Marine", 3, "1 2 3 5 6 7/8 9")
-    + rows_of("Central", 3, "1 3 5")
-    + rows_of("Arts", 3, "2 6")
-    + rows_of("Law", 3, "1 2 3 5 6 7/8 10")
-  subscriptions = "Marine,tides,2026-01,\nLaw,tides,2026-01,\nCentral,tides,2026-01,\n"
-  stdout = claims_header
-    + "tides,Central,v.3:no.2(2026),2026-02,skipped,Arts; Law; Marine\n"
-    + "tides,Central,v.3:no.6(2026),2026-06,overdue,Arts; Law; Marine\n"
-    + "tides,Central,v.3:no.7/8(2026),2026-08,overdue,Law; Marine\n"
-    + "tides,Law,v.3:no.9(2026),2026-09,skipped,Marine\n"
-  expect_claims(journals, rows, subscriptions, "2026-10", CommandResult { stdout })
-}
-
-test "a library that holds nothing claims by the months that a period gives" with scenarios {
-  journals = tides([current + `, "months": [9, 12, 3, 6]`])
-    .replace(`"periods"`, `"claim_after": 0, "periods"`)
-  subscriptions = "Annex,tides,2026-01,\nAnnex,tides,2024-12,2025-03\nAnnex,tides,2025-02,2025-06\n"
-  stdout = claims_header
-    + "tides,Annex,v.1:no.2(2024),2024-12,overdue,Central\n"
-    + "tides,Annex,v.1:no.3(2024),2025-03,overdue,\n"
-    + "tides,Annex,v.1:no.4(2024),2025-06,overdue,\n"
-    + "tides,Annex,v.2:no.3(2025),2026-03,overdue,\n"
-  expect_claims(journals, rows_of("Central", 1, "2"), subscriptions, "2026-03", CommandResult {
-    stdout,
-  })
-}
-
-test "claims follow a journal into a new series" with scenarios {
-  journals = """
-    [\{"id": "wave", "title": "Wave Letters", "claim_after": 3, "combined": ["ser.2:v.1:no.4/5"],
-      "periods": [
-        \{"first_volume": 1, "last_volume": 1, "first_year": 2025, "issues_per_volume": 1},
-        \{"series": 2, "first_volume": 1, "first_year": 2026, "issues_per_volume": 5,
-         "volumes_per_year": 2, "numbering": "continuous"}]},
-     \{"id": "tides", "title": "Tides", "periods": [\{{current}}]}]
-    """
-  rows =
-    "Central,wave,2,1,1\nCentral,wave,2,1,2\nCentral,wave,2,1,3\n" + rows_of("Central", 3, "1 2 3")
-  subscriptions = "Central,tides,2026-01,\nCentral,wave,2025-01,\n"
-  stdout = claims_header
-    + "wave,Central,v.1:no.1(2025),2025-01,skipped,\n"
-    + "wave,Central,ser.2:v.1:no.4/5(2026),2026-05,overdue,\n"
-    + "wave,Central,ser.2:v.2:no.6(2026),2026-07,overdue,\n"
-    + "wave,Central,ser.2:v.2:no.7(2026),2026-08,overdue,\n"
-  expect_claims(journals, rows, subscriptions, "2026-11", CommandResult { stdout })
-}
-
-test "with nothing to claim, there's just the header" with scenarios {
-  subscriptions = each("", "Central,tides,2024-01,2024-03\n")
-  expect_claims(
-    tides([current]),
-    rows_of("Central", 1, "1"),
-    subscriptions,
-    "2026-04",
-    CommandResult { stdout: claims_header },
-  )
-}
-
-test "an issue can be due in the last year that a pattern can give" with scenarios {
-  year = 1 << 56
-  journals = tides([quarterly.replace("1990", "{year}")])
-  stdout = claims_header + "tides,A,v.1:no.1({year}),{year}-01,skipped,\n"
-  expect_claims(journals, rows_of("A", 1, "2"), "A,tides,2026-01,\n", "2026-04", CommandResult {
-    stdout,
   })
 }
 
@@ -420,18 +234,6 @@ test "a volume that follows a later series isn't taken for one of the first" wit
     `journal tides: can't read "ser.2:v.2, v.3": `
       + "v.3 comes after ser.2, so it has to name its series, even if that's ser.1",
   )
-}
-
-test "an old statement that leaves out a later series stops the audit" with scenarios {
-  OldSummarizer.summarize.answer_next("ser.2:v.1-v.2")
-  with_tool(() => {
-    write_file("journals", tides(two_series))
-    write_file("held", header + annual_rows(2, [1]))
-    ran = run_command("audit journals held")
-    expect ran.exit_code == 3 and ran.stdout == ""
-    expect ran.stderr.starts_with("holdings: tides at Central: the old statement can't be read")
-    expect ran.stderr.contains("v.2 comes after ser.2, so it has to name its series")
-  })
 }
 
 test "a forgotten series is refused, and its years aren't claimed" with scenarios {

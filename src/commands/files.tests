@@ -43,8 +43,6 @@ pub fn annual(series: Int, volumes: Int, year: Int) -> Period {
   Period { ..Period(1, volumes, year, issues: 1), series }
 }
 
-pub const twelve = "1 2 3 4 5 6 7 8 9 10 11 12"
-
 // Returns a library's rows for these numbers of each volume.
 pub fn rows(
   library: Str,
