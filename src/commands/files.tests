@@ -105,3 +105,22 @@ pub fn statements(lines: [Text]) -> CommandResult {
     stdout: "journal,library,statement,gaps\n" + lines.map(line => "{line}\n").join(""),
   }
 }
+
+// How any command ends when it finds these problems in its input.
+pub fn refused(problems: [Text]) -> CommandResult {
+  CommandResult { exit_code: 2, stderr: problems.map(problem => "holdings: {problem}\n").join("") }
+}
+
+pub const commands_with_no_month: List<Text> = [
+  "statements journals held",
+  "statements --years journals held",
+  "audit journals held",
+]
+
+// Every command refuses the files in the same words.
+pub fn Files.expect_refusal(self, problems: [Text]) {
+  for command in commands_with_no_month { expect @run(command) == refused(problems) }
+  expect @run("claims journals held subscribed --as-of 2026-04") == refused(problems)
+}
+
+pub const not_utf8 = "it isn't UTF-8 text; save the file as UTF-8"
