@@ -24,6 +24,48 @@ test "an audit that finds nothing exits with 0" with scenarios {
   expect Files { ..sample, held }.run(command) == no_findings(1)
 }
 
+test "an old statement isn't wrong if it lists the same published issues" with scenarios {
+  tides = Journal {
+    periods: [Period(1, 2, year: 1990, issues: 12)],
+    never_published: ["v.1:no.11"],
+  }
+
+  reefs = Journal { id: "reefs", title: "Reefs", periods: [Period(1, 2, year: 1990, issues: 4)] }
+  held = rows("Central", [1], "1 2 3 4 5 6 7 8 9 10 12")
+    + rows("Marine", [2], "1 5")
+    + rows("Law", [1, 2], "1 2 3 4", journal: "reefs")
+  expect Files([tides, reefs], held).run(command) == no_findings(3)
+}
+
+test "a finding names every holder, and a combined issue counts once" with scenarios {
+  tides = Journal {
+    periods: [Period { ..Period(1, 1, year: 1990, issues: 12), combined: ["7/8"] }],
+  }
+
+  held = rows("Marine", [1], "6 9")
+    + rows("Law", [1], "1 2")
+    + rows("Central", [1], "2 3")
+    + rows("Arts", [1], "1 4")
+  stdout = """
+    Tides (tides) at Arts
+      old: v.1:no.1-4
+      new: v.1:no.1(1990), v.1:no.4(1990)
+      not on the shelf: v.1:no.2(1990); send borrowers to Central or Law
+      not on the shelf: v.1:no.3(1990); send borrowers to Central
+
+    Tides (tides) at Marine
+      old: v.1:no.6-9
+      new: v.1:no.6(1990), v.1:no.9(1990)
+      not on the shelf: v.1:no.7/8(1990); no library holds it
+
+    Old statements that misdirect borrowers: 2 of 4
+    Issues listed but not on the shelf: 3
+    Issues on the shelf but not listed: 0
+
+    """
+  expect Files([tides], held).run(command) == CommandResult { exit_code: 1, stdout }
+}
+
 test "an issue that the old statement left out is reported" with scenarios {
   OldSummarizer.summarize.answer_next("v.8:no.1")
   held = holdings_header + rows("Marine", [8], "1 2", journal: "harbor")

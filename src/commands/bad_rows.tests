@@ -65,6 +65,21 @@ test "a subscriber's spelling is compared with the holdings, even if those have 
     == refused(problems)
 }
 
+test "claims lists the bad rows of both files" with scenarios {
+  subscribed = "Central,tides,1990-01,\nMarine,tides,1990-06,1990-05\n"
+  expect Files([tides], rows("Central", [9], "1"), subscribed).run("{claims} --as-of 1991-01")
+    == refused([
+      "held: line 2: v.9:no.1 isn't a published issue of tides",
+      "subscribed: line 3: to is 1990-05, which is before from",
+    ])
+}
+
+test "a file that can't be opened hides the other's bad rows" with scenarios {
+  input = Files([tides], rows("Central", [9], "1"), "Marine,tides,1990-06,1990-05\n")
+  expect input.run("claims journals {each("held x", "x subscribed")} --as-of 1991-01")
+    == refused(["x: no such file or folder"])
+}
+
 test "a line that isn't UTF-8 is listed, and doesn't hide the other file's bad rows"
     with scenarios {
   input = Files([tides], rows("Central", [9], "1"), "Biblioth§que,tides,1990-01,\n")

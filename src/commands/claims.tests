@@ -82,3 +82,34 @@ test "an issue can be due in the last year that a pattern can give" with scenari
   expect Files([tides], rows("A", [1], "2"), "A,tides,2026-01,\n").run("{command} --as-of 2026-04")
     == claims(["tides,A,v.1:no.1({year}),{year}-01,skipped,"])
 }
+
+test "names are in order of character code, and are written as they are" with scenarios {
+  tides = Journal { periods: [Period(1, 1, year: 2026, issues: 4)] }
+  holders = ["École", "annex", "Zoology", "Law; Annex", "Branch 2", "Branch 10", "=1+1"]
+  held = holders.map(library => rows(library, [1], "1")).join("") + rows(`"Arts, Main"`, [1], "2")
+  subscribed = "\"Arts, Main\",tides,2026-01,\n"
+  expect Files([tides], held, subscribed).run("{command} --as-of 2026-04") == claims([
+    `tides,"Arts, Main",v.1:no.1(2026),2026-01,skipped,`
+      + "=1+1; Branch 10; Branch 2; Law; Annex; Zoology; annex; École",
+  ])
+}
+
+test "an issue is claimed by the month of its last part, or early if it's skipped" with scenarios {
+  tides = Journal {
+    periods: [
+      Period(1, 1, year: 1990, issues: 4),
+      Period { ..Period(1, 1, year: 1991, issues: 4), first_number: 5 },
+    ],
+    combined: ["v.1:no.4/5"],
+  }
+
+  reefs = Journal { id: "reefs", title: "Reefs", periods: [Period(1, none, year: 2000, issues: 4)] }
+  held = rows("Central", [1], "1") + rows("Marine", [1], "3", journal: "reefs")
+  subscribed = "Marine,reefs,2000-01,\nCentral,tides,1991-01,1991-04\n"
+  expect Files([tides, reefs], held, subscribed).run("{command} --as-of 2000-01") == claims([
+    "tides,Central,v.1:no.4/5(1990),1991-01,overdue,",
+    "tides,Central,v.1:no.6(1991),1991-04,overdue,",
+    "reefs,Marine,v.1:no.1(2000),2000-01,skipped,",
+    "reefs,Marine,v.1:no.2(2000),2000-04,skipped,",
+  ])
+}

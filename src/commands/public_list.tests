@@ -113,3 +113,25 @@ test "--years is the same in a month that has yet to plan the rest of a year" wi
 
   expect Files([overlapping], held).run(in_month) == statements(["tides,Central,v.1(2026),"])
 }
+
+test "--years can shorten just one end of a volume that spans two years" with scenarios {
+  tides = Journal { periods: [two_volumes_a_year] }
+  reefs = Journal {
+    id: "reefs",
+    title: "Reefs",
+    periods: [
+      Period(5, 5, year: 1994, issues: 1),
+      Period { ..Period(5, 5, year: 1995, issues: 1), first_number: 2 },
+      Period(6, 6, year: 1995, issues: 1),
+    ],
+  }
+
+  held = rows("Central", [1, 2, 3, 5, 6], "1 2")
+    + rows("Marine", [3], "1 2")
+    + rows("Central", [5], "1 2", journal: "reefs")
+  expect Files([tides, reefs], held).run(command) == statements([
+    `tides,Central,"1990-v.3(1991), 1992",v.4(1991)`,
+    "tides,Marine,v.3(1991),",
+    "reefs,Central,1994-v.5(1995),",
+  ])
+}

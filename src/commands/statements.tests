@@ -105,3 +105,32 @@ test "the largest numbers that a pattern can give are written and read back" wit
   expect Files([Journal { periods: [period] }], held).run(command)
     == statements(["tides,A,\"{issues[0]}, {issues[2]}\",{issues[1]}"])
 }
+
+test "a file is read as a spreadsheet might save it" with scenarios {
+  tides = Journal { periods: [Period { ..Period(1, 2, year: 1990, issues: 4), combined: ["2/3"] }] }
+  held = """
+    \u{feff}number,note,volume,series,journal,library,note
+    4,,1,,tides,Central,
+
+    3,torn,1,1, tides , Central ,bound
+    1,,1,,tides,Central,
+    1,second copy,1,,tides,Central,
+    2,,2,,tides,Central,
+    """
+  expect Files { ..Files([tides]), held: held.replace("\n", "\r\n") }.run(command)
+    == statements([`tides,Central,"v.1(1990), v.2:no.2/3(1991)",v.2:no.1(1991)`])
+}
+
+test "a gap runs across a jump in the numbers, unless the jump is declared" with scenarios {
+  low = Period(1, 1, year: 1990, issues: 4)
+  jump = Period { ..low, issues_per_volume: 96, first_number: 5 }
+  high = Period { ..low, first_number: 101 }
+  tides = Journal { periods: [low, high] }
+  reefs = Journal { id: "reefs", periods: [low, jump, high], never_published: ["v.1:no.5-100"] }
+  held = rows("Central", [1], "1 2 3 102 103 104")
+    + rows("Central", [1], "1 2 3 102 103 104", journal: "reefs")
+  expect Files([tides, reefs], held).run(command) == statements([
+    `tides,Central,"v.1:no.1-3(1990), v.1:no.102-104(1990)",v.1:no.4-101(1990)`,
+    `reefs,Central,"v.1:no.1-3(1990), v.1:no.102-104(1990)","v.1:no.4(1990), v.1:no.101(1990)"`,
+  ])
+}
