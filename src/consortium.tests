@@ -119,6 +119,24 @@ test "a quote in the header has to close on its line too" {
   expect problems(file) == ["line {blank.count("\n") + 1}: a quote isn't closed on this line"]
 }
 
+test "a malformed header is all that's reported, for its first fault" {
+  (note, kind) =
+    each((`a"b`, csv.ErrorKind.bare_quote), ("a\"b\rc", :bare_quote), ("a\rb", :bare_cr))
+  expect problems("\n{header.trim()},{note}\nEast,tides,,1,6,\n") == ["line 2: {kind.message()}"]
+}
+
+test "a header's columns can be read past a quoted line break, so the bad rows are listed too" {
+  expect problems("{header.trim()},\"a\rb\"\nEast,tides,,1,6,\n") == [
+    "line 1: {csv.ErrorKind.bare_cr.message()}",
+    "line 2: v.1:no.6 isn't a published issue of tides",
+  ]
+}
+
+test "a row's open quote is reported before a line break, and that before a stray quote" {
+  expect problems("{header}\"Ea\rst,tides,,1,1\nEa\"s\rt,tides,,1,1\n")
+    == ["line 2: a quote isn't closed on this line", "line 3: {csv.ErrorKind.bare_cr.message()}"]
+}
+
 test "a quoted name is kept exactly" {
   expect shelves("{header}\"East, Far\",tides,,1,1\r\n")[0].library == "East, Far"
 }

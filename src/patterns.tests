@@ -160,6 +160,13 @@ test "a year is accepted just if the periods give it to its volume, wherever it'
   }
 }
 
+test "the entries are checked in order, and their years last" {
+  expect with_double_issues(["v.3:no.1/2", "?"], ["?"]) fails :not_planned("v.3:no.1/2")
+  expect with_double_issues(["v.1:no.1/3(1066)"], ["v.1(1066)", "?"]) fails :unreadable("?", _)
+  expect with_double_issues(["v.1:no.1/3(1066)"], ["v.1(1066)"]) fails :wrong_year(entry, _, _, _)
+    and entry == "v.1:no.1/3(1066)"
+}
+
 fn due_months(declared: Pattern) -> Text {
   declared.published().issues.map(issue => "{issue.due}").join(" ")
 }
