@@ -1,4 +1,5 @@
-import ./consortium { BadInput, Consortium }
+import ./bad_input { BadInput }
+import ./consortium { Consortium }
 
 // Lists one library's claims for the first volume of a monthly of 1990, whose no.4 never appeared.
 // Each term is the two last cells of a subscription. Another library holds no.12.

@@ -1,14 +1,16 @@
 // Reads the inputs: the journals' patterns, and each library's shelves and subscriptions.
-part subscriptions
+part rows, subscriptions
 
 import csv
 import json
+import ./bad_input { BadInput, not_utf8, on_line }
+import ./csv_file { BadRow }
 import ./issues { Issue, Published, Volume, first_series }
 import ./months { Month }
 import ./notation
 import ./patterns { Count, Name, Pattern, Wait }
 import ./ranges { Endpoint, Range }
-import ./spellings { Respelled, Spellings }
+import ./spellings { File, Spellings }
 import ./terms { Term }
 
 // `held` says for each published issue whether the library has it.
@@ -98,9 +100,6 @@ pub spec fn Consortium.has_one_spelling_each(self) -> Bool {
     and @subscriptions.all(row => @libraries.has(row.library))
 }
 
-// Every mistake that was found in a file, so that they can all be mended at once.
-pub data BadInput { problems: List<Text> }
-
 pub fn Consortium.from_patterns(patterns_json: [u8], as_of: Month? = none) -> Consortium {
   claim if succeeds { result.rows.is_empty() and result.subscriptions.is_empty() }
   claim if succeeds { result.has_one_spelling_each() }
@@ -124,7 +123,7 @@ pub fn Consortium.from_patterns(patterns_json: [u8], as_of: Month? = none) -> Co
 
   if patterns_json.find_invalid_utf8() is some(at) {
     line = 1 + patterns_json[..at].count(byte => byte == '\n')
-    fail BadInput { problems: [syntax_problem(line, :invalid_utf8)] }
+    fail BadInput { problems: [on_line(line, not_utf8)] }
   }
 
   declared = json.decode_strict<List<Pattern>>(patterns_json) catch e {
@@ -199,145 +198,15 @@ spec fn Row.names(self, issue: Issue) -> Bool {
     and numbers.last <= issue.numbers.last
 }
 
-data BadRow { reason: Text }
-
-fn no_pattern(journal: Str) -> BadRow { BadRow { reason: "journal \"{journal}\" has no pattern" } }
-
 pub fn Consortium.add_holdings(edit self, holdings_csv: [u8]) {
   proved require @has_one_spelling_each()
 
-  // No row is passed over: each line goes to the reader, and each row is shelved as it was read.
-  spec lines = holdings_csv.split('\n').remaining()
-  claim if succeeds { csv.LineReader.add_line.calls.size == lines.size }
-  claim before csv.LineReader.add_line(_, given) {
-    lines.get(csv.LineReader.add_line.calls.size) is some(line) and given == line + "\n".bytes
-  }
-
-  // No row runs on to the next line: each is ended before another line is read.
-  claim before csv.LineReader.add_line(_, _) {
-    csv.LineReader.end.calls.size == csv.LineReader.add_line.calls.size
-  }
-
-  claim if succeeds { csv.LineReader.end.calls.size == lines.size }
-  claim if succeeds { csv.LineReader.add_line never returned :invalid(_) }
-  claim if succeeds { csv.LineReader.end never returned :invalid(_) }
-  claim if succeeds {
-    csv.LineReader.add_line.calls.count(call => call.result is :row)
-      == csv.LineReader.decode<Row>.calls.size
-  }
-
-  claim if succeeds { csv.LineReader.decode<Row> never failed }
-  claim if succeeds {
-    every csv.LineReader.decode<Row> returned row { @rows.has(row) }
-  }
-
-  claim every row in @rows {
-    (old @rows).has(row) or csv.LineReader.decode<Row> returned row
-  }
-
-  // No library is split in two by its capitals or white space.
-  claim if succeeds {
-    every csv.LineReader.decode<Row> returned one {
-      every csv.LineReader.decode<Row> returned other {
-        one.library == other.library or spellings.key(one.library) != spellings.key(other.library)
-      }
-    }
-  }
-
+  claim if succeeds { Consortium.add_rows(_, :holdings, holdings_csv) returned _ }
   claim if succeeds { @has_one_spelling_each() }
+  claim if fails BadInput(input) { not input.problems.is_empty() }
 
-  check_header(holdings_csv, csv.column_names<Row>())
-
-  var rows = row_reader(), problems = List<Text>()
-  for line in holdings_csv.split('\n') {
-    invariant _rest.remaining() == lines[csv.LineReader.add_line.calls.size..]
-    invariant not problems.is_empty() or csv.LineReader.add_line never returned :invalid(_)
-    invariant not problems.is_empty() or csv.LineReader.end never returned :invalid(_)
-    invariant not problems.is_empty() or csv.LineReader.decode<Row> never failed
-    invariant not problems.is_empty() or every csv.LineReader.decode<Row> returned row {
-      @rows.has(row) and @libraries.has(row.library)
-    }
-
-    invariant not problems.is_empty() or @has_one_spelling_each()
-
-    match read_line(edit rows, line) {
-      :need_input => {}
-      :invalid(kind) => problems.push(syntax_problem(rows.line, kind))
-      :row => {
-        row = rows.decode<Row>(csv.RecordOptions { trim_cells: true })
-        @libraries.add(row.library, :holdings, rows.line)
-        @shelve(row)
-      } catch e {
-        problems.push(match e {
-          csv.RecordError(cell) => "line {rows.line}: {cell.column} {cell.message}"
-          Respelled(library) => "line {rows.line}: {library.message()}"
-          BadRow(row) => "line {rows.line}: {row.reason}"
-        })
-      }
-    }
-  }
-
-  if not problems.is_empty() { fail BadInput { problems } }
-}
-
-// Unlike a csv.Reader, this one carries on after a malformed line.
-fn row_reader() -> csv.LineReader {
-  csv.named_line_reader_with(csv.Options {
-    header_rules: csv.HeaderRules { duplicate_names: :first },
-    max_row_bytes: Size.max_items(),
-  })
-}
-
-// A row is one line. CSV lets a quoted cell have line breaks, but then two stray quotes would
-// swallow the rows between them.
-fn read_line(edit rows: csv.LineReader, line: [u8]) -> csv.LineResult {
-  outcome = rows.add_line(concat([line, "\n"]))
-  ending = rows.end()
-  text = line.utf8() else return :invalid(:invalid_utf8)
-  if ending is :invalid(kind) { return :invalid(kind) }
-  if text.trim_suffix("\r").has('\r') { return :invalid(:bare_cr) }
-  outcome
-}
-
-// Each column that's read has to be there just once. The others may have any names.
-fn check_header(file: [u8], columns: [Text]) {
-  header = header_of(file)
-  var problems = List<Text>()
-  for column in columns {
-    match header.count(name => name.trim() == column) {
-      0 => problems.push("the header has no column \"{column}\"")
-      1 => {}
-      else => problems.push("the header has more than one column \"{column}\"")
-    }
-  }
-
-  if not problems.is_empty() { fail BadInput { problems } }
-}
-
-// Returns the cells of the first line that isn't blank.
-fn header_of(file: [u8]) -> List<Text> {
-  var line_number = 0
-  for line in file.split('\n') {
-    line_number += 1
-    text = line.utf8() else fail BadInput { problems: [syntax_problem(line_number, :invalid_utf8)] }
-    rows = csv.rows("{text}\n", ',') catch e {
-      fail BadInput { problems: [syntax_problem(line_number, e.kind)] }
-    }
-
-    if rows is [header] { return header }
-  }
-
-  []
-}
-
-fn syntax_problem(line: Int, kind: csv.ErrorKind) -> Text {
-  reason = match kind {
-    :unclosed_quote => "a quote isn't closed on this line"
-    :invalid_utf8 => "it isn't UTF-8 text; save the file as UTF-8"
-    else => "{kind.message()}"
-  }
-
-  "line {line}: {reason}"
+  csv_file.check_header(holdings_csv, csv.column_names<Row>())
+  @add_rows(:holdings, holdings_csv)
 }
 
 fn Consortium.shelve(edit self, row: Row) {

@@ -120,8 +120,8 @@ test "a quote in the header has to close on its line too" {
 }
 
 test "a malformed header is all that's reported, for its first fault" {
-  (note, kind) =
-    each((`a"b`, csv.ErrorKind.bare_quote), ("a\"b\rc", :bare_quote), ("a\rb", :bare_cr))
+  (first, kind) = each((`a"b`, csv.ErrorKind.bare_quote), ("a\rb", :bare_cr))
+  note = first + each("", "\rc", `,"open`)
   expect problems("\n{header.trim()},{note}\nEast,tides,,1,6,\n") == ["line 2: {kind.message()}"]
 }
 

@@ -6,7 +6,8 @@ import io
 import system
 import ./catalog
 import ./claim_list
-import ./consortium { BadInput, Consortium }
+import ./bad_input { BadInput }
+import ./consortium { Consortium }
 import ./months { Month }
 import ./report { Report }
 
@@ -73,6 +74,8 @@ fn refusal(file: cli.File, input: BadInput) -> Failure {
 }
 
 fn load_patterns(file: cli.File, as_of: Month?) -> Consortium {
+  claim if succeeds { result.has_one_spelling_each() }
+
   Consortium.from_patterns(read_bytes(file), as_of) catch BadInput(input) {
     fail refusal(file, input)
   }

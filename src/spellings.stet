@@ -1,6 +1,7 @@
 // There's no list of the libraries, so a slip in a name would make a second library. This finds the
 // slips in capitals and white space.
 import unicode
+import ./csv_file { BadRow }
 
 pub type File = holdings | subscriptions
 
@@ -10,8 +11,6 @@ data Spelling { name: Text, file: File, line: Int }
 pub type Spellings { seen: Set<Text>, first_by_key: Map<Text, Spelling> }
 
 pub fn Spellings.new() -> Spellings { Spellings { seen: Set(), first_by_key: Map() } }
-
-pub type Respelled { again: Spelling, first: Spelling }
 
 // Names have the same key if they differ only in capitals or white space.
 pub fn key(name: Str) -> Text {
@@ -42,11 +41,12 @@ pub fn Spellings.add(edit self, name: Str, file: File, line: Int) {
   @seen.add(name)
   spelling = Spelling { name, file, line }
   first = @first_by_key.get_or_insert(key(name), spelling)
-  if first.name != name { fail Respelled { again: spelling, first } }
+  if first.name != name { fail respelled(spelling, first) }
 }
 
-pub fn Respelled.message(self) -> Text {
-  file = if @first.file == @again.file { "" } else { " of the {@first.file.name}" }
-  "library \"{@again.name}\" is spelled \"{@first.name}\" on line {@first.line}{file}; "
+fn respelled(again: Spelling, first: Spelling) -> BadRow {
+  file = if first.file == again.file { "" } else { " of the {first.file.name}" }
+  reason = "library \"{again.name}\" is spelled \"{first.name}\" on line {first.line}{file}; "
     + "make the capitals and the white space the same"
+  BadRow { reason }
 }

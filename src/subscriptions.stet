@@ -15,60 +15,15 @@ pub spec fn Journal.is_subscribed(self, library: Str, month: Month) -> Bool {
 }
 
 pub fn Consortium.add_subscriptions(edit self, subscriptions_csv: [u8]) {
-  // No row is passed over: each line goes to the reader, and each row is kept as it was read.
-  spec lines = subscriptions_csv.split('\n').remaining()
-  claim if succeeds { read_line.calls.size == lines.size }
-  claim before read_line(_, line) { lines.get(read_line.calls.size) == line }
-  claim if succeeds { read_line never returned :invalid(_) }
   claim if succeeds {
-    read_line.calls.count(call => call.result is :row)
-      == csv.LineReader.decode<Subscription>.calls.size
+    Consortium.add_rows(_, :subscriptions, subscriptions_csv) returned _
   }
 
-  claim if succeeds { csv.LineReader.decode<Subscription> never failed }
-  claim if succeeds {
-    every csv.LineReader.decode<Subscription> returned row { @subscriptions.has(row) }
-  }
-
-  claim every row in @subscriptions {
-    (old @subscriptions).has(row) or csv.LineReader.decode<Subscription> returned row
-  }
-
-  claim @rows == old @rows
   claim if succeeds and (old self).has_one_spelling_each() { @has_one_spelling_each() }
+  claim if fails BadInput(input) { not input.problems.is_empty() }
 
-  check_header(subscriptions_csv, csv.column_names<Subscription>())
-
-  var rows = row_reader(), problems = List<Text>()
-  for line in subscriptions_csv.split('\n') {
-    invariant _rest.remaining() == lines[read_line.calls.size..]
-    invariant not problems.is_empty() or read_line never returned :invalid(_)
-    invariant not problems.is_empty() or csv.LineReader.decode<Subscription> never failed
-    invariant not problems.is_empty()
-      or every csv.LineReader.decode<Subscription> returned row { @subscriptions.has(row) }
-
-    invariant if problems.is_empty() and (old self).has_one_spelling_each() {
-      @has_one_spelling_each()
-    }
-
-    match read_line(edit rows, line) {
-      :need_input => {}
-      :invalid(kind) => problems.push(syntax_problem(rows.line, kind))
-      :row => {
-        row = rows.decode<Subscription>(csv.RecordOptions { trim_cells: true })
-        @libraries.add(row.library, :subscriptions, rows.line)
-        @subscribe(row)
-      } catch e {
-        problems.push(match e {
-          csv.RecordError(cell) => "line {rows.line}: {cell.column} {cell.message}"
-          Respelled(library) => "line {rows.line}: {library.message()}"
-          BadRow(row) => "line {rows.line}: {row.reason}"
-        })
-      }
-    }
-  }
-
-  if not problems.is_empty() { fail BadInput { problems } }
+  csv_file.check_header(subscriptions_csv, csv.column_names<Subscription>())
+  @add_rows(:subscriptions, subscriptions_csv)
 }
 
 fn Consortium.subscribe(edit self, row: Subscription) {
