@@ -2,9 +2,9 @@
 import glue
 import scan
 import ./condense { can_be_found, condense, end_of_gap, range_between }
-import ./consortium { Journal, Shelf }
 import ./holders { Holders }
 import ./issues { Issue, Published }
+import ./journals { Journal, Shelf }
 import ./months { Month }
 import ./notation
 import ./old_summarizer { OldSummarizer, Piece }

@@ -1,7 +1,8 @@
 // The new statements, as a CSV file to load into the catalog.
 import csv
 import ./condense { condense, gaps }
-import ./consortium { Consortium, Journal, Shelf }
+import ./consortium { Consortium }
+import ./journals { Journal, Shelf }
 import ./notation
 import ./statement { Statement }
 import ./years { Years }

@@ -1,8 +1,9 @@
 // The issues to claim, as a CSV file.
 import csv
 import ./claims { Claim, are_all_claims, claims_for }
-import ./consortium { Consortium, Journal }
+import ./consortium { Consortium }
 import ./holders { Holders }
+import ./journals { Journal }
 import ./months { Month }
 import ./notation
 import ./ranges { Endpoint }

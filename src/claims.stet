@@ -1,5 +1,5 @@
 // Which issues each library should claim from a journal's publisher.
-import ./consortium { Journal, Subscriber }
+import ./journals { Journal, Subscriber }
 import ./months { Month }
 import ./terms { Coverage }
 

@@ -1,3 +1,5 @@
+import ./journals { Shelf, Subscriber }
+
 const period = `{"first_volume": 1, "last_volume": 1, "first_year": 1990, "issues_per_volume": 6, "combined": ["2/3"]}`
 
 // Its issues are no.1, no.2/3, no.4 and no.5.

@@ -1,5 +1,5 @@
 // Which libraries hold each of a journal's issues.
-import ./consortium { Journal }
+import ./journals { Journal }
 
 // Each group is a list of libraries, in order of their names, and `group_at` has a group for each
 // published issue. Issues in a row share a group for as long as their holders are the same, so the

@@ -2,8 +2,9 @@
 import printf
 import ./audit { Fault, Finding, Listing }
 import ./condense { can_be_found }
-import ./consortium { Consortium, Journal }
+import ./consortium { Consortium }
 import ./holders { Holders }
+import ./journals { Journal }
 import ./months { Month }
 import ./notation
 

@@ -10,10 +10,6 @@ spec fn Subscription.is_for(self, journal: Str, library: Str, month: Month) -> B
     and @from.index <= month.index <= (@to else month).index
 }
 
-pub spec fn Journal.is_subscribed(self, library: Str, month: Month) -> Bool {
-  @terms_by_library.get(library) is some(terms) and terms.any(term => term.has(month))
-}
-
 pub fn Consortium.add_subscriptions(edit self, subscriptions_csv: [u8]) {
   claim if succeeds {
     Consortium.add_rows(_, :subscriptions, subscriptions_csv) returned _
@@ -39,42 +35,4 @@ fn Consortium.subscribe(edit self, row: Subscription) {
 
   journal.add_term(row.library, Term { from: row.from, to: row.to })
   @subscriptions = proof_only(@subscriptions + [row])
-}
-
-fn Journal.add_term(edit self, library: Str, term: Term) {
-  claim identical(self, Journal { ..old self, terms_by_library: @terms_by_library })
-  claim every other: Text {
-    every month: Month {
-      @is_subscribed(other, month)
-        == ((old self).is_subscribed(other, month) or (other == library and term.has(month)))
-    }
-  }
-
-  @terms_by_library.get_or_insert(library, []).push(term)
-}
-
-pub data Subscriber { library: Text, terms: List<Term> }
-
-pub spec fn Journal.has_subscriber(self, subscriber: Subscriber) -> Bool {
-  every month: Month {
-    subscriber.terms.any(term => term.has(month)) == @is_subscribed(subscriber.library, month)
-  }
-}
-
-// Returns each library that has ever subscribed to the journal, in order of their names.
-pub fn Journal.subscribers(self) -> List<Subscriber> {
-  claim every subscriber in result { @has_subscriber(subscriber) }
-  claim every library: Text {
-    every month: Month {
-      if @is_subscribed(library, month) { result.any(subscriber => subscriber.library == library) }
-    }
-  }
-
-  claim every later in 0..result.size {
-    every earlier in 0..later { result[earlier].library < result[later].library }
-  }
-
-  @terms_by_library
-    .map((library, terms) => Subscriber { library, terms })
-    .sorted_by(subscriber => subscriber.library[..])
 }
