@@ -1,15 +1,16 @@
-// Reads the inputs: the journals' patterns, and each library's shelves and subscriptions.
-part rows, subscriptions
+// All the journals, with each library's shelves and subscriptions, as the three files give them.
+part holdings, rows, subscriptions
 
 import csv
 import json
-import ./bad_input { BadInput, not_utf8, on_line }
+import ./bad_input { BadInput, on_line }
 import ./csv_file { BadRow }
 import ./issues { Issue, Published, Volume, first_series }
 import ./journals { Journal }
 import ./months { Month }
 import ./notation
 import ./patterns { Count, Name, Pattern }
+import ./patterns_file
 import ./ranges { Endpoint, Range }
 import ./spellings { File, Spellings }
 import ./terms { Term }
@@ -82,15 +83,7 @@ pub fn Consortium.from_patterns(patterns_json: [u8], as_of: Month? = none) -> Co
     }
   }
 
-  if patterns_json.find_invalid_utf8() is some(at) {
-    line = 1 + patterns_json[..at].count(byte => byte == '\n')
-    fail BadInput { problems: [on_line(line, not_utf8)] }
-  }
-
-  declared = json.decode_strict<List<Pattern>>(patterns_json) catch e {
-    fail BadInput { problems: [json_problem(e, patterns_json)] }
-  }
-
+  declared = patterns_file.parse(patterns_json)
   var journals = Map<Text, Journal>(), problems = List<Text>()
   for done, pattern in declared {
     invariant every id, journal in journals { journal.id == id and journal.is_at_no_library() }
@@ -119,73 +112,4 @@ pub fn Consortium.from_patterns(patterns_json: [u8], as_of: Month? = none) -> Co
 
   if not problems.is_empty() { fail BadInput { problems } }
   Consortium { journals, libraries: Spellings() }
-}
-
-// A field that can't be read is refused along with its journal's name. The error's path is then
-// such as [0].periods[1].last_volume.
-fn json_problem(error: json.Error, patterns_json: [u8]) -> Text {
-  if id_at(error.path, patterns_json) is some(id) { "journal {id}: {error}" } else { "{error}" }
-}
-
-// This takes any JSON, so that no mistake hides the name. Of two ids, it gives the first.
-fn id_at(path: Str, patterns_json: [u8]) -> Text? {
-  position = try path.trim_prefix("[").cut(']').0.to_int()
-  options = json.Options { allow_duplicates: true, keep_deeper_raw: true }
-  patterns = json.parse_with(patterns_json, options) catch _ { return none }
-  fields = patterns.root().item(position).entries() catch _ { return none }
-  id = try fields.first_where(field => field.name == "id")
-  Text(try id.value.as_text())
-}
-
-data Row is csv.Csv { library: Name, journal: Text, series: Count?, volume: Size, number: Text }
-
-// A row names an issue of its volume if all of its numbers are on that issue's cover.
-spec fn Row.names(self, issue: Issue) -> Bool {
-  numbers = notation.parse_numbers(@number) catch _ { return false }
-  issue.volume.series == (@series else 1)
-    and issue.volume.number == @volume
-    and issue.numbers.first <= numbers.first
-    and numbers.last <= issue.numbers.last
-}
-
-pub fn Consortium.add_holdings(edit self, holdings_csv: [u8]) {
-  proved require @has_one_spelling_each()
-
-  claim if succeeds { Consortium.add_rows(_, :holdings, holdings_csv) returned _ }
-  claim if succeeds { @has_one_spelling_each() }
-  claim if fails BadInput(input) { not input.problems.is_empty() }
-
-  csv_file.check_header(holdings_csv, csv.column_names<Row>())
-  @add_rows(:holdings, holdings_csv)
-}
-
-fn Consortium.shelve(edit self, row: Row) {
-  // A row is refused only if it isn't a published issue of a declared journal.
-  claim succeeds
-    == ((old @journals).get(row.journal) is some(journal)
-      and journal.published.issues.any(issue => row.names(issue)))
-  claim @rows == if succeeds { old @rows + [row] } else { old @rows }
-
-  edit journal = @journals.get(row.journal) else fail no_pattern(row.journal)
-  journal.add_copy(row.library, row.position_in(journal.published))
-  @rows = proof_only(@rows + [row])
-}
-
-// Finds the one published issue that has all of the row's numbers.
-fn Row.position_in(self, published: Published) -> Size {
-  claim if succeeds { result < published.issues.size }
-  claim every at, issue in published.issues { @names(issue) == (succeeds and result == at) }
-
-  numbers = notation.parse_numbers(@number) catch _ {
-    fail BadRow { reason: "\"{@number}\" isn't an issue number such as 3 or 7/8" }
-  }
-
-  named = Endpoint {
-    volume: Volume { series: @series else first_series, number: @volume },
-    numbers,
-  }
-
-  (start, end) = Range { from: named, to: named }.locate(published)
-  if published.issues[start..end] is [issue] and issue.numbers.contains(numbers) { return start }
-  fail BadRow { reason: "{notation.endpoint_text(named)} isn't a published issue of {@journal}" }
 }
