@@ -83,7 +83,7 @@ A period has N numbers a year, which is `issues_per_volume` times `volumes_per_y
 Here an issue is "published" if its journal's pattern says so. Nothing proves that a pattern is true of the real journal, so a wrong year in a period can give a false statement.
 
 **Patterns**
-- Each pattern in an accepted file gets its own journal. Its published issues, their years, the months that they're due in and the issues that never appeared are exactly those that its periods, `combined` and `never_published` declare for the `--as-of` month. src/declared.stet says what that means.
+- Each pattern in an accepted file gets its own journal. Its published issues, their years, the months that they're due in and the issues that never appeared are exactly those that its periods, `combined` and `never_published` declare for the `--as-of` month. src/patterns/declared.stet says what that means.
 - No number is lost or kept by mistake: each number of a period is on a published issue, unless `never_published` has that number, and then it isn't.
 - In an accepted pattern, every series between the first and the last has a period, every volume between a series' first and last belongs to one, and a continuous period gives its `first_number` unless it's the first of its series. Only its last period can be open, and only with `--as-of`. Any list of `months` follows the rules above.
 - Every year in an accepted `combined` or `never_published` is one that the periods give to its volume. That no such year is refused is only tested.

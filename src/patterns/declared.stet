@@ -1,5 +1,5 @@
-// What a pattern declares, stated of one issue at a time. The claims in patterns.stet hold the code
-// to this, so keep the two apart.
+// What a pattern declares, stated of one issue at a time. The claims in the other parts hold the
+// code to this, so keep the two apart. The spec functions among the code only serve its proofs.
 part of patterns
 
 spec fn places_in(entry: Str) -> Numbers? {
@@ -114,6 +114,15 @@ spec fn Pattern.planned_count(self, as_of: Month?) -> Int {
 
 spec fn Period.planned_count(self, as_of: Month?) -> Int {
   (@end(as_of) - @first_volume + 1) * @issues_per_volume
+}
+
+spec fn are_in_order(periods: [Period], as_of: Month?) -> Bool {
+  every later in 0..periods.size {
+    every earlier in 0..later {
+      (periods[earlier].series, periods[earlier].end(as_of))
+        <= (periods[later].series, periods[later].first_volume)
+    }
+  }
 }
 
 // Every volume between a series' first and last belongs to a period. A statement would pass over

@@ -1,0 +1,221 @@
+// Applies a pattern's `combined` and `never_published` to the issues that its periods plan.
+part of patterns
+
+// Merges the planned issues that each entry, such as "v.2:no.11/12", names.
+fn with_combined(planned: Published, entries: [Text]) -> Published {
+  claim if succeeds {
+    every issue: Issue {
+      result.issues.has(issue)
+        == ((planned.issues.has(issue) and not is_named_in(entries, issue))
+          or (entries.any(entry => is_entry_for(entry, issue))
+            and planned.issues.any(part => starts_with(issue, part))
+            and planned.issues.any(part => ends_with(issue, part))))
+    }
+  }
+
+  claim if succeeds {
+    every part in planned.issues {
+      result.issues.any(
+        issue => issue.volume == part.volume and issue.numbers.contains(part.numbers)
+      )
+    }
+  }
+
+  var merged = copy planned.issues, is_merged = List.filled(planned.issues.size, false)
+  for done, entry in entries {
+    invariant every at, part in planned.issues {
+      at < merged.size
+        and merged[at].volume == part.volume
+        and merged[at].numbers.contains(part.numbers)
+    }
+
+    invariant merged.size == planned.issues.size and is_merged.size == planned.issues.size
+    invariant every at, part in planned.issues {
+      is_merged[at] == is_named_in(entries[..done], part)
+    }
+
+    invariant every at, part in planned.issues { is_merged[at] or merged[at] == part }
+    invariant every at, issue in merged {
+      if is_merged[at] {
+        entries[..done].any(earlier => is_entry_for(earlier, issue))
+          and planned.issues.any(part => starts_with(issue, part))
+          and planned.issues.any(part => ends_with(issue, part))
+      }
+    }
+
+    invariant every issue: Issue {
+      every at, part in planned.issues {
+        if starts_with(issue, part)
+            and planned.issues.any(last => ends_with(issue, last))
+            and entries[..done].any(earlier => is_entry_for(earlier, issue)) {
+          is_merged[at] and merged[at] == issue
+        }
+      }
+    }
+
+    [range] = parse_entry(entry) else fail PatternError.not_combined(entry)
+    numbers = range.from.numbers else fail PatternError.not_combined(entry)
+    if range.from != range.to or not numbers.is_combined() { fail PatternError.not_combined(entry) }
+
+    (start, end) = locate_exactly(range, planned) else fail PatternError.not_planned(entry)
+    if is_merged[start..end].has(true) { fail PatternError.combined_twice(entry) }
+    is_merged[start..end].fill(true)
+    due = planned.issues[end - 1].due
+    merged[start..end].fill(Issue { ..planned.issues[start], numbers, due })
+  }
+
+  merged.dedup()
+  still_in_order(merged)
+}
+
+fn still_in_order(remaining: [Issue]) -> Published {
+  claim result.issues == remaining
+
+  var published = Published()
+  for issue in remaining {
+    published.add(issue) catch _ { panic("merging issues keeps them in order") }
+  }
+
+  published
+}
+
+fn named_ranges(entries: [Text], planned: Published) -> List<Range> {
+  claim if succeeds {
+    every issue: Issue {
+      result.any(range => range.covers(issue)) == is_named_in(entries, issue)
+    }
+  }
+
+  claim if succeeds {
+    every range in result { splits_nothing(range, planned) }
+  }
+
+  entries.flat_map(entry => planned_ranges(entry, planned))
+}
+
+fn planned_ranges(entry: Str, planned: Published) -> List<Range> {
+  claim if succeeds { result == ranges_in(entry) }
+  claim if succeeds {
+    every range in result { splits_nothing(range, planned) }
+  }
+
+  named = parse_entry(entry)
+  if named.any(range => locate_exactly(range, planned) is none) {
+    fail PatternError.not_planned(entry)
+  }
+
+  named
+}
+
+// Sets aside the planned issues in ranges such as v.3:no.5 or v.6-v.8.
+fn without(planned: Published, never_published: [Range]) -> Published {
+  // An issue that never appeared isn't published, so it can't be a gap. All the others are.
+  claim every issue: Issue {
+    result.issues.has(issue)
+      == (planned.issues.has(issue) and not never_published.any(range => range.covers(issue)))
+  }
+
+  claim every issue: Issue {
+    result.never_published.has(issue)
+      == (planned.issues.has(issue) and never_published.any(range => range.covers(issue)))
+  }
+
+  is_dropped = expand(never_published, planned)
+  var published = Published()
+  for at, issue in planned.issues {
+    (if is_dropped[at] {
+      published.add_never_published(issue)
+    } else {
+      published.add(issue)
+    }) catch _ {
+      panic("the planned issues are in order")
+    }
+  }
+
+  published
+}
+
+fn parse_entry(entry: Str) -> List<Range> {
+  notation.parse_statement(entry) catch e { fail PatternError.unreadable(entry, e.message) }
+}
+
+spec fn splits_nothing(range: Range, planned: Published) -> Bool {
+  every issue in planned.issues {
+    every cited: Citation {
+      if cited.is_on(issue) { range.covers(cited.alone()) == range.covers(issue) }
+    }
+  }
+}
+
+// Like `Range.locate`, but it's none if an end isn't planned or splits a combined issue. An
+// exception like that is a slip, and to guess at it could hide a real gap.
+fn locate_exactly(range: Range, planned: Published) -> (Size, Size)? {
+  claim if result is not none { splits_nothing(range, planned) }
+
+  (start, end) = range.locate(planned)
+  if start == end { return none }
+
+  (first, last) = (planned.issues[start], planned.issues[end - 1])
+  if first.volume != range.from.volume or last.volume != range.to.volume { return none }
+  if range.from.numbers is some(from) and from.first != first.numbers.first { return none }
+  if range.to.numbers is some(to) and to.last != last.numbers.last { return none }
+  (start, end)
+}
+
+// A wrong year may be that of the volume that was meant. This goes by the periods, since an issue
+// that's combined across two of them keeps only its first part's year.
+fn Pattern.check_years(self, as_of: Month?) {
+  claim if succeeds { @has_only_planned_years(as_of) }
+
+  var dated = Set<(Volume, Int)>()  // This is only filled in if some entry has a year.
+  entries = @combined + @never_published
+  for done, entry in entries {
+    invariant @dates_all(dated, as_of)
+    invariant every earlier in entries[..done] { @agrees_with_entry(earlier, as_of) }
+
+    ends = dated_ends(entry)
+    if dated.is_empty() and not ends.is_empty() { dated = @dated_volumes(as_of) }
+    if ends.first_where(end => not dated.has(end)) is some((volume, year)) {
+      planned = dated.keys().filter(pair => pair.0 == volume).map(pair => pair.1)
+      fail PatternError.wrong_year(entry, volume, year, planned)
+    }
+  }
+}
+
+spec fn Pattern.dates_all(self, dated: Set<(Volume, Int)>, as_of: Month?) -> Bool {
+  every pair in dated { @periods.any(period => period.dates(pair.0, pair.1, as_of)) }
+}
+
+// Returns the volume and the year of each end that has a year.
+fn dated_ends(entry: Str) -> List<(Volume, Int)> {
+  claim if succeeds {
+    every range in ranges_in(entry) {
+      (if range.from.year is some(year) { result.has((range.from.volume, year)) })
+        and (if range.to.year is some(year) { result.has((range.to.volume, year)) })
+    }
+  }
+
+  var ends = List<(Volume, Int)>()
+  for range in parse_entry(entry) {
+    if range.from.year is some(year) { ends.push((range.from.volume, year)) }
+    if range.to.year is some(year) { ends.push((range.to.volume, year)) }
+  }
+
+  ends
+}
+
+// Returns each planned volume with each year that a period gives it.
+fn Pattern.dated_volumes(self, as_of: Month?) -> Set<(Volume, Int)> {
+  claim if succeeds { @dates_all(result, as_of) }
+
+  var dated = Set<(Volume, Int)>()
+  for period in @periods {
+    invariant @dates_all(dated, as_of)
+
+    for number in period.first_volume..=Int(period.last_planned(as_of)) {
+      dated.add((period.volume(number), period.year_of(number)))
+    }
+  }
+
+  dated
+}
