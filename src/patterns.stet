@@ -73,8 +73,8 @@ pub fn Pattern.published(self, as_of: Month? = none) -> Published {
   claim before Period.add_issues(_, _, _) { @planned_count(as_of) <= 1_000_000 }
 
   planned = @planned(as_of)
-  merged = with_combined(planned, @combined)
-  never_published = named_ranges(@never_published, merged)
+  merged = merge_combined(planned, @combined)
+  never_published = read_never_published(@never_published, merged)
   @check_years(as_of)
   prove every cited: Citation {
     if @periods.any(period => period.has(cited, as_of)) {
@@ -90,7 +90,7 @@ pub fn Pattern.published(self, as_of: Month? = none) -> Published {
     }
   }
 
-  without(merged, never_published)
+  set_aside_never_published(merged, never_published)
 }
 
 // Returns the year of the first volume that an open period has yet to plan, or none if none is
@@ -139,7 +139,7 @@ fn Pattern.planned(self, as_of: Month?) -> Published {
     period.add_issues(edit planned, as_of)
   }
 
-  // These come last, so that a period that's out of place isn't reported as forgotten.
+  // These come last, so that a period that's out of place isn't reported as skipped.
   @check_no_volume_is_skipped(as_of)
   @check_no_series_is_skipped()
   planned

@@ -39,16 +39,16 @@ test "volumes start again only in a new series" {
 }
 
 test "a period can't skip volumes of its series" {
-  expect numbers(pattern([quarterly(1, 1), quarterly(2, 3), quarterly(5, 5)])) fails :skipped(
-    volumes
-  ) and notation.statement_text([volumes]) == "v.4"
+  periods = [quarterly(1, 1), quarterly(2, 3), quarterly(5, 5)]
+  expect numbers(pattern(periods)) fails :skipped_volumes(volumes)
+    and notation.statement_text([volumes]) == "v.4"
 
   second_series = [quarterly(1, 2), quarterly(6, 6)].map(period => Period { ..period, series: 2 })
-  expect numbers(pattern(second_series)) fails :skipped(volumes)
+  expect numbers(pattern(second_series)) fails :skipped_volumes(volumes)
     and notation.statement_text([volumes]) == "ser.2:v.3-ser.2:v.5"
 }
 
-test "a period that's out of place isn't taken for a forgotten one" {
+test "a period that's out of place isn't taken for a skipped one" {
   expect numbers(pattern([quarterly(1, 1), quarterly(3, 3), quarterly(2, 2)])) fails :out_of_order(
     _
   )
@@ -234,7 +234,7 @@ test "only the last period can be open" {
 }
 
 test "an open period can't skip volumes either" {
-  expect last_issue(pattern([quarterly(1, 3), open_from(5)]), 1990) fails :skipped(_)
+  expect last_issue(pattern([quarterly(1, 3), open_from(5)]), 1990) fails :skipped_volumes(_)
 }
 
 test "an exception beyond an open period's volumes is refused" {

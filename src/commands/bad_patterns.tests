@@ -23,13 +23,13 @@ test "a mistake in a pattern names its journal" with scenarios {
   ])
 }
 
-test "a forgotten period is refused, and its volumes aren't claimed" with scenarios {
+test "a skipped period is refused, and its volumes aren't claimed" with scenarios {
   tides = Journal { periods: [quarterly, Period(5, 5, year: 1994, issues: 4)] }
   Files([tides], rows("Central", [1, 5], "1 2 3 4"))
     .expect_refusal(["journals: journal tides: the periods skip v.2-v.4; {advice_on_skips}"])
 }
 
-test "a forgotten series is refused, and its years aren't claimed" with scenarios {
+test "a skipped series is refused, and its years aren't claimed" with scenarios {
   tides = Journal {
     periods: [annual(series: 1, volumes: 2, year: 1990), annual(series: 3, volumes: 2, year: 2010)],
   }

@@ -49,7 +49,7 @@ fn Pattern.check_no_volume_is_skipped(self, as_of: Month?) {
   proved require @is_open_only_at_the_end()
   proved require are_in_order(@periods, as_of)
 
-  claim succeeds == @has_no_forgotten_volume(as_of)
+  claim succeeds == @skips_no_volume(as_of)
 
   for at in 1..@periods.size {
     (previous, period) = (@periods[at - 1], @periods[at])
@@ -58,7 +58,7 @@ fn Pattern.check_no_volume_is_skipped(self, as_of: Month?) {
       prove not @periods.any(
         other => other.series == period.series and other.first_volume <= next <= other.end(as_of)
       )
-      fail PatternError.skipped(Range {
+      fail PatternError.skipped_volumes(Range {
         from: Endpoint { volume: period.volume(next) },
         to: Endpoint { volume: period.volume(period.first_volume - 1) },
       })
@@ -71,7 +71,7 @@ fn Pattern.check_no_series_is_skipped(self) {
     every earlier in 0..later { @periods[earlier].series <= @periods[later].series }
   }
 
-  claim succeeds == @has_no_forgotten_series()
+  claim succeeds == @skips_no_series()
 
   for at in 1..@periods.size {
     (next, series) = (@periods[at - 1].series + 1, @periods[at].series)

@@ -127,7 +127,7 @@ spec fn are_in_order(periods: [Period], as_of: Month?) -> Bool {
 
 // Every volume between a series' first and last belongs to a period. A statement would pass over
 // one that didn't, as though it had never appeared.
-spec fn Pattern.has_no_forgotten_volume(self, as_of: Month?) -> Bool {
+spec fn Pattern.skips_no_volume(self, as_of: Month?) -> Bool {
   every low in @periods {
     every high in @periods {
       every volume in low.first_volume..=high.end(as_of) {
@@ -142,7 +142,7 @@ spec fn Pattern.has_no_forgotten_volume(self, as_of: Month?) -> Bool {
 }
 
 // Every series between the first and the last has a period, for the same reason.
-spec fn Pattern.has_no_forgotten_series(self) -> Bool {
+spec fn Pattern.skips_no_series(self) -> Bool {
   every low in @periods {
     every high in @periods {
       every series in low.series..=high.series { @periods.any(period => period.series == series) }
@@ -165,8 +165,8 @@ spec fn Pattern.is_open_only_at_the_end(self) -> Bool {
 
 pub spec fn Pattern.is_acceptable(self, as_of: Month?) -> Bool {
   are_in_order(@periods, as_of)
-    and @has_no_forgotten_volume(as_of)
-    and @has_no_forgotten_series()
+    and @skips_no_volume(as_of)
+    and @skips_no_series()
     and @has_needed_first_numbers()
     and @planned_count(as_of) <= 1_000_000
     and @is_open_only_at_the_end()

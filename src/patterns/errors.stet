@@ -8,7 +8,7 @@ pub type PatternError =
   | combined_twice(entry: Text)
   | wrong_year(entry: Text, volume: Volume, year: Int, planned: List<Int>)
   | out_of_order(OutOfOrder)
-  | skipped(volumes: Range)
+  | skipped_volumes(volumes: Range)
   | skipped_series(first: Int, last: Int)
   | no_first_number(from: Volume)
   | bad_months(from: Volume, rule: Text)
@@ -29,7 +29,7 @@ pub fn PatternError.message(self) -> Text {
     :out_of_order(OutOfOrder { issue, previous }) =>
       "{notation.issue_text(issue)} can't follow {notation.issue_text(previous)}; "
         + "list the periods in order, with a new series where the volumes start again"
-    :skipped(volumes) => skip_message(notation.statement_text([volumes]))
+    :skipped_volumes(volumes) => skip_message(notation.statement_text([volumes]))
     :skipped_series(first, last) =>
       skip_message(if first == last { "series {first}" } else { "series {first} to {last}" })
     :no_first_number(from) => "the period from {notation.volume_text(from)} needs a first_number, "

@@ -2,7 +2,7 @@
 part of patterns
 
 // Merges the planned issues that each entry, such as "v.2:no.11/12", names.
-fn with_combined(planned: Published, entries: [Text]) -> Published {
+fn merge_combined(planned: Published, entries: [Text]) -> Published {
   claim if succeeds {
     every issue: Issue {
       result.issues.has(issue)
@@ -79,7 +79,8 @@ fn still_in_order(remaining: [Issue]) -> Published {
   published
 }
 
-fn named_ranges(entries: [Text], planned: Published) -> List<Range> {
+// Returns the ranges of all the entries.
+fn read_never_published(entries: [Text], planned: Published) -> List<Range> {
   claim if succeeds {
     every issue: Issue {
       result.any(range => range.covers(issue)) == is_named_in(entries, issue)
@@ -90,10 +91,11 @@ fn named_ranges(entries: [Text], planned: Published) -> List<Range> {
     every range in result { splits_nothing(range, planned) }
   }
 
-  entries.flat_map(entry => planned_ranges(entry, planned))
+  entries.flat_map(entry => read_entry_of_whole_issues(entry, planned))
 }
 
-fn planned_ranges(entry: Str, planned: Published) -> List<Range> {
+// Returns an entry's ranges, each of which has to start and end with a whole planned issue.
+fn read_entry_of_whole_issues(entry: Str, planned: Published) -> List<Range> {
   claim if succeeds { result == ranges_in(entry) }
   claim if succeeds {
     every range in result { splits_nothing(range, planned) }
@@ -108,7 +110,7 @@ fn planned_ranges(entry: Str, planned: Published) -> List<Range> {
 }
 
 // Sets aside the planned issues in ranges such as v.3:no.5 or v.6-v.8.
-fn without(planned: Published, never_published: [Range]) -> Published {
+fn set_aside_never_published(planned: Published, never_published: [Range]) -> Published {
   // An issue that never appeared isn't published, so it can't be a gap. All the others are.
   claim every issue: Issue {
     result.issues.has(issue)
