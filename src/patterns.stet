@@ -73,9 +73,10 @@ pub fn Pattern.published(self, as_of: Month? = none) -> Published {
   claim before Period.add_issues(_, _, _) { @planned_count(as_of) <= 1_000_000 }
 
   planned = @planned(as_of)
-  merged = merge_combined(planned, @combined)
-  never_published = read_never_published(@never_published, merged)
-  @check_years(as_of)
+  var given_years = List<GivenYear>()
+  merged = merge_combined(planned, @combined, edit given_years)
+  never_published = read_never_published(@never_published, merged, edit given_years)
+  @check_years(given_years, as_of)
   prove every cited: Citation {
     if @periods.any(period => period.has(cited, as_of)) {
       merged.issues.any(issue => cited.is_on(issue))

@@ -2,7 +2,8 @@
 part of patterns
 
 // Merges the planned issues that each entry, such as "v.2:no.11/12", names.
-fn merge_combined(planned: Published, entries: [Text]) -> Published {
+fn merge_combined(planned: Published, entries: [Text], edit given: List<GivenYear>) -> Published {
+  claim if succeeds { entries.all(entry => has_years_of(given, entry)) }
   claim if succeeds {
     every issue: Issue {
       result.issues.has(issue)
@@ -23,6 +24,7 @@ fn merge_combined(planned: Published, entries: [Text]) -> Published {
 
   var merged = copy planned.issues, is_merged = List.filled(planned.issues.size, false)
   for done, entry in entries {
+    invariant every earlier in entries[..done] { has_years_of(given, earlier) }
     invariant every at, part in planned.issues {
       at < merged.size
         and merged[at].volume == part.volume
@@ -53,7 +55,7 @@ fn merge_combined(planned: Published, entries: [Text]) -> Published {
       }
     }
 
-    [range] = parse_entry(entry) else fail PatternError.not_combined(entry)
+    [range] = read_entry(entry, edit given) else fail PatternError.not_combined(entry)
     numbers = range.from.numbers else fail PatternError.not_combined(entry)
     if range.from != range.to or not numbers.is_combined() { fail PatternError.not_combined(entry) }
 
@@ -79,8 +81,12 @@ fn still_in_order(remaining: [Issue]) -> Published {
   published
 }
 
-// Returns the ranges of all the entries.
-fn read_never_published(entries: [Text], planned: Published) -> List<Range> {
+// Returns the ranges of all the entries. Each has to start and end with a whole planned issue.
+fn read_never_published(
+  entries: [Text],
+  planned: Published,
+  edit given: List<GivenYear>,
+) -> List<Range> {
   claim if succeeds {
     every issue: Issue {
       result.any(range => range.covers(issue)) == is_named_in(entries, issue)
@@ -91,22 +97,25 @@ fn read_never_published(entries: [Text], planned: Published) -> List<Range> {
     every range in result { splits_nothing(range, planned) }
   }
 
-  entries.flat_map(entry => read_entry_of_whole_issues(entry, planned))
-}
+  claim if succeeds { entries.all(entry => has_years_of(given, entry)) }
+  claim every earlier in old given { given.has(earlier) }
 
-// Returns an entry's ranges, each of which has to start and end with a whole planned issue.
-fn read_entry_of_whole_issues(entry: Str, planned: Published) -> List<Range> {
-  claim if succeeds { result == ranges_in(entry) }
-  claim if succeeds {
-    every range in result { splits_nothing(range, planned) }
+  var all = List<Range>()
+  for done, entry in entries {
+    invariant every earlier in entries[..done] { has_years_of(given, earlier) }
+    invariant every issue: Issue {
+      all.any(range => range.covers(issue)) == is_named_in(entries[..done], issue)
+    }
+
+    ranges = read_entry(entry, edit given)
+    if ranges.any(range => locate_exactly(range, planned) is none) {
+      fail PatternError.not_planned(entry)
+    }
+
+    all.append(ranges)
   }
 
-  named = parse_entry(entry)
-  if named.any(range => locate_exactly(range, planned) is none) {
-    fail PatternError.not_planned(entry)
-  }
-
-  named
+  all
 }
 
 // Sets aside the planned issues in ranges such as v.3:no.5 or v.6-v.8.
@@ -137,8 +146,39 @@ fn set_aside_never_published(planned: Published, never_published: [Range]) -> Pu
   published
 }
 
-fn parse_entry(entry: Str) -> List<Range> {
-  notation.parse_statement(entry) catch e { fail PatternError.unreadable(entry, e.message) }
+// A year that an entry gives to one of its volumes.
+data GivenYear { entry: Text, volume: Volume, year: Int }
+
+// Returns an entry's ranges, and adds its years to `given`.
+fn read_entry(entry: Str, edit given: List<GivenYear>) -> List<Range> {
+  claim if succeeds { result == ranges_in(entry) and has_years_of(given, entry) }
+  claim every earlier in old given { given.has(earlier) }
+
+  ranges = notation.parse_statement(entry) catch e {
+    fail PatternError.unreadable(entry, e.message)
+  }
+
+  for range in ranges {
+    note_year(entry, range.from, edit given)
+    if range.to != range.from { note_year(entry, range.to, edit given) }
+  }
+
+  ranges
+}
+
+fn note_year(entry: Str, end: Endpoint, edit given: List<GivenYear>) {
+  if end.year is some(year) { given.push(GivenYear { entry, volume: end.volume, year }) }
+}
+
+spec fn has_years_of(given: [GivenYear], entry: Str) -> Bool {
+  every range in ranges_in(entry) {
+    has_year_of(given, range.from) and has_year_of(given, range.to)
+  }
+}
+
+spec fn has_year_of(given: [GivenYear], end: Endpoint) -> Bool {
+  year = end.year else return true
+  given.any(one => one.volume == end.volume and one.year == year)
 }
 
 spec fn splits_nothing(range: Range, planned: Published) -> Bool {
@@ -166,44 +206,21 @@ fn locate_exactly(range: Range, planned: Published) -> (Size, Size)? {
 
 // A wrong year may be that of the volume that was meant. This goes by the periods, since an issue
 // that's combined across two of them keeps only its first part's year.
-fn Pattern.check_years(self, as_of: Month?) {
+fn Pattern.check_years(self, given: [GivenYear], as_of: Month?) {
+  proved require every entry in @combined + @never_published { has_years_of(given, entry) }
+
   claim if succeeds { @has_only_planned_years(as_of) }
 
-  var dated = Set<(Volume, Int)>()  // This is only filled in if some entry has a year.
-  entries = @combined + @never_published
-  for done, entry in entries {
-    invariant @dates_all(dated, as_of)
-    invariant every earlier in entries[..done] { @agrees_with_entry(earlier, as_of) }
+  if given.is_empty() { return }  // This saves listing up to a million volumes.
 
-    ends = dated_ends(entry)
-    if dated.is_empty() and not ends.is_empty() { dated = @dated_volumes(as_of) }
-    if ends.first_where(end => not dated.has(end)) is some((volume, year)) {
-      planned = dated.keys().filter(pair => pair.0 == volume).map(pair => pair.1)
-      fail PatternError.wrong_year(entry, volume, year, planned)
-    }
-  }
+  dated = @dated_volumes(as_of)
+  wrong = given.first_where(one => not dated.has((one.volume, one.year))) else return
+  planned = dated.keys().filter(pair => pair.0 == wrong.volume).map(pair => pair.1)
+  fail PatternError.wrong_year(wrong.entry, wrong.volume, wrong.year, planned)
 }
 
 spec fn Pattern.dates_all(self, dated: Set<(Volume, Int)>, as_of: Month?) -> Bool {
   every pair in dated { @periods.any(period => period.dates(pair.0, pair.1, as_of)) }
-}
-
-// Returns the volume and the year of each end that has a year.
-fn dated_ends(entry: Str) -> List<(Volume, Int)> {
-  claim if succeeds {
-    every range in ranges_in(entry) {
-      (if range.from.year is some(year) { result.has((range.from.volume, year)) })
-        and (if range.to.year is some(year) { result.has((range.to.volume, year)) })
-    }
-  }
-
-  var ends = List<(Volume, Int)>()
-  for range in parse_entry(entry) {
-    if range.from.year is some(year) { ends.push((range.from.volume, year)) }
-    if range.to.year is some(year) { ends.push((range.to.volume, year)) }
-  }
-
-  ends
 }
 
 // Returns each planned volume with each year that a period gives it.
