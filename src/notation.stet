@@ -4,70 +4,87 @@
 //
 // A volume with no series is in the first. But a reader would take the v.3 of `ser.2:v.2, v.3` to
 // be in series 2, so once a text has named a later series, each volume has to name its own. For
-// that, the writers and the readers keep the `highest` series so far.
+// that, a Writer and a Reader keep the highest series so far.
 import scan { Scanner }
 import ./issues { Issue, Numbers, Volume, first_series }
 import ./ranges { Endpoint, PublicEnd, PublicRange, Range }
 
-// What's proved of ranges only helps a reader if the text says the same. The notation isn't proved,
-// so the text is read back on every call.
 pub fn statement_text(statement: [Range]) -> Text {
   claim parse_statement(result) == statement
 
-  var highest = first_series
-  text = statement.map(range => range_text(range, edit highest)).join(", ")
-  read_back = parse_statement(text) catch _ { panic("a written statement can be read") }
-  if read_back != statement { panic("a written statement reads back as the same ranges") }
-  text
+  checked_text(statement, Writer.add_range, parse_statement)
 }
 
-fn range_text(range: Range, edit highest: Int) -> Text {
-  Range { from, to } = range
-  if from == to { return end_text(from, edit highest) }
-
-  shares_volume = from.volume == to.volume and from.year == to.year
-  if shares_volume and from.numbers is some(first) and to.numbers is some(last) {
-    volume = end_text(Endpoint { volume: from.volume }, edit highest)
-    return "{volume}:no.{numbers_text(first)}-{numbers_text(last)}{year_text(from.year)}"
-  }
-
-  "{end_text(from, edit highest)}-{end_text(to, edit highest)}"
-}
-
-fn end_text(end: Endpoint, edit highest: Int) -> Text {
-  highest = max(highest, end.volume.series)
-  goes_back = end.volume.series == first_series and highest > first_series
-  if goes_back { "ser.{first_series}:{endpoint_text(end)}" } else { endpoint_text(end) }
-}
-
-// This is read back on every call too.
 pub fn public_text(statement: [PublicRange]) -> Text {
   claim parse_public(result) == statement
 
-  var highest = first_series
-  text = statement.map(range => public_range_text(range, edit highest)).join(", ")
-  read_back = parse_public(text) catch _ { panic("a written statement can be read") }
-  if read_back != statement { panic("a written statement reads back as the same ranges") }
-  text
+  checked_text(statement, Writer.add_public_range, parse_public)
 }
 
-fn public_range_text(range: PublicRange, edit highest: Int) -> Text {
-  if range.from is :full(from) and range.to is :full(to) {
-    return range_text(Range { from, to }, edit highest)
+// What's proved of ranges only helps a reader if the text says the same. The notation isn't proved,
+// so the text is read back on every call.
+fn checked_text<R: Equal>(
+  ranges: [R],
+  add: fn(edit Writer, R),
+  parse: fn(Str) -> List<R> fails scan.ParseError,
+) -> Text {
+  var writer = Writer {}
+  for at, range in ranges {
+    if at > 0 { writer.text.add(", ") }
+    add(edit writer, range)
   }
 
-  if range.from == range.to { return public_end_text(range.from, edit highest) }
-
-  "{public_end_text(range.from, edit highest)}-{public_end_text(range.to, edit highest)}"
+  read_back = parse(writer.text) catch _ { panic("a written statement can be read") }
+  if read_back != ranges { panic("a written statement reads back as the same ranges") }
+  writer.text
 }
 
-fn public_end_text(end: PublicEnd, edit highest: Int) -> Text {
+type Writer { text: Text = "", highest_series: Int = first_series }
+
+fn Writer.add_range(edit self, range: Range) {
+  Range { from, to } = range
+  if from == to { return @add_end(from) }
+
+  shares_volume = from.volume == to.volume and from.year == to.year
+  if shares_volume and from.numbers is some(first) and to.numbers is some(last) {
+    @add_end(Endpoint { volume: from.volume, numbers: first })
+    @text.add("-{numbers_text(last)}{year_text(from.year)}")
+    return
+  }
+
+  @add_end(from)
+  @text.add("-")
+  @add_end(to)
+}
+
+fn Writer.add_public_range(edit self, range: PublicRange) {
+  PublicRange { from, to } = range
+  if from is :full(first) and to is :full(last) {
+    return @add_range(Range { from: first, to: last })
+  }
+
+  @add_public_end(from)
+  if from == to { return }
+
+  @text.add("-")
+  @add_public_end(to)
+}
+
+fn Writer.add_public_end(edit self, end: PublicEnd) {
   match end {
-    :year(year) => "{year}"
-    :full(endpoint) => end_text(endpoint, edit highest)
+    :year(year) => @text.add_int(year)
+    :full(endpoint) => @add_end(endpoint)
   }
 }
 
+fn Writer.add_end(edit self, end: Endpoint) {
+  @highest_series = max(@highest_series, end.volume.series)
+  goes_back = end.volume.series == first_series and @highest_series > first_series
+  if goes_back { @text.add("ser.{first_series}:") }
+  @text.add(endpoint_text(end))
+}
+
+// Writes an end that stands alone, so it never names the first series.
 pub fn endpoint_text(endpoint: Endpoint) -> Text {
   numbers = if endpoint.numbers is some(given) { ":no.{numbers_text(given)}" } else { "" }
   "{volume_text(endpoint.volume)}{numbers}{year_text(endpoint.year)}"
@@ -90,29 +107,22 @@ fn year_text(year: Int?) -> Text {
   if year is some(known) { "({known})" } else { "" }
 }
 
-pub fn parse_statement(text: Str) -> List<Range> {
+// A pattern or an old statement can't have a year alone, so this refuses one.
+pub fn parse_statement(text: Str) -> List<Range> { parse_list(text, Reader.read_range) }
+
+pub fn parse_public(text: Str) -> List<PublicRange> { parse_list(text, Reader.read_public_range) }
+
+fn parse_list<R: Owned>(
+  text: Str,
+  read_one: fn(edit Reader) -> R fails scan.ParseError,
+) -> List<R> {
   if text.is_blank() { return [] }
 
-  var scanner = scan.new(text), highest = first_series
-  var statement: List<Range> = [read_range(edit scanner, edit highest)]
-  while scanner.eat_token(",") { statement.push(read_range(edit scanner, edit highest)) }
-  scanner.expect_end()
-  statement
-}
-
-// This is kept apart from `parse_statement`, since a pattern or an old statement can't have a year
-// alone.
-pub fn parse_public(text: Str) -> List<PublicRange> {
-  if text.is_blank() { return [] }
-
-  var scanner = scan.new(text), highest = first_series
-  var statement: List<PublicRange> = [read_public_range(edit scanner, edit highest)]
-  while scanner.eat_token(",") {
-    statement.push(read_public_range(edit scanner, edit highest))
-  }
-
-  scanner.expect_end()
-  statement
+  var reader = Reader { scanner: scan.new(text) }
+  var ranges: List<R> = [read_one(edit reader)]
+  while reader.scanner.eat_token(",") { ranges.push(read_one(edit reader)) }
+  reader.scanner.expect_end()
+  ranges
 }
 
 pub fn parse_numbers(text: Str) -> Numbers {
@@ -122,66 +132,68 @@ pub fn parse_numbers(text: Str) -> Numbers {
   numbers
 }
 
-fn read_range(edit scanner: Scanner, edit highest: Int) -> Range {
-  from = read_endpoint(edit scanner, edit highest)
-  if not scanner.eat_token("-") { return Range { from, to: from } }
+type Reader { scanner: Scanner, highest_series: Int = first_series }
 
-  read_rest_of_range(edit scanner, edit highest, from)
+fn Reader.read_range(edit self) -> Range {
+  from = @read_end()
+  if not @scanner.eat_token("-") { return Range { from, to: from } }
+
+  @read_rest_of_range(from)
 }
 
-fn read_rest_of_range(edit scanner: Scanner, edit highest: Int, from: Endpoint) -> Range {
+fn Reader.read_rest_of_range(edit self, from: Endpoint) -> Range {
   // In `v.4:no.2-5(1993)`, the two ends share the volume and the year.
-  if is_at_digit(edit scanner) and from.numbers is not none and from.year is none {
-    numbers = read_numbers(edit scanner)
-    year = read_year(edit scanner)
+  if @is_at_digit() and from.numbers is not none and from.year is none {
+    numbers = read_numbers(edit @scanner)
+    year = read_year(edit @scanner)
     return Range { from: Endpoint { ..from, year }, to: Endpoint { ..from, numbers, year } }
   }
 
-  Range { from, to: read_endpoint(edit scanner, edit highest) }
+  Range { from, to: @read_end() }
 }
 
-fn read_public_range(edit scanner: Scanner, edit highest: Int) -> PublicRange {
-  from = read_public_end(edit scanner, edit highest)
-  if not scanner.eat_token("-") { return PublicRange { from, to: from } }
+fn Reader.read_public_range(edit self) -> PublicRange {
+  from = @read_public_end()
+  if not @scanner.eat_token("-") { return PublicRange { from, to: from } }
 
   // After `v.4:no.2-`, a number is an issue's. After `v.4:no.2(1993)-`, it's a year.
   if from is :full(endpoint) and endpoint.year is none {
-    return PublicRange.in_full(read_rest_of_range(edit scanner, edit highest, endpoint))
+    return PublicRange.in_full(@read_rest_of_range(endpoint))
   }
 
-  PublicRange { from, to: read_public_end(edit scanner, edit highest) }
+  PublicRange { from, to: @read_public_end() }
 }
 
-fn read_public_end(edit scanner: Scanner, edit highest: Int) -> PublicEnd {
-  if is_at_digit(edit scanner) { return :year(read_number(edit scanner)) }
-  :full(read_endpoint(edit scanner, edit highest))
+fn Reader.read_public_end(edit self) -> PublicEnd {
+  if @is_at_digit() { :year(read_number(edit @scanner)) } else { :full(@read_end()) }
 }
 
-fn is_at_digit(edit scanner: Scanner) -> Bool { scanner.skip_to_token() is some('0'..='9') }
+fn Reader.is_at_digit(edit self) -> Bool { @scanner.skip_to_token() is some('0'..='9') }
 
-fn read_endpoint(edit scanner: Scanner, edit highest: Int) -> Endpoint {
-  volume = read_volume(edit scanner, edit highest)
-  numbers = if scanner.eat_token(":no.") { some(read_numbers(edit scanner)) } else { none }
-  Endpoint { volume, numbers, year: read_year(edit scanner) }
+fn Reader.read_end(edit self) -> Endpoint {
+  volume = @read_volume()
+  numbers = if @scanner.eat_token(":no.") { some(read_numbers(edit @scanner)) } else { none }
+  Endpoint { volume, numbers, year: read_year(edit @scanner) }
 }
 
-fn read_volume(edit scanner: Scanner, edit highest: Int) -> Volume {
+fn Reader.read_volume(edit self) -> Volume {
   var series = first_series
-  names_series = scanner.eat_token("ser.")
+  names_series = @scanner.eat_token("ser.")
   if names_series {
-    series = read_number(edit scanner)
-    scanner.expect_token(":")
+    series = read_number(edit @scanner)
+    @scanner.expect_token(":")
   }
 
-  scanner.expect_token("v.")
-  number = read_number(edit scanner)
-  if not names_series and highest > first_series {
-    fail scanner.error(
-      "v.{number} comes after ser.{highest}, so it has to name its series, even if that's ser.1"
+  @scanner.expect_token("v.")
+  number = read_number(edit @scanner)
+  if not names_series and @highest_series > first_series {
+    fail @scanner.error(
+      "v.{number} comes after ser.{@highest_series}, "
+        + "so it has to name its series, even if that's ser.1"
     )
   }
 
-  highest = max(highest, series)
+  @highest_series = max(@highest_series, series)
   Volume { series, number }
 }
 
