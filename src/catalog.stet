@@ -2,21 +2,25 @@
 import csv
 import ./condense { condense, gaps }
 import ./consortium { Consortium }
+import ./issues { Published }
 import ./journals { Journal, Shelf }
 import ./notation
-import ./statement { Statement }
-import ./years { Years }
+import ./ranges { Range }
+import ./years { Kind, Years }
 
 const header: List<Text> = ["journal", "library", "statement", "gaps"]
+
+// How one journal's whole volumes are shown.
+type Style = by_volumes | by_years(Years)
 
 pub fn statements_csv(consortium: Consortium, by_years: Bool = false) -> Text {
   // Each row after the header is the one for a real shelf.
   claim before csv.Writer.write_row(_, cells) { cells == header or row_for returned cells }
-  claim before row_for(journal, shelf, years) {
+  claim before row_for(journal, shelf, style) {
     consortium.journals.get(journal.id) is some(declared)
       and identical(journal, declared)
       and journal.has_shelf(shelf)
-      and (years is not none) == by_years
+      and (style is :by_years(_)) == by_years
   }
 
   // Each library that holds any of a journal has a row for it.
@@ -39,12 +43,17 @@ pub fn statements_csv(consortium: Consortium, by_years: Bool = false) -> Text {
       }
     }
 
-    years = if by_years { some(Years.of(journal.published, journal.unplanned_year)) } else { none }
+    style = if by_years {
+      Style.by_years(Years.of(journal.published, journal.unplanned_year))
+    } else {
+      Style.by_volumes
+    }
+
     shelves = journal.shelves()
     for done, shelf in shelves {
       invariant every earlier in shelves[..done] { has_row(journal.id, earlier.library) }
 
-      writer.write_row(row_for(journal, shelf, years))
+      writer.write_row(row_for(journal, shelf, style))
     }
   }
 
@@ -57,26 +66,25 @@ spec fn has_row(journal: Str, library: Str) -> Bool {
   }
 }
 
-// `years` is only given for `--years`.
-fn row_for(journal: Journal, shelf: Shelf, years: Years?) -> List<Text> {
-  proved require if years is some(known) {
-    known.are_of(journal.published) and known.unplanned == journal.unplanned_year
+fn row_for(journal: Journal, shelf: Shelf, style: Style) -> List<Text> {
+  proved require if style is :by_years(years) {
+    years.are_of(journal.published) and years.unplanned == journal.unplanned_year
   }
 
   claim result.size == 4 and result[0] == journal.id and result[1] == shelf.library
-  claim if years is none {
+  claim if style is :by_volumes {
     notation.parse_statement(result[2]) == condense(journal.published, shelf.held)
       and notation.parse_statement(result[3]) == gaps(journal.published, shelf.held)
   }
 
-  claim if years is some(known) {
-    known.are_shortened(
+  claim if style is :by_years(years) {
+    years.are_shortened(
       notation.parse_public(result[2]),
       condense(journal.published, shelf.held),
       journal.published,
       :held,
     )
-      and known.are_shortened(
+      and years.are_shortened(
         notation.parse_public(result[3]),
         gaps(journal.published, shelf.held),
         journal.published,
@@ -85,19 +93,23 @@ fn row_for(journal: Journal, shelf: Shelf, years: Years?) -> List<Text> {
   }
 
   // **Exact.** By its years too, a statement has every issue that's held, and no other.
-  claim if years is not none {
+  claim if style is :by_years(_) {
     every at, issue in journal.published.issues {
       notation.parse_public(result[2]).any(range => range.covers(issue)) == shelf.held[at]
     }
   }
 
-  if years is some(known) {
-    held = known.shorten_all(condense(journal.published, shelf.held), journal.published, :held)
-    lacked = known.shorten_all(gaps(journal.published, shelf.held), journal.published, :missing)
-    return [journal.id, shelf.library, notation.public_text(held), notation.public_text(lacked)]
-  }
+  statement = style.text(condense(journal.published, shelf.held), journal.published, :held)
+  missing = style.text(gaps(journal.published, shelf.held), journal.published, :missing)
+  [journal.id, shelf.library, statement, missing]
+}
 
-  statement = Statement.of_holdings(journal.published, shelf.held)
-  missing = notation.statement_text(gaps(journal.published, shelf.held))
-  [journal.id, shelf.library, statement.text, missing]
+fn Style.text(self, ranges: [Range], published: Published, kind: Kind) -> Text {
+  proved require if self is :by_years(years) { years.are_of(published) }
+  proved require every range in ranges { published.issues.any(issue => range.covers(issue)) }
+
+  match self {
+    :by_volumes => notation.statement_text(ranges)
+    :by_years(years) => notation.public_text(years.shorten_all(ranges, published, kind))
+  }
 }

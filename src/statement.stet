@@ -1,4 +1,4 @@
-// A statement as the catalog shows it, along with the issues that its text stands for.
+// A statement as the audit compares it: its text, and the issues that the text stands for.
 import ./condense { condense }
 import ./issues { Published }
 import ./notation
