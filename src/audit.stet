@@ -31,6 +31,7 @@ pub data NoOldStatement { journal: Text, library: Text, reason: Text }
 
 // The new statement is that of the library's own shelf, and each `listed` is what its text lists.
 pub spec fn Listing.is_from(self, journal: Journal, as_of: Month?) -> Bool {
+  opaque
   journal.has_shelf(Shelf { library: @library, held: @new_statement.listed })
     and notation.parse_statement(@new_statement.text) returns new_ranges
     and new_ranges == condense(journal.published, @new_statement.listed)
