@@ -14,7 +14,7 @@ import ./report { Report }
 // Condenses the journal issues that libraries hold into catalog statements.
 type Command =
   | statements(StatementInputs)  // print each library's new statement and gaps, as CSV
-  | audit(Inputs)  // report where the old statements sent borrowers to the wrong library
+  | audit(AuditInputs)  // report where the old statements sent borrowers to the wrong library
   | claims(ClaimInputs)  // print the issues that each library should claim, as CSV
 
 data StatementInputs {
@@ -24,7 +24,7 @@ data StatementInputs {
   years: Bool,         // show whole volumes by their years, for the public list
 }
 
-data Inputs {
+data AuditInputs {
   journals: cli.File,  // the publishing patterns, in JSON
   holdings: cli.File,  // the issues on the shelves, in CSV
   as_of: Month?,       // the month to answer for, which is needed if a period is open
@@ -43,7 +43,7 @@ StatementInputs is cli.Cli {
   journals as "JOURNALS", holdings as "HOLDINGS", as_of as "--as-of YYYY-MM"
 }
 
-Inputs is cli.Cli {
+AuditInputs is cli.Cli {
   journals as "JOURNALS", holdings as "HOLDINGS", as_of as "--as-of YYYY-MM"
 }
 
@@ -81,10 +81,10 @@ fn load_patterns(file: cli.File, as_of: Month?) -> Consortium {
   }
 }
 
-fn Inputs.load(self) -> Consortium {
-  var consortium = load_patterns(@journals, @as_of)
-  consortium.add_holdings(read_bytes(@holdings)) catch BadInput(input) {
-    fail refusal(@holdings, input)
+fn load_shelves(journals: cli.File, holdings: cli.File, as_of: Month?) -> Consortium {
+  var consortium = load_patterns(journals, as_of)
+  consortium.add_holdings(read_bytes(holdings)) catch BadInput(input) {
+    fail refusal(holdings, input)
   }
 
   consortium
@@ -115,12 +115,13 @@ fn print(text: Str) {
 
 fn run(command: Command) -> Exit {
   match command {
-    :statements(StatementInputs { journals, holdings, as_of, years }) => {
-      print(catalog.statements_csv(Inputs { journals, holdings, as_of }.load(), by_years: years))
+    :statements(inputs) => {
+      loaded = load_shelves(inputs.journals, inputs.holdings, inputs.as_of)
+      print(catalog.statements_csv(loaded, by_years: inputs.years))
       :done
     }
     :audit(inputs) => {
-      loaded = inputs.load()
+      loaded = load_shelves(inputs.journals, inputs.holdings, inputs.as_of)
       audited = Report.of(loaded, inputs.as_of) catch e {
         fail Failure { exit: :unfinished, messages: ["{e.journal} at {e.library}: {e.reason}"] }
       }

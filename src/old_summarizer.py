@@ -8,7 +8,7 @@ from stet import Piece
 
 def summarize(pieces: list[Piece]) -> str:
     try:
-        # This file is loaded before main. If the import failed then, neither command could start.
+        # This file is loaded before main. If the import failed then, no command could start.
         import summarizer
 
         statement = summarizer.summarize([(piece.series, piece.volume, piece.number) for piece in pieces])

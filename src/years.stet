@@ -79,7 +79,7 @@ spec fn Years.says_the_same(
     and not (public.to is :year(last) and @unplanned is some(year) and year <= last)
 }
 
-// The ticket's way to write an end: a whole volume is its year, and any other end stays.
+// The shortest way to write an end: a whole volume is its year, and any other end stays.
 spec fn by_year(end: Endpoint) -> PublicEnd {
   if end.numbers is none and end.year is some(year) { :year(year) } else { :full(end) }
 }

@@ -327,7 +327,7 @@ def still_to_come(pattern, planned):
 
 
 def public_forms(text):
-    """Yields the ticket's way to write a range, then those that keep a volume, and then the range itself."""
+    """Yields a range with each whole volume as its year, then with a volume kept, and then as it is."""
     ends = text.split("-")
     years = [re.sub(r"^(?:ser\.\d+:)?v\.\d+\((\d+)\)$", r"\1", end) for end in ends]
     yield years[0] if years[0] == years[-1] else "-".join(years)
@@ -355,7 +355,7 @@ def public_range(text, volumes, never, totals):
     issues, absent = expand_public(text, volumes), expand_public(text, never)
     form = next(form for form in forms
                 if expand_public(form, volumes) == issues and expand_public(form, never) <= absent)
-    totals["as the ticket says" if form == forms[0] else "unchanged" if form == text else "one end kept"] += 1
+    totals["by years" if form == forms[0] else "unchanged" if form == text else "one end kept"] += 1
     return form
 
 
