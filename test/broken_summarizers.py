@@ -1,12 +1,10 @@
 #!/usr/bin/env python3
 """Runs the built program, $PROGRAM, with broken code in the old summarizer's place."""
-import os
-import subprocess
 import sys
 from pathlib import Path
 
 sys.dont_write_bytecode = True
-from consortium import with_summarizer
+from program import output_of, run, with_summarizer
 
 SAMPLE = Path(__file__).parent.parent / "sample"
 
@@ -27,19 +25,13 @@ def summarize(pieces):
 """
 
 
-def run(program, command):
-    return subprocess.run([program, command, SAMPLE / "journals.json", SAMPLE / "holdings.csv"],
-                          capture_output=True, text=True, timeout=60)
-
-
 def failed_audit(source):
     """Returns the audit's exit code and errors. It prints no report, and `statements` still works."""
-    program = with_summarizer(os.environ["PROGRAM"], source)
-    statements = run(program, "statements")
-    assert (statements.returncode, statements.stderr) == (0, ""), (source, statements)
-    assert statements.stdout == (SAMPLE / "statements.csv").read_text(), (source, statements)
+    program = with_summarizer(source)
+    statements = output_of("statements", program=program, folder=SAMPLE)
+    assert statements == (SAMPLE / "statements.csv").read_text(), (source, statements)
 
-    audit = run(program, "audit")
+    audit = run("audit", program=program, folder=SAMPLE)
     assert audit.stdout == "", (source, audit)
     return audit.returncode, audit.stderr
 

@@ -6,13 +6,9 @@ plain search, so nothing is shared with the program but the old summarizer.
 """
 import csv
 import io
-import json
 import math
-import os
 import random
 import re
-import shutil
-import subprocess
 import sys
 from bisect import bisect
 from collections import Counter, namedtuple
@@ -22,6 +18,7 @@ from pathlib import Path
 sys.dont_write_bytecode = True
 sys.path.insert(0, str(Path(__file__).parent.parent / "legacy"))
 import careless_summarizer
+from program import PROGRAM, output_of, with_summarizer, write_holdings, write_journals, write_subscriptions
 from summarizer import summarize
 
 LIBRARIES = ["Arts", "Central", "Law", "Marine", "Music"]
@@ -266,12 +263,8 @@ def statement_text(published, volumes, chosen):
     return ", ".join(range_text(issues, volumes) for issues in runs(published, chosen))
 
 
-def run(program, command, exit_code, as_of=None, more=()):
-    options = ["--as-of", month_text(as_of)] if as_of else []
-    ran = subprocess.run([program, command, "journals.json", "holdings.csv", *more, *options],
-                         capture_output=True, text=True)
-    assert (ran.returncode, ran.stderr) == (exit_code, ""), ran.stderr
-    return ran.stdout
+def month_option(as_of):
+    return ["--as-of", month_text(as_of)] if as_of else []
 
 
 def rows_for(library, name, issue):
@@ -280,15 +273,15 @@ def rows_for(library, name, issue):
         number = issue.number()
         if issue.first < issue.last and chance(0.5, "a row with one number of a combined issue"):
             number = rng.randint(issue.first, issue.last)
-        yield f"{library},{name},{series},{issue.volume},{number}\n"
+        yield library, name, series, issue.volume, number
 
 
 def write_inputs(journals, shelves):
-    Path("journals.json").write_text(json.dumps([pattern for pattern, _, _ in journals.values()]))
+    write_journals([pattern for pattern, _, _ in journals.values()])
     rows = [row for (name, library), held in shelves.items() for issue in sorted(held)
             for row in rows_for(library, name, issue)]
     rng.shuffle(rows)
-    Path("holdings.csv").write_text("library,journal,series,volume,number\n" + "".join(rows))
+    write_holdings(rows)
 
 
 def check_statement(row, published, volumes, never, held):
@@ -306,9 +299,9 @@ def check_statement(row, published, volumes, never, held):
         assert held.issuperset(volumes[int(series or 1), int(volume)]) == (not by_number), row
 
 
-def check_statements(program, journals, shelves, as_of=None):
+def check_statements(journals, shelves, as_of=None):
     csv.field_size_limit(sys.maxsize)
-    rows = list(csv.DictReader(io.StringIO(run(program, "statements", 0, as_of))))
+    rows = list(csv.DictReader(io.StringIO(output_of("statements", *month_option(as_of)))))
     assert [(row["journal"], row["library"]) for row in rows] == [key for key in shelves if shelves[key]]
     for row in rows:
         _, published, never = journals[row["journal"]]
@@ -359,9 +352,9 @@ def public_range(text, volumes, never, totals):
     return form
 
 
-def check_years(program, journals, as_of=None):
+def check_years(journals, as_of=None):
     """Compares --years with the statements that check_statements has passed, range by range."""
-    plain, public = (list(csv.reader(io.StringIO(run(program, "statements", 0, as_of, more))))
+    plain, public = (list(csv.reader(io.StringIO(output_of("statements", *more, *month_option(as_of)))))
                      for more in ([], ["--years"]))
     assert public[0] == plain[0] and [row[:2] for row in public] == [row[:2] for row in plain]
     totals = Counter()
@@ -420,7 +413,8 @@ def check_audit(program, journals, shelves, summarizer, as_of=None):
         f"Issues listed but not on the shelf: {totals['not_on_shelf']}",
         f"Issues on the shelf but not listed: {totals['not_listed']}",
     ]
-    for line, wanted in zip_longest(run(program, "audit", 1, as_of).splitlines(), expected):
+    report = output_of("audit", *month_option(as_of), exit_code=1, program=program)
+    for line, wanted in zip_longest(report.splitlines(), expected):
         assert line == wanted, (line, wanted)
     return totals
 
@@ -435,14 +429,14 @@ def make_subscriptions(journals):
                 (start, months_later(start, rng.choice([0, 1, 11, 40])) if chance(0.8, "an end") else None)
                 for start in starts
             ]
-    rows = [f"{library},{name},{month_text(start)},{month_text(end) if end else ''}\n"
+    rows = [(library, name, month_text(start), month_text(end) if end else "")
             for (name, library), terms in subscriptions.items() for start, end in terms]
     rng.shuffle(rows)
-    Path("subscriptions.csv").write_text("library,journal,from,to\n" + "".join(rows))
+    write_subscriptions(rows)
     return subscriptions
 
 
-def check_claims(program, journals, shelves):
+def check_claims(journals, shelves):
     """Compares every row, and returns how many there are for each reason."""
     expected = [["journal", "library", "issue", "due", "reason", "held_by"]]
     for (name, library), terms in make_subscriptions(journals).items():
@@ -459,23 +453,10 @@ def check_claims(program, journals, shelves):
                 expected.append([name, library, f"{issue.label()}({issue.year})", month_text(issue.due),
                                  "skipped" if is_skipped else "overdue", holders])
 
-    printed = run(program, "claims", 0, AS_OF, ["subscriptions.csv"])
+    printed = output_of("claims", *month_option(AS_OF))
     for row, wanted in zip_longest(csv.reader(io.StringIO(printed)), expected):
         assert row == wanted, (row, wanted)
     return Counter(row[4] for row in expected[1:])
-
-
-def with_summarizer(program, source):
-    """Returns a copy of the built program that has this source for legacy/summarizer.py."""
-    copy = Path("copy", Path(program).name).absolute()
-    if not copy.exists():
-        shutil.copytree(f"{program}.foreign", f"{copy}.foreign", symlinks=True)
-        shutil.copy(program, copy)
-    [summarizer] = Path(f"{copy}.foreign").glob("*/project/summarizer.py")
-    shutil.rmtree(summarizer.with_name("__pycache__"), ignore_errors=True)
-    summarizer.unlink()
-    summarizer.write_text(source)
-    return copy
 
 
 def make_shelves(journals, arrived):
@@ -488,16 +469,16 @@ def make_shelves(journals, arrived):
     return shelves
 
 
-def check_without_a_month(program, careless):
+def check_without_a_month(careless):
     journals = {f"j{n}": make_journal(f"j{n}", FREQUENCIES, rng.randint(1, 8)) for n in range(300)}
     journals["daily"] = make_journal("daily", [365], 50)
     shelves = make_shelves(journals, lambda published: published)
     write_inputs(journals, shelves)
     assert min(drawn.values()) >= 50, drawn
 
-    check_statements(program, journals, shelves)
-    check_years(program, journals)
-    assert check_audit(program, journals, shelves, summarize)["not_on_shelf"] > 1000
+    check_statements(journals, shelves)
+    check_years(journals)
+    assert check_audit(PROGRAM, journals, shelves, summarize)["not_on_shelf"] > 1000
 
     totals = check_audit(careless, journals, shelves, careless_summarizer.summarize)
     assert min(totals["not_on_shelf"], totals["not_listed"]) > 1000, totals
@@ -509,32 +490,31 @@ def arrived_by_now(published):
     return published[:max(0, on_time + rng.randint(-6, 2))]
 
 
-def check_journals_still_coming_out(program, careless):
+def check_journals_still_coming_out(careless):
     journals = {f"j{n}": make_journal(f"j{n}", FREQUENCIES, rng.randint(1, 6), chance(0.7, "an open period"))
                 for n in range(300)}
     shelves = make_shelves(journals, arrived_by_now)
     write_inputs(journals, shelves)
 
-    check_statements(program, journals, shelves, AS_OF)
-    check_years(program, journals, AS_OF)
+    check_statements(journals, shelves, AS_OF)
+    check_years(journals, AS_OF)
     for more in [[], ["--years"]]:
         months = [AS_OF, (1908, 1), (1909, 1), (1950, 12)]
-        assert len({run(program, "statements", 0, month, more) for month in months}) == 1
+        assert len({output_of("statements", *more, *month_option(month)) for month in months}) == 1
 
-    check_audit(program, journals, shelves, summarize, AS_OF)
+    check_audit(PROGRAM, journals, shelves, summarize, AS_OF)
     totals = check_audit(careless, journals, shelves, careless_summarizer.summarize, AS_OF)
     assert min(totals["not_on_shelf"], totals["not_listed"], totals["not_out"]) > 1000, totals
 
-    reasons = check_claims(program, journals, shelves)
+    reasons = check_claims(journals, shelves)
     assert min(reasons["skipped"], reasons["overdue"]) > 1000, reasons
     assert min(drawn.values()) >= 50, drawn
 
 
 def main():
-    program = os.environ["PROGRAM"]
-    careless = with_summarizer(program, Path(careless_summarizer.__file__).read_text())
-    check_without_a_month(program, careless)
-    check_journals_still_coming_out(program, careless)
+    careless = with_summarizer(Path(careless_summarizer.__file__).read_text())
+    check_without_a_month(careless)
+    check_journals_still_coming_out(careless)
 
 
 if __name__ == "__main__":

@@ -1,9 +1,9 @@
 #!/usr/bin/env python3
 """Runs the built program, $PROGRAM, on journals at the limit of a million numbers, and beyond it."""
-import json
-import os
-import subprocess
-from pathlib import Path
+import sys
+
+sys.dont_write_bytecode = True
+from program import output_of, run, write_holdings, write_journals, write_subscriptions
 
 MILLION = 1_000_000
 
@@ -13,20 +13,18 @@ def period(first_volume, last_volume, issues, **fields):
             "volumes_per_year": MILLION, "issues_per_volume": issues} | fields
 
 
-def run(command, periods, held, options=(), **exceptions):
+def write_inputs(periods, held, **exceptions):
     """Central holds each volume and number in `held`. The journal comes after a small one."""
     small = {"id": "small", "title": "Small", "periods": [period(1, 1, 4)]}
     tides = {"id": "tides", "title": "Tides", "periods": periods} | exceptions
-    Path("journals.json").write_text(json.dumps([small, tides]))
-    rows = "".join(f"Central,tides,,{volume},{number}\n" for volume, number in held)
-    Path("holdings.csv").write_text("library,journal,series,volume,number\n" + rows)
-    return subprocess.run([os.environ["PROGRAM"], command, "journals.json", "holdings.csv", *options],
-                          capture_output=True, text=True, timeout=60)
+    write_journals([small, tides])
+    write_holdings(("Central", "tides", "", volume, number) for volume, number in held)
 
 
 def check_refused(periods, **exceptions):
+    write_inputs(periods, [(1, 1)], **exceptions)
     for command in ["statements", "audit"]:
-        ran = run(command, periods, [(1, 1)], **exceptions)
+        ran = run(command)
         assert (ran.returncode, ran.stdout) == (2, ""), (periods[0], ran)
         assert ran.stderr.startswith("holdings: journals.json: journal tides: "), (periods[0], ran)
 
@@ -43,12 +41,10 @@ def check_too_large():
 
 
 def check_accepted(periods, held, gaps, **exceptions):
-    ran = run("statements", periods, held, **exceptions)
-    assert (ran.returncode, ran.stderr) == (0, ""), (periods[0], ran.stderr)
-    assert ran.stdout.endswith(f",{gaps}\n"), (periods[0], ran.stdout[-200:])
-
-    ran = run("audit", periods, held, **exceptions)
-    assert (ran.returncode, ran.stderr) == (0, ""), (periods[0], ran.stderr)
+    write_inputs(periods, held, **exceptions)
+    statements = output_of("statements")
+    assert statements.endswith(f",{gaps}\n"), (periods[0], statements[-200:])
+    output_of("audit")
 
 
 def check_exactly_a_million():
@@ -83,25 +79,24 @@ def check_years():
         (MILLION, f"v.1(1990), v.{MILLION - 1}(1990)", (f"v.{volume}(1990)" for volume in missing)),
         (1, f"1990, {1988 + MILLION}", (f"{1989 + volume}" for volume in missing)),
     ]:
-        ran = run("statements", [period(1, MILLION, 1, volumes_per_year=volumes_per_year)],
-                  [(1, 1), (MILLION - 1, 1)], ["--years"], never_published=never_published)
-        assert (ran.returncode, ran.stderr) == (0, ""), ran.stderr
-        assert ran.stdout.endswith(f'Central,"{statement}","{", ".join(gaps)}"\n'), ran.stdout[:200]
+        write_inputs([period(1, MILLION, 1, volumes_per_year=volumes_per_year)], [(1, 1), (MILLION - 1, 1)],
+                     never_published=never_published)
+        public = output_of("statements", "--years")
+        assert public.endswith(f'Central,"{statement}","{", ".join(gaps)}"\n'), public[:200]
 
 
 def check_an_open_period():
     """A thousand years of a thousand numbers are the most that it can plan, and all are claimed."""
-    periods = [{"first_volume": 1, "first_year": 1990, "issues_per_volume": 1000}]
-    Path("subscriptions.csv").write_text("library,journal,from,to\nCentral,tides,1990-01,\n")
-    for command, files in [("statements", []), ("audit", []), ("claims", ["subscriptions.csv"])]:
-        ran = run(command, periods, [(1000, 1000)], [*files, "--as-of", "2989-01"])
+    write_inputs([{"first_volume": 1, "first_year": 1990, "issues_per_volume": 1000}], [(1000, 1000)])
+    write_subscriptions([("Central", "tides", "1990-01", "")])
+    for command in ["statements", "audit", "claims"]:
+        ran = run(command, "--as-of", "2989-01")
         assert (ran.returncode, ran.stdout) == (2, ""), ran
         assert ran.stderr.startswith("holdings: journals.json: journal tides: "), ran
 
-        ran = run(command, periods, [(1000, 1000)], [*files, "--as-of", "2988-12"])
-        assert (ran.returncode, ran.stderr) == (0, ""), ran.stderr
-    assert ran.stdout.count(",skipped,\n") == MILLION - 1
-    assert ran.stdout.endswith("tides,Central,v.1000:no.999(2989),2989-12,skipped,\n")
+        printed = output_of(command, "--as-of", "2988-12")
+    assert printed.count(",skipped,\n") == MILLION - 1
+    assert printed.endswith("tides,Central,v.1000:no.999(2989),2989-12,skipped,\n")
 
 
 if __name__ == "__main__":

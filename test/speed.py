@@ -1,10 +1,12 @@
 #!/usr/bin/env python3
 """Times the built program, $PROGRAM, on large consortia."""
-import json
-import os
 import resource
-import subprocess
-from pathlib import Path
+import sys
+
+sys.dont_write_bytecode = True
+from program import output_of, write_holdings, write_journals, write_subscriptions
+
+MAX_SECONDS = 30
 
 
 def pattern(name, volumes, issues):
@@ -14,22 +16,8 @@ def pattern(name, volumes, issues):
 
 def write_inputs(patterns, rows):
     """Each row is a library, a journal, a volume and a number."""
-    Path("journals.json").write_text(json.dumps(patterns))
-    lines = (f"{library},{name},,{volume},{number}\n" for library, name, volume, number in rows)
-    Path("holdings.csv").write_text("library,journal,series,volume,number\n" + "".join(lines))
-
-
-def write_subscriptions(rows):
-    """Each row is a library, a journal, and its first and last months."""
-    Path("subscriptions.csv").write_text("library,journal,from,to\n" + "".join(",".join(row) + "\n" for row in rows))
-
-
-def run(command):
-    more = ["subscriptions.csv", "--as-of", "9999-12"] if command == "claims" else []
-    ran = subprocess.run([os.environ["PROGRAM"], command, "journals.json", "holdings.csv", *more],
-                         capture_output=True, text=True, timeout=30)
-    assert (ran.returncode, ran.stderr) == (int(command == "audit"), ""), ran.stderr
-    return ran.stdout
+    write_journals(patterns)
+    write_holdings((library, name, "", volume, number) for library, name, volume, number in rows)
 
 
 def check_a_daily_at_many_libraries():
@@ -39,7 +27,7 @@ def check_a_daily_at_many_libraries():
     rows += [("Central", "daily", volume, number) for volume in range(1, 142) for number in range(1, 366)]
     write_inputs([pattern("daily", 141, 365)], rows)
 
-    report = run("audit")
+    report = output_of("audit", exit_code=1, timeout=MAX_SECONDS)
     assert report.count("; send borrowers to Central\n") == 800 * 14
     assert f"Issues listed but not on the shelf: {800 * 14 * 9 * 365}\n" in report
 
@@ -50,7 +38,8 @@ def check_many_issues_that_never_appeared():
     write_inputs([pattern("rare", 1000, 1000) | {"never_published": never_published}],
                  ((f"Branch {branch}", "rare", volume, 1) for branch in range(2000) for volume in (1, 1000)))
 
-    assert run("statements").count(",v.1:no.1000(1850)-v.999(2848)\n") == 2000
+    statements = output_of("statements", timeout=MAX_SECONDS)
+    assert statements.count(",v.1:no.1000(1850)-v.999(2848)\n") == 2000
 
 
 def check_many_subscriptions():
@@ -59,7 +48,8 @@ def check_many_subscriptions():
     months = [f"{year}-{month:02}" for year in range(1850, 9850) for month in range(1, 13, 2)]
     write_subscriptions(("Central", "long", month, month) for month in 4 * months)
 
-    assert run("claims").count(",overdue,\n") == 10 * len(months)
+    claims = output_of("claims", "--as-of", "9999-12", timeout=MAX_SECONDS)
+    assert claims.count(",overdue,\n") == 10 * len(months)
 
 
 WEEKLY = {"journals": 1, "libraries": 50, "volumes": 10, "issues": 52}
@@ -84,9 +74,9 @@ def processor_seconds(holds, journals, libraries, volumes, issues):
     write_subscriptions((library, name, "1850-01", "1850-01") for name in names for library in shelves)
 
     seconds = {}
-    for command in ["statements", "audit", "claims"]:
+    for command, options, exit_code in [("statements", [], 0), ("audit", [], 1), ("claims", ["--as-of", "9999-12"], 0)]:
         before = resource.getrusage(resource.RUSAGE_CHILDREN)
-        run(command)
+        output_of(command, *options, exit_code=exit_code, timeout=MAX_SECONDS)
         after = resource.getrusage(resource.RUSAGE_CHILDREN)
         seconds[command] = after.ru_utime - before.ru_utime + after.ru_stime - before.ru_stime
     return seconds
