@@ -1,3 +1,4 @@
+import ./drawings { drawn }
 import ./issues { Numbers }
 import ./months { Month }
 import ./notation
@@ -38,28 +39,8 @@ test "a missing issue splits the range, and its volume is shown by number" {
     == [Range { from: whole(1), to: numbered(3, 2) }]
 }
 
-// Draws a journal with a bar between volumes, an x for an issue that's held, a dot for one that's
-// missing and a dash for one that never appeared.
 fn gaps_in(drawing: Str) -> Text {
-  var published = Published(), held = List<Bool>()
-  for volume, marks in drawing.split('|').list() {
-    for number, mark in marks.bytes {
-      issue = Issue {
-        volume: Volume { number: volume + 1 },
-        numbers: Numbers.single(number + 1),
-        year: 0,
-        due: Month.of(0, 1),
-      }
-
-      if mark == '-' {
-        published.add_never_published(issue)
-      } else {
-        published.add(issue)
-        held.push(mark == 'x')
-      }
-    }
-  }
-
+  (published, held) = drawn(drawing)
   notation.statement_text(gaps(published, held)).replace("(0)", "")
 }
 

@@ -1,40 +1,10 @@
 import ./condense { condense, gaps }
-import ./issues { Numbers }
-import ./months { Month }
+import ./drawings { drawn }
 import ./notation
 
-// Draws a journal with a bar between volumes. Each has its year, and then an x for an issue that's
-// held, a dot for one that's missing and a dash for one that never appeared. A volume can go on
-// into another year. Returns the statement and the gaps.
+// Returns the statement and the gaps of a drawn journal.
 fn shown(drawing: Str, unplanned: Int? = none) -> (Text, Text) {
-  var published = Published(), held = List<Bool>()
-  for volume, words in drawing.split('|').list() {
-    var year = 0, number = 0
-    for word in words.words() {
-      if word.to_int() is some(given) {
-        year = given
-        continue
-      }
-
-      for mark in word.bytes {
-        number += 1
-        issue = Issue {
-          volume: Volume { number: volume + 1 },
-          numbers: Numbers.single(number),
-          year,
-          due: Month.of(year, 1),
-        }
-
-        if mark == '-' {
-          published.add_never_published(issue)
-        } else {
-          published.add(issue)
-          held.push(mark == 'x')
-        }
-      }
-    }
-  }
-
+  (published, held) = drawn(drawing)
   years = Years.of(published, unplanned)
   statement = years.shorten_all(condense(published, held), published, :held)
   missing = years.shorten_all(gaps(published, held), published, :missing)
