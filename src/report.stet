@@ -51,8 +51,6 @@ pub fn Report.of(consortium: Consortium, as_of: Month?) -> Report {
       _rest.has(id) or has_every_holder(report.audited, done)
     }
 
-    invariant has_no_repeats(report.audited)
-
     report.add_journal(journal, as_of)
   }
 

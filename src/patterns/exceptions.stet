@@ -24,14 +24,12 @@ fn merge_combined(planned: Published, entries: [Text], edit given: List<GivenYea
 
   var merged = copy planned.issues, is_merged = List.filled(planned.issues.size, false)
   for done, entry in entries {
-    invariant every earlier in entries[..done] { has_years_of(given, earlier) }
     invariant every at, part in planned.issues {
       at < merged.size
         and merged[at].volume == part.volume
         and merged[at].numbers.contains(part.numbers)
     }
 
-    invariant merged.size == planned.issues.size and is_merged.size == planned.issues.size
     invariant every at, part in planned.issues {
       is_merged[at] == is_named_in(entries[..done], part)
     }

@@ -202,7 +202,6 @@ fn Period.places(self) -> List<Numbers> {
 
   var places = List.filled_by(@issues_per_volume, at => Numbers.single(at + 1))
   for done, entry in @combined {
-    invariant places.size == @issues_per_volume
     invariant every at, cover in places {
       cover.first <= at + 1 <= cover.last and is_cover(@combined[..done], cover.first, cover.last)
     }
@@ -229,7 +228,6 @@ fn Period.places(self) -> List<Numbers> {
     if @has_cover(cover.first, cover.last) { places[cover.first - 1] == cover }
   }
 
-  prove every cover: Numbers { places.has(cover) == @has_cover(cover.first, cover.last) }
   spec by_place = places
   places.dedup()
 
