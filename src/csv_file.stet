@@ -54,6 +54,8 @@ fn header_of(file: [u8]) -> List<Text> {
   var line_number = 0
   for line in file.split('\n') {
     line_number += 1
+    if line == "" or line == "\r" { continue }
+
     var reader = csv.line_reader_with(options)
     match read_line(edit reader, line) {
       :need_input => {}
