@@ -113,3 +113,19 @@ test "an issue is claimed by the month of its last part, or early if it's skippe
     "reefs,Marine,v.1:no.2(2000),2000-04,skipped,",
   ])
 }
+
+test "a note neither loses a subscription nor changes a shelf" with scenarios {
+  tides = Journal { periods: [Period(1, 2, year: 1990, issues: 4)] }
+  up_to_note = "library,journal,from,to,note\nCentral,tides,1990-01,1990-12"
+  lacks_two = Files([tides], rows("Central", [1], "1 3") + rows("Marine", [1], "2"))
+  paid = Files { ..lacks_two, subscribed: "{up_to_note},paid ~1989\n" }
+  expect paid.run("{command} --as-of 1991-01") == claims([
+    "tides,Central,v.1:no.2(1990),1990-04,skipped,Marine",
+    "tides,Central,v.1:no.4(1990),1990-10,overdue,",
+  ])
+
+  lacks_first = Files([tides], rows("Central", [1], "2 3 4") + rows("Marine", [1], "1"))
+  see_above = Files { ..lacks_first, subscribed: "{up_to_note},see ^ above\n" }
+  expect see_above.run("{command} --as-of 1991-01")
+    == claims(["tides,Central,v.1:no.1(1990),1990-01,skipped,Marine"])
+}

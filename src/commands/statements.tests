@@ -134,3 +134,24 @@ test "a gap runs across a jump in the numbers, unless the jump is declared" with
     `reefs,Central,"v.1:no.1-3(1990), v.1:no.102-104(1990)","v.1:no.4(1990), v.1:no.101(1990)"`,
   ])
 }
+
+test "a note neither takes a row off the shelf nor adds one" with scenarios {
+  input = Files([Journal { periods: [Period(1, 2, year: 1990, issues: 4)] }])
+  bound = """
+    library,journal,series,volume,number,note
+    Central,tides,,1,1,bound ~1991
+    Central,tides,,1,2,
+    Central,tides,,1,4,
+    """
+  expect Files { ..input, held: "{bound}\n" }.run(command)
+    == statements([`tides,Central,"v.1:no.1-2(1990), v.1:no.4(1990)",v.1:no.3(1990)`])
+
+  see_above = """
+    library,journal,series,volume,number,note
+    Central,tides,,1,2,see ^ above
+    Central,tides,,1,3,
+    Central,tides,,1,4,
+    """
+  expect Files { ..input, held: "{see_above}\n" }.run(command)
+    == statements(["tides,Central,v.1:no.2-4(1990),"])
+}
