@@ -44,6 +44,13 @@ pub type Consortium {
     }
   }
 
+  // Every row names something that's declared, so the two claims above leave none out.
+  claim every row in @subscriptions { @journals.has(row.journal) }
+  claim every row in @rows {
+    @journals.get(row.journal) is some(journal)
+      and journal.published.issues.any(issue => row.names(issue))
+  }
+
   // Adding rows changes no journal's published issues.
   claim every method {
     @journals.keys() == (old @journals).keys() and every id, was in old @journals {

@@ -15,8 +15,19 @@ spec fn Row.names(self, issue: Issue) -> Bool {
 pub fn Consortium.add_holdings(edit self, holdings_csv: [u8]) {
   proved require @has_one_spelling_each()
 
+  // No row is passed over: each line is read by the loop, and by itself.
   claim if succeeds { Consortium.add_rows(_, :holdings, holdings_csv) returned _ }
+  claim before csv_file.read_row_line(_, line) { is_next_line(holdings_csv, line) }
+  claim if succeeds { has_read_every_line(:holdings, holdings_csv) }
+  claim never uses csv.LineReader.add_line except [csv_file.check_header, Consortium.add_rows]
+
+  // Each row of an accepted file is shelved as it was read, and nothing else is.
+  claim if succeeds { @has_every_decoded_row() }
+  claim @adds_only_decoded_rows_to(old self)
+  claim @subscriptions == old @subscriptions
+
   claim if succeeds { @has_one_spelling_each() }
+  claim if succeeds { has_decoded_one_spelling_each() }
   claim if fails BadInput(input) { not input.problems.is_empty() }
 
   csv_file.check_header(holdings_csv, csv.column_names<Row>())

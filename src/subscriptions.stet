@@ -11,8 +11,27 @@ spec fn Subscription.is_for(self, journal: Str, library: Str, month: Month) -> B
 }
 
 pub fn Consortium.add_subscriptions(edit self, subscriptions_csv: [u8]) {
+  // No row is passed over: each line is read by the loop, and by itself.
   claim if succeeds {
     Consortium.add_rows(_, :subscriptions, subscriptions_csv) returned _
+  }
+
+  claim before csv_file.read_row_line(_, line) { is_next_line(subscriptions_csv, line) }
+  claim if succeeds { has_read_every_line(:subscriptions, subscriptions_csv) }
+  claim never uses csv.LineReader.add_line except [csv_file.check_header, Consortium.add_rows]
+
+  // Each row of an accepted file is kept as it was read, and no other is.
+  claim if succeeds { @has_every_decoded_row() }
+  claim @adds_only_decoded_rows_to(old self)
+
+  // No shelf changes, even if the file is refused.
+  claim @rows == old @rows
+  claim every id, was in old @journals {
+    @journals.get(id) is some(journal) and every library: Text {
+      every at in 0..was.published.issues.size {
+        journal.is_held(library, at) == was.is_held(library, at)
+      }
+    }
   }
 
   claim if succeeds and (old self).has_one_spelling_each() { @has_one_spelling_each() }
