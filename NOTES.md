@@ -10,10 +10,12 @@ None.
 4. The audit reports every issue that's out and that an old statement got wrong, and no other. Without `--as-of`, every published issue is out.
 5. The audit never sends a borrower to a library that doesn't hold the issue.
 6. A library claims, just once, every skipped or overdue issue of its subscriptions, and never one that's on its shelf, never appeared or isn't out.
-7. Every line of an accepted holdings file, apart from the header and blank lines, puts its issue on a shelf.
+7. Every line of an accepted holdings file, apart from the header and blank lines, puts its issue on a shelf, and loading the file shelves nothing else.
 8. In an accepted pattern, every series between the first and the last has a period, every volume between a series' first and last belongs to one, and every year in `never_published` or `combined` is one that the periods give to its volume.
 9. The month comes from `--as-of`, and never from the clock. For accepted input it never changes a statement or its gaps, so a volume with issues still to come is never shown as complete.
 10. With `--years`, each statement and each list of gaps has as many ranges as without it, in the same order, and the rules above hold for it too.
+11. Every row of an accepted subscriptions file is kept, and loading the file adds no other.
+12. Loading subscriptions never changes a shelf.
 
 ## Other rules
 **Patterns**

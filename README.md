@@ -158,6 +158,7 @@ Here an issue is "published" if its journal's pattern says so. Nothing proves th
 **Shelves**
 - A library's shelf is exactly the issues that its own rows name.
 - A file of holdings is only accepted if each line was read by itself, none was malformed, and every row is a published issue of a declared journal and was shelved. Looking up a row never misses a published issue, but that nothing else refuses a good row is only tested.
+- Loading the holdings shelves nothing but that file's rows, takes nothing off a shelf and changes no subscription.
 - No two library names in the accepted holdings and subscriptions become the same once their capitals and white space are set aside. Setting those aside is only tested.
 
 **Statements**
@@ -182,6 +183,7 @@ Here an issue is "published" if its journal's pattern says so. Nothing proves th
 
 **Claims**
 - A library subscribes to a journal for exactly the months that its own rows give. A file of subscriptions is only accepted if each line was read, none was malformed, and every row in it was kept.
+- Loading the subscriptions adds none but that file's rows, and never changes a shelf, even if the file is refused.
 - There's exactly one row for each skipped or overdue issue of a library's subscriptions, with the right reason, and no other row. The rows are in the order of the journals' file, and then of library and issue. Writing the `issue` and `due` cells is only tested.
 - No claim is for an issue that's on the library's shelf, never appeared or isn't out.
 - `held_by` names every library that holds the issue, and no other.
@@ -202,3 +204,5 @@ Besides what's noted above, these parts are tested and not proved.
 `stet prove` proves the claims, and `stet test --scripts` runs all the tests. The tests in src/commands/ run whole commands on a simulated machine, and the scripts in test/ run the built program.
 
 test/consortium.py compares all that the commands print with a separate model, test/model.py, on 600 made-up journals and 150 volumes of a daily, which use every field of a pattern. Half of those journals are run with `--as-of` and subscriptions, and most of that half are open. All are run with `--years` too. It audits them again with a summarizer that leaves issues out, which legacy/summarizer.py never does. test/broken_summarizers.py tries summarizers that fail, test/limits.py tries journals at the limit of size and beyond it, and test/speed.py checks how the time grows with the input. test/run.sh runs the sample, and test/readme.py runs the example at the top of this page.
+
+slow/slips.py checks the claims themselves. It puts slips in the two steps that load the CSV files, and checks that each one stops the proofs. It takes about ten minutes, so `stet test` leaves it out. Run it after you move or reword those steps' claims.
